@@ -1,0 +1,116 @@
+// The sculpture, and the text that it's read from.
+import ./grid { Grid }
+import ./space { Block, Point, origin }
+
+pub type Cell = empty | plain | marked
+
+// The grid starts at the origin, and its cubes are all joined.
+pub type Model { pub readonly cells: Grid<Cell>, pub readonly cube_count: Int }
+
+pub type ModelError =
+  | bad_symbol(line: Int, column: Int)
+  | wrong_width(line: Int, found: Int, expected: Int)
+  | wrong_depth(line: Int, found: Int, expected: Int)
+  | no_cubes
+  | loose_cube(line: Int, column: Int)
+
+pub fn ModelError.message(self) -> Text {
+  match self {
+    :bad_symbol(line, column) =>
+      "line {line}, column {column}: expected . for a gap, # for a cube or * for a marked cube"
+    :wrong_width(line, found, expected) =>
+      "line {line}: this row is {found} wide, but the first row is {expected} wide"
+    :wrong_depth(line, found, expected) =>
+      "line {line}: this layer has {found.with_noun("row")}, but the first layer has {expected}"
+    :no_cubes => "the model has no cubes"
+    :loose_cube(line, column) =>
+      "line {line}, column {column}: this cube isn't joined to the model's first cube, face to face"
+  }
+}
+
+pub fn Model.has(self, point: Point) -> Bool { @cells.at(point) != :empty }
+
+type Row { line: Int, symbols: Str }
+
+// Groups the rows into layers, which blank lines separate.
+fn read_layers(text: Str) -> List<List<Row>> {
+  var layers = List<List<Row>>(), rows = List<Row>()
+  for index, line in text.trim_prefix("\u{feff}").lines() {
+    if line.starts_with(";") { continue }
+    if not line.is_blank() {
+      rows.push(Row { line: index + 1, symbols: line.trim_end() })
+    } else if not rows.is_empty() {
+      layers.push(replace(edit rows, []))
+    }
+  }
+
+  if not rows.is_empty() { layers.push(rows) }
+  layers
+}
+
+fn cell_of(symbol: u8) -> Cell? {
+  match symbol {
+    '.' => :empty
+    '#' => :plain
+    '*' => :marked
+    else => none
+  }
+}
+
+// Returns the model's size, if the layers all have it and every symbol is known.
+fn measure(layers: [List<Row>]) -> Point {
+  first = layers.first() else fail ModelError.no_cubes
+  size = Point { x: first[0].symbols.size, y: first.size, z: layers.size }
+  for rows in layers {
+    for row in rows {
+      if row.symbols.bytes.find_where(symbol => cell_of(symbol) is none) is some(index) {
+        fail ModelError.bad_symbol(row.line, index + 1)
+      }
+
+      if row.symbols.size != size.x {
+        fail ModelError.wrong_width(row.line, row.symbols.size, size.x)
+      }
+    }
+
+    if rows.size != size.y { fail ModelError.wrong_depth(rows[0].line, rows.size, size.y) }
+  }
+
+  size
+}
+
+// Returns a cube that can't be reached from `start`.
+fn loose_cube(cells: Grid<Cell>, start: Point) -> Point? {
+  var reached = grid.blank(cells.bounds, false)
+  reached.set(start, true)
+  grid.flood(start, (_, next) => {
+    is_new = cells.at(next) != :empty and not reached.at(next)
+    if is_new { reached.set(next, true) }
+    is_new
+  })
+
+  cells.bounds.first_where(point => cells.at(point) != :empty and not reached.at(point))
+}
+
+// The layers go from the bottom up. Each is drawn as it's seen from above, so its last row is the
+// front.
+pub fn parse(text: Str) -> Model {
+  layers = read_layers(text)
+  size = measure(layers)
+  var cells = grid.blank(Block { low: origin, high: size }, Cell.empty), cube_count = 0
+  for z, rows in layers {
+    for index, row in rows {
+      for x, symbol in row.symbols.bytes {
+        cell = cell_of(symbol) else panic("measure has checked the symbols")
+        cells.set(Point { x, y: size.y - 1 - index, z }, cell)
+        if cell != :empty { cube_count += 1 }
+      }
+    }
+  }
+
+  start = cells.bounds.first_where(point => cells.at(point) != :empty) else fail ModelError.no_cubes
+  if loose_cube(cells, start) is some(loose) {
+    fail ModelError.loose_cube(layers[loose.z][size.y - 1 - loose.y].line, loose.x + 1)
+  }
+
+  Model { cells, cube_count }
+}

@@ -1,0 +1,37 @@
+test "layers go up, and a layer's last row is its front" {
+  model = parse("#*.\n#..\n\n...\n#..\n")
+  expect model.cells.bounds.size() == Point { x: 3, y: 2, z: 2 }
+  expect model.cube_count == 4
+  expect model.cells.at(Point { x: 1, y: 1, z: 0 }) == :marked
+  expect model.cells.at(Point { x: 1, y: 0, z: 0 }) == :empty
+  expect model.cells.at(Point { x: 0, y: 0, z: 1 }) == :plain
+  expect not model.has(Point { x: -1, y: 0, z: 0 })
+}
+
+test "comments, extra blank lines, trailing spaces and Windows text are accepted" {
+  model = parse("\u{feff}; a post\r\n\r\n## \r\n; still the first layer\r\n##\r\n \r\n\r\n#.\r\n..")
+  expect model.cells.bounds.size() == Point { x: 2, y: 2, z: 2 }
+  expect model.cube_count == 5
+}
+
+test "a mistake is reported with its place" {
+  expect parse("##\n#x\n") fails ModelError.bad_symbol(2, 2)
+  expect parse("#é\n") fails ModelError.bad_symbol(1, 2)
+  expect parse("##\n ##\n") fails ModelError.bad_symbol(2, 1)
+  expect parse("##\n###\n") fails ModelError.wrong_width(2, 3, 2)
+  expect parse("#\n#\n\n#\n") fails ModelError.wrong_depth(4, 1, 2)
+  expect parse(each("", "; nothing\n", "..\n..\n")) fails ModelError.no_cubes
+}
+
+test "cubes that only meet at an edge aren't joined" {
+  expect parse(".#\n#.\n") fails ModelError.loose_cube(1, 2)
+  expect parse("#\n\n.\n\n#\n") fails ModelError.loose_cube(5, 1)
+}
+
+test "damaged text is read or refused, and never panics" (position: u8, symbol: u8?) {
+  var text = copy "; a step\n#*.\n##.\n\n#..\n#..\n".bytes
+  index = Int(position) % text.size
+  if symbol is some(byte) { text[index] = byte } else { text.truncate(index) }
+  model = parse(text.utf8_lossy()) catch _ { return }
+  expect 1 <= model.cube_count <= text.size
+}

@@ -1,0 +1,90 @@
+// Points, directions and blocks, counted in cubes. x runs to the right, y to the back and z up.
+
+pub type Axis = x | y | z
+
+// The two axes that lie in a plane square to this one, in right-handed order.
+pub fn Axis.others(self) -> (Axis, Axis) {
+  match self {
+    :x => (:y, :z)
+    :y => (:z, :x)
+    :z => (:x, :y)
+  }
+}
+
+pub table Direction | axis: Axis | is_positive: Bool {
+  top               | :z         | true
+  bottom            | :z         | false
+  right             | :x         | true
+  left              | :x         | false
+  back              | :y         | true
+  front             | :y         | false
+}
+
+// A cube's position, which is also that of its lowest corner, or a size.
+pub data Point { x: Int, y: Int, z: Int }
+
+pub const origin = Point { x: 0, y: 0, z: 0 }
+
+pub fn Point.along(self, axis: Axis) -> Int {
+  match axis {
+    :x => @x
+    :y => @y
+    :z => @z
+  }
+}
+
+pub fn Point.placed(self, axis: Axis, position: Int) -> Point {
+  match axis {
+    :x => Point { ..self, x: position }
+    :y => Point { ..self, y: position }
+    :z => Point { ..self, z: position }
+  }
+}
+
+pub fn Point.moved(self, direction: Direction, distance: Int = 1) -> Point {
+  match direction {
+    :top => Point { ..self, z: @z + distance }
+    :bottom => Point { ..self, z: @z - distance }
+    :right => Point { ..self, x: @x + distance }
+    :left => Point { ..self, x: @x - distance }
+    :back => Point { ..self, y: @y + distance }
+    :front => Point { ..self, y: @y - distance }
+  }
+}
+
+// The cubes from `low` up to `high`, which isn't included.
+pub data Block { low: Point, high: Point }
+
+pub fn Block.has(self, point: Point) -> Bool {
+  @low.x <= point.x < @high.x and @low.y <= point.y < @high.y and @low.z <= point.z < @high.z
+}
+
+pub fn Block.size(self) -> Point {
+  Point { x: @high.x - @low.x, y: @high.y - @low.y, z: @high.z - @low.z }
+}
+
+pub fn Block.volume(self) -> Int {
+  size = @size()
+  size.x * size.y * size.z
+}
+
+pub fn Block.each(self, visit: fn(Point)) {
+  for z in @low.z..@high.z {
+    for y in @low.y..@high.y {
+      for x in @low.x..@high.x { visit(Point { x, y, z }) }
+    }
+  }
+}
+
+// Returns the first cube that passes the test, looking from the bottom layer up.
+pub fn Block.first_where(self, passes: fn(Point) -> Bool) -> Point? {
+  for z in @low.z..@high.z {
+    for y in @low.y..@high.y {
+      for x in @low.x..@high.x {
+        if passes(Point { x, y, z }) { return Point { x, y, z } }
+      }
+    }
+  }
+
+  none
+}
