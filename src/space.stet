@@ -20,6 +20,15 @@ pub table Direction | axis: Axis | is_positive: Bool {
   front             | :y         | false
 }
 
+pub table Direction.opposite(self) -> Direction {
+  :top    => :bottom
+  :bottom => :top
+  :right  => :left
+  :left   => :right
+  :back   => :front
+  :front  => :back
+}
+
 // A cube's position, which is also that of its lowest corner, or a size.
 pub data Point { x: Int, y: Int, z: Int }
 
@@ -66,6 +75,11 @@ pub fn Block.size(self) -> Point {
 pub fn Block.volume(self) -> Int {
   size = @size()
   size.x * size.y * size.z
+}
+
+// The position of the block's last layer of cubes in that direction.
+pub fn Block.last_layer(self, direction: Direction) -> Int {
+  if direction.is_positive { @high.along(direction.axis) - 1 } else { @low.along(direction.axis) }
 }
 
 pub fn Block.each(self, visit: fn(Point)) {

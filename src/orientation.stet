@@ -1,0 +1,90 @@
+// The ways to set a piece on the printer's bed, and how much support each one needs.
+import ./grid { Grid }
+import ./model { Cell }
+import ./space { Direction, Point, origin }
+
+// Each column is the side of the sculpture that faces that way in the printer. A further half turn
+// on the bed would change neither the fit nor the support, so twelve of the 24 rotations are
+// enough.
+pub table Orientation | up: Direction | right: Direction | back: Direction {
+  upright             | :top          | :right           | :back
+  upright_turned      | :top          | :back            | :left
+  upside_down         | :bottom       | :right           | :front
+  upside_down_turned  | :bottom       | :back            | :right
+  on_left             | :right        | :bottom          | :back
+  on_left_turned      | :right        | :back            | :top
+  on_right            | :left         | :top             | :back
+  on_right_turned     | :left         | :back            | :bottom
+  on_front            | :back         | :right           | :bottom
+  on_front_turned     | :back         | :top             | :right
+  on_back             | :front        | :right           | :top
+  on_back_turned      | :front        | :top             | :left
+}
+
+spec fn is_right_handed(a: Point, b: Point, c: Point) -> Bool {
+  c.x == a.y * b.z - a.z * b.y and c.y == a.z * b.x - a.x * b.z and c.z == a.x * b.y - a.y * b.x
+}
+
+// A piece is never mirrored.
+claim every way: Orientation {
+  is_right_handed(origin.moved(way.right), origin.moved(way.back), origin.moved(way.up))
+}
+
+// The width, depth and height in the printer of a block of this size.
+pub fn Orientation.turned_size(self, size: Point) -> Point {
+  Point { x: size.along(@right.axis), y: size.along(@back.axis), z: size.along(@up.axis) }
+}
+
+pub fn Orientation.fits(self, size: Point, printer: Point) -> Bool {
+  turned = @turned_size(size)
+  turned.x <= printer.x and turned.y <= printer.y and turned.z <= printer.z
+}
+
+pub fn fits_somehow(size: Point, printer: Point) -> Bool {
+  Orientation.all.any(way => way.fits(size, printer))
+}
+
+// `support` is the support material and `footprint` the area on the bed, both in cubes.
+pub data Pose { orientation: Orientation, support: Int, footprint: Int }
+
+// A printer can bridge a slope of 45 degrees, so a cube that's over a gap needs no support if there
+// is a cube beside that gap.
+fn is_braced(shape: Grid<Cell>, gap: Point, down: Direction) -> Bool {
+  Direction.all.any(side => side.axis != down.axis and shape.at(gap.moved(side)) != :empty)
+}
+
+// The height of the column of support under a cube, down to the next cube or the bed.
+fn support_under(shape: Grid<Cell>, cube: Point, down: Direction) -> Int {
+  var gap = cube.moved(down), height = 0
+  if shape.at(gap) != :empty or is_braced(shape, gap, down) { return 0 }
+  while shape.bounds.has(gap) and shape.at(gap) == :empty {
+    height += 1
+    gap = gap.moved(down)
+  }
+
+  height
+}
+
+// The shape has to reach each side of its bounds.
+fn pose(shape: Grid<Cell>, orientation: Orientation) -> Pose {
+  down = orientation.up.opposite()
+  bed = shape.bounds.last_layer(down)
+  var support = 0, footprint = 0
+  shape.bounds.each(cube => {
+    if shape.at(cube) == :empty { return }
+    if cube.along(down.axis) == bed { footprint += 1 }
+    support += support_under(shape, cube, down)
+  })
+
+  Pose { orientation, support, footprint }
+}
+
+// Returns the pose that needs the least support, of those that fit. A tie goes to the one that
+// stands the most firmly.
+pub fn best_pose(shape: Grid<Cell>, printer: Point) -> Pose? {
+  size = shape.bounds.size()
+  Direction.all
+    .filter_map(up => Orientation.all.first_where(way => way.up == up and way.fits(size, printer)))
+    .map(way => pose(shape, way))
+    .min_by(each => (each.support, -each.footprint))
+}
