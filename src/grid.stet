@@ -1,19 +1,41 @@
 // A value for each point in space, which is only stored for the points of one block.
 import ./space { Block, Direction, Point }
 
-pub type Grid<T> { pub readonly bounds: Block, outside: T, cells: List<T> }
+pub type Grid<T> { pub readonly bounds: Block, pub readonly outside: T, cells: List<T> }
+  claim @cells.size
+    == (@bounds.high.x - @bounds.low.x) * (@bounds.high.y - @bounds.low.y)
+      * (@bounds.high.z - @bounds.low.z)
 
 // Returns a grid that has `outside` at every point.
 pub fn blank<T: Plain>(bounds: Block, outside: T) -> Grid<T> {
   Grid { bounds, outside, cells: List.filled(bounds.volume(), outside) }
 }
 
+proof fn fits_table(row: Int, rows: Int, column: Int, columns: Int) {
+  require 0 <= row < rows, 0 <= column < columns
+  claim 0 <= row * columns, row * columns + column < rows * columns, rows <= rows * columns
+}
+
 fn Grid.index(self, point: Point) -> Int {
+  require @bounds.has(point)
+  claim never panics
+  claim 0 <= result < @cells.size
+
   (low, size) = (@bounds.low, @bounds.size())
-  ((point.z - low.z) * size.y + (point.y - low.y)) * size.x + (point.x - low.x)
+  proof fits_table(point.z - low.z, size.z, point.y - low.y, size.y)
+  proof fits_table(
+    (point.z - low.z) * size.y + (point.y - low.y),
+    size.z * size.y,
+    point.x - low.x,
+    size.x,
+  )
+  row = (point.z - low.z) * size.y + (point.y - low.y)
+  row * size.x + (point.x - low.x)
 }
 
 pub fn Grid.at<T: Plain>(self, point: Point) -> T {
+  claim never panics
+
   if @bounds.has(point) { @cells[@index(point)] } else { @outside }
 }
 

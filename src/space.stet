@@ -61,8 +61,29 @@ pub fn Point.moved(self, direction: Direction, distance: Int = 1) -> Point {
   }
 }
 
+fn lowest(a: Point, b: Point) -> Point {
+  Point { x: min(a.x, b.x), y: min(a.y, b.y), z: min(a.z, b.z) }
+}
+
+fn highest(a: Point, b: Point) -> Point {
+  Point { x: max(a.x, b.x), y: max(a.y, b.y), z: max(a.z, b.z) }
+}
+
 // The cubes from `low` up to `high`, which isn't included.
 pub data Block { low: Point, high: Point }
+
+pub fn Block.of_cube(point: Point) -> Block {
+  Block { low: point, high: Point { x: point.x + 1, y: point.y + 1, z: point.z + 1 } }
+}
+
+// The smallest block that holds both.
+pub fn Block.joined(self, other: Block) -> Block {
+  claim every point: Point {
+    if @has(point) or other.has(point) { result.has(point) }
+  }
+
+  Block { low: lowest(@low, other.low), high: highest(@high, other.high) }
+}
 
 pub fn Block.has(self, point: Point) -> Bool {
   @low.x <= point.x < @high.x and @low.y <= point.y < @high.y and @low.z <= point.z < @high.z
@@ -90,11 +111,38 @@ pub fn Block.each(self, visit: fn(Point)) {
   }
 }
 
+pub fn Block.all(self, passes: fn(Point) -> Bool) -> Bool {
+  claim result == every point: Point {
+    if @has(point) { passes(point) }
+  }
+
+  @first_where(point => not passes(point)) is none
+}
+
 // Returns the first cube that passes the test, looking from the bottom layer up.
 pub fn Block.first_where(self, passes: fn(Point) -> Bool) -> Point? {
+  claim if result is some(found) { @has(found) and passes(found) }
+  claim if result is none {
+    every point: Point {
+      if @has(point) { not passes(point) }
+    }
+  }
+
   for z in @low.z..@high.z {
+    invariant every point: Point {
+      if @has(point) and point.z < z { not passes(point) }
+    }
+
     for y in @low.y..@high.y {
+      invariant every point: Point {
+        if @has(point) and point.z == z and point.y < y { not passes(point) }
+      }
+
       for x in @low.x..@high.x {
+        invariant every point: Point {
+          if @has(point) and point.z == z and point.y == y and point.x < x { not passes(point) }
+        }
+
         if passes(Point { x, y, z }) { return Point { x, y, z } }
       }
     }

@@ -1,0 +1,65 @@
+// The proofs show that the check passes no bad plan. These tests show that it passes good ones, and
+// that the rules mean what they should.
+import ./orientation { Pose }
+import ./plan { Piece }
+import ./space { Block }
+
+const printer = Point { x: 3, y: 3, z: 3 }
+
+// Reads one layer in which each cube is drawn as the index of its piece.
+fn drawn_plan(rows: [Str]) -> Plan {
+  size = Point { x: rows[0].size, y: rows.size, z: 1 }
+  layer = Block { low: space.origin, high: size }
+  var owners = grid.blank(layer, no_piece)
+  var bounds = Map<Int, Block>()
+  layer.each(point => {
+    index = rows[size.y - 1 - point.y][point.x].to_digit(10) else return
+    owners.set(point, i32(index))
+    cube = Block.of_cube(point)
+    bounds[index] = cube.joined(bounds.get(index) else cube)
+  })
+
+  pose = Pose { orientation: :upright, support: 0, footprint: 0 }
+  pieces = List.filled_by(bounds.size, index => {
+    Piece { bounds: bounds.get(index) else panic("a number is skipped"), pose }
+  })
+
+  Plan { owners, pieces }
+}
+
+fn judge(sculpture: Str, rows: [Str]) -> Rule? {
+  broken_rule(drawn_plan(rows), model.parse(sculpture), printer)
+}
+
+test "a good plan passes" { expect judge("*####\n##..#", ["00111", "00..1"]) is none }
+
+test "a cube can't be lost or added" {
+  expect judge("###", ["00."]) == :covers_model
+  expect judge("##.", ["000"]) == :covers_model
+  expect judge("###", ["00"]) == :covers_model
+}
+
+test "a piece can't be in two parts, even if they meet at an edge" {
+  expect judge("###", ["010"]) == :connected
+  expect judge("##\n##", ["01", "10"]) == :connected
+}
+
+test "a piece has to fit the way that it's turned" {
+  expect judge("####", ["0000"]) == :fits_printer
+  var plan = drawn_plan(["000"])
+  tall = Point { x: 1, y: 1, z: 3 }
+  expect broken_rule(plan, model.parse("###"), tall) == :fits_printer
+  plan.pieces[0].pose.orientation = :on_left
+  expect broken_rule(plan, model.parse("###"), tall) is none
+}
+
+test "a piece's bounds aren't taken on trust" {
+  var plan = drawn_plan(["0000"])
+  plan.pieces[0].bounds.high.x = 3
+  expect broken_rule(plan, model.parse("####"), printer) == :fits_printer
+}
+
+test "a cut can't cross a marked area, or run along its edge" {
+  expect judge(each("#**#", "#*##", "##*#"), ["0011"]) == :spares_marks
+  expect judge("*##*", ["0011"]) is none
+}
