@@ -1,8 +1,9 @@
 // Tests a finished plan against the rules, trusting nothing about the search that made it.
 import ./grid { Grid }
 import ./model { Model }
-import ./plan { Plan, no_piece }
+import ./plan { Joint, Peg, Plan, no_piece, socket }
 import ./rules
+import ./setup { Limits }
 import ./space { Direction, Point }
 
 fn covers_model(plan: Plan, model: Model) -> Bool {
@@ -140,19 +141,50 @@ fn is_connected(plan: Plan) -> Bool {
   true
 }
 
-pub type Rule = covers_model | connected | fits_printer | spares_marks
+// Whether the peg stands on the joint's plane, and reaches from one of its parts into the other.
+fn crosses_joint(joint: Joint, peg: Peg) -> Bool {
+  peg.direction.axis == joint.axis
+    and if peg.direction.is_positive {
+      peg.block.low.along(joint.axis) == joint.plane
+        and joint.is_low(peg.from)
+        and joint.is_high(peg.into)
+    } else {
+      peg.block.high.along(joint.axis) == joint.plane
+        and joint.is_high(peg.from)
+        and joint.is_low(peg.into)
+    }
+}
 
-pub fn broken_rule(plan: Plan, model: Model, printer: Point) -> Rule? {
+fn has_wall(plan: Plan, joint: Joint, peg: Peg, wall: Int) -> Bool {
+  claim if result { rules.has_wall(plan, joint, peg, wall) }
+
+  crosses_joint(joint, peg)
+    and peg.into >= 0
+    and socket(peg.block, peg.direction, wall).all(point => {
+      plan.owner(point) == if peg.block.has(point) { peg.from } else { peg.into }
+    })
+}
+
+pub type Rule = covers_model | connected | fits_printer | spares_marks | walls
+
+pub fn broken_rule(plan: Plan, model: Model, limits: Limits) -> Rule? {
   claim if result is none {
     rules.covers_model(plan, model)
       and (every index in 0..plan.pieces.size { rules.is_connected(plan, index) })
-      and rules.fits_printer(plan, printer)
+      and rules.fits_printer(plan, limits.printer)
       and rules.spares_marks(plan, model)
+      and (every joint in plan.joints {
+        every peg in joint.pegs { rules.has_wall(plan, joint, peg, limits.wall) }
+      })
   }
 
   if not covers_model(plan, model) { return :covers_model }
   if not is_connected(plan) { return :connected }
-  if not fits_printer(plan, printer) { return :fits_printer }
+  if not fits_printer(plan, limits.printer) { return :fits_printer }
   if not spares_marks(plan, model) { return :spares_marks }
+  for joint in plan.joints {
+    if not joint.pegs.all(peg => has_wall(plan, joint, peg, limits.wall)) { return :walls }
+  }
+
   none
 }

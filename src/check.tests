@@ -4,7 +4,7 @@ import ./orientation { Pose }
 import ./plan { Piece }
 import ./space { Block }
 
-const printer = Point { x: 3, y: 3, z: 3 }
+const limits = Limits { printer: Point { x: 3, y: 3, z: 3 }, peg_width: 1, peg_length: 1, wall: 1 }
 
 // Reads one layer in which each cube is drawn as the index of its piece.
 fn drawn_plan(rows: [Str]) -> Plan {
@@ -24,11 +24,11 @@ fn drawn_plan(rows: [Str]) -> Plan {
     Piece { bounds: bounds.get(index) else panic("a number is skipped"), pose }
   })
 
-  Plan { owners, pieces }
+  Plan { owners, pieces, joints: [] }
 }
 
 fn judge(sculpture: Str, rows: [Str]) -> Rule? {
-  broken_rule(drawn_plan(rows), model.parse(sculpture), printer)
+  broken_rule(drawn_plan(rows), model.parse(sculpture), limits)
 }
 
 test "a good plan passes" { expect judge("*####\n##..#", ["00111", "00..1"]) is none }
@@ -47,7 +47,7 @@ test "a piece can't be in two parts, even if they meet at an edge" {
 test "a piece has to fit the way that it's turned" {
   expect judge("####", ["0000"]) == :fits_printer
   var plan = drawn_plan(["000"])
-  tall = Point { x: 1, y: 1, z: 3 }
+  tall = Limits { ..limits, printer: Point { x: 1, y: 1, z: 3 } }
   expect broken_rule(plan, model.parse("###"), tall) == :fits_printer
   plan.pieces[0].pose.orientation = :on_left
   expect broken_rule(plan, model.parse("###"), tall) is none
@@ -56,10 +56,52 @@ test "a piece has to fit the way that it's turned" {
 test "a piece's bounds aren't taken on trust" {
   var plan = drawn_plan(["0000"])
   plan.pieces[0].bounds.high.x = 3
-  expect broken_rule(plan, model.parse("####"), printer) == :fits_printer
+  expect broken_rule(plan, model.parse("####"), limits) == :fits_printer
 }
 
 test "a cut can't cross a marked area, or run along its edge" {
   expect judge(each("#**#", "#*##", "##*#"), ["0011"]) == :spares_marks
   expect judge("*##*", ["0011"]) is none
+}
+
+// Two solid pieces, 5 by 5, that meet at z = 3. The lower has a peg at each place.
+fn pegged_plan(places: [(Int, Int)], length: Int) -> Plan {
+  whole = Block { low: space.origin, high: Point { x: 5, y: 5, z: 6 } }
+  pegs = places.map(((x, y)) => Peg {
+    block: Block.of_cube(Point { x, y, z: 3 }).extended(:top, length - 1),
+    direction: :top,
+    from: 0,
+    into: 1,
+  })
+
+  var owners = grid.blank(whole, no_piece)
+  whole.each(point => {
+    is_lower = point.z < 3 or pegs.any(peg => peg.block.has(point))
+    owners.set(point, if is_lower { 0 } else { 1 })
+  })
+
+  piece = Piece { bounds: whole, pose: Pose { orientation: :upright, support: 0, footprint: 0 } }
+  Plan {
+    owners,
+    pieces: [piece, piece],
+    joints: [Joint { axis: :z, plane: 3, first: 0, middle: 1, end: 2, pegs }],
+  }
+}
+
+fn judge_walls(plan: Plan, wall: Int) -> Rule? {
+  solid = model.parse(("#####\n".repeat(5) + "\n").repeat(6))
+  broken_rule(plan, solid, Limits { ..limits, printer: Point { x: 6, y: 6, z: 6 }, wall })
+}
+
+test "a wall of exactly the minimum passes" {
+  expect judge_walls(pegged_plan([(2, 2)], 1), 2) is none
+  expect judge_walls(pegged_plan([(1, 1), (3, 1)], 2), 1) is none
+}
+
+test "a hole can't break through, or come too near a side, the far end or another hole" {
+  expect judge_walls(pegged_plan([(0, 2)], 1), 1) == :walls
+  expect judge_walls(pegged_plan([(2, 2)], 3), 1) == :walls
+  expect judge_walls(pegged_plan([each((1, 2), (3, 2), (2, 1), (2, 3))], 1), 2) == :walls
+  expect judge_walls(pegged_plan([(2, 2)], 2), 2) == :walls
+  expect judge_walls(pegged_plan([(1, 1), (2, 2)], 1), 1) == :walls
 }

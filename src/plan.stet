@@ -1,15 +1,33 @@
 // What the program decides: the pieces, how each is printed, and how they go together.
 import ./grid { Grid }
 import ./orientation { Pose }
-import ./space { Block, Point }
+import ./space { Axis, Block, Direction, Point }
 
 pub const no_piece: i32 = -1
 
 // `bounds` includes the piece's pegs.
 pub data Piece { bounds: Block, pose: Pose }
 
-// `owners` has the index of the piece that each cube is printed with.
-pub data Plan { owners: Grid<i32>, pieces: List<Piece> }
+// A peg is printed with the piece `from`, and fills a hole in the piece `into`. `block` is both the
+// peg and its hole, and `direction` is the way that the peg points.
+pub data Peg { block: Block, direction: Direction, from: Int, into: Int }
+
+// The hole and the wall around it, which is on every side but the hole's mouth.
+pub fn socket(hole: Block, direction: Direction, wall: Int) -> Block {
+  hole.grown(wall).extended(direction.opposite(), -wall)
+}
+
+// Gluing two parts together, on the plane where `axis` reaches `plane`. The part on the low side
+// has the pieces `first..middle`, and the one on the high side has `middle..end`.
+pub data Joint { axis: Axis, plane: Int, first: Int, middle: Int, end: Int, pegs: List<Peg> }
+
+pub fn Joint.is_low(self, piece: Int) -> Bool { @first <= piece < @middle }
+
+pub fn Joint.is_high(self, piece: Int) -> Bool { @middle <= piece < @end }
+
+// `owners` has the index of the piece that each cube is printed with. The joints are in the order
+// for gluing.
+pub data Plan { owners: Grid<i32>, pieces: List<Piece>, joints: List<Joint> }
 
 pub fn Plan.owner(self, point: Point) -> Int {
   claim never panics

@@ -1,7 +1,7 @@
 // The rules that a plan has to keep, as they'd be said of any point in space. They never run.
 // check.stet has the code that tests a plan, which is proved to pass only plans that keep them.
 import ./model { Model }
-import ./plan { Plan, no_piece }
+import ./plan { Joint, Peg, Plan, no_piece }
 import ./space { Point }
 
 // A point has one owner, so no cube can be in two pieces.
@@ -64,6 +64,24 @@ pub spec fn is_connected(plan: Plan, piece: Int) -> Bool {
       if plan.owner(point) == piece {
         any moves: Int { can_walk(plan, point, root, moves) }
       }
+    }
+  }
+}
+
+// Whether no side of the box between two cubes is longer than `distance`. In a straight line, any
+// other cube is at least that far away.
+spec fn is_near(a: Point, b: Point, distance: Int) -> Bool {
+  (a.x - b.x).abs() <= distance and (a.y - b.y).abs() <= distance and (a.z - b.z).abs() <= distance
+}
+
+// The hole holds nothing but its peg. On the hole's side of the joint, everything else that's near
+// the hole is the piece that it's in: not air, another piece or another hole.
+pub spec fn has_wall(plan: Plan, joint: Joint, peg: Peg, wall: Int) -> Bool {
+  peg.from != peg.into and 0 <= peg.into and every hole: Point, near: Point {
+    if peg.block.has(hole)
+        and is_near(hole, near, wall)
+        and (near.along(joint.axis) >= joint.plane) == peg.direction.is_positive {
+      plan.owner(near) == if peg.block.has(near) { peg.from } else { peg.into }
     }
   }
 }

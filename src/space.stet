@@ -103,6 +103,22 @@ pub fn Block.last_layer(self, direction: Direction) -> Int {
   if direction.is_positive { @high.along(direction.axis) - 1 } else { @low.along(direction.axis) }
 }
 
+// Moves one side of the block outward.
+pub fn Block.extended(self, side: Direction, distance: Int) -> Block {
+  if side.is_positive {
+    Block { low: @low, high: @high.moved(side, distance) }
+  } else {
+    Block { low: @low.moved(side, distance), high: @high }
+  }
+}
+
+pub fn Block.grown(self, margin: Int) -> Block {
+  Block {
+    low: Point { x: @low.x - margin, y: @low.y - margin, z: @low.z - margin },
+    high: Point { x: @high.x + margin, y: @high.y + margin, z: @high.z + margin },
+  }
+}
+
 pub fn Block.each(self, visit: fn(Point)) {
   for z in @low.z..@high.z {
     for y in @low.y..@high.y {
