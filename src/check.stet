@@ -1,10 +1,10 @@
 // Tests a finished plan against the rules, trusting nothing about the search that made it.
 import ./grid { Grid }
 import ./model { Model }
-import ./plan { Joint, Peg, Plan, no_piece, socket }
+import ./plan { Joint, Peg, Plan, joined_bounds, no_piece, socket }
 import ./rules
-import ./setup { Limits }
-import ./space { Direction, Point }
+import ./setup { Limits, Setup }
+import ./space { Block, Direction, Point }
 
 fn covers_model(plan: Plan, model: Model) -> Bool {
   claim if result { rules.covers_model(plan, model) }
@@ -18,14 +18,16 @@ fn covers_model(plan: Plan, model: Model) -> Bool {
     })
 }
 
-fn stays_in_bounds(plan: Plan) -> Bool {
-  claim if result {
-    every index, piece in plan.pieces {
-      every point: Point {
-        if plan.owner(point) == index { piece.bounds.has(point) }
-      }
+spec fn has_true_bounds(plan: Plan) -> Bool {
+  every index, piece in plan.pieces {
+    every point: Point {
+      if plan.owner(point) == index { piece.bounds.has(point) }
     }
   }
+}
+
+fn stays_in_bounds(plan: Plan) -> Bool {
+  claim if result { has_true_bounds(plan) }
 
   plan.owners.outside == no_piece and plan.owners.bounds.all(point => {
     if plan.pieces.get(plan.owner(point)) is some(piece) { piece.bounds.has(point) } else { true }
@@ -33,7 +35,7 @@ fn stays_in_bounds(plan: Plan) -> Bool {
 }
 
 fn fits_printer(plan: Plan, printer: Point) -> Bool {
-  claim if result { rules.fits_printer(plan, printer) }
+  claim if result { rules.fits_printer(plan, printer) and has_true_bounds(plan) }
 
   stays_in_bounds(plan)
     and plan.pieces.all(piece => piece.pose.orientation.fits(piece.bounds.size(), printer))
@@ -165,26 +167,119 @@ fn has_wall(plan: Plan, joint: Joint, peg: Peg, wall: Int) -> Bool {
     })
 }
 
-pub type Rule = covers_model | connected | fits_printer | spares_marks | walls
-
-pub fn broken_rule(plan: Plan, model: Model, limits: Limits) -> Rule? {
-  claim if result is none {
-    rules.covers_model(plan, model)
-      and (every index in 0..plan.pieces.size { rules.is_connected(plan, index) })
-      and rules.fits_printer(plan, limits.printer)
-      and rules.spares_marks(plan, model)
-      and (every joint in plan.joints {
-        every peg in joint.pegs { rules.has_wall(plan, joint, peg, limits.wall) }
-      })
+spec fn holds_parts(bounds: Block, plan: Plan, joint: Joint) -> Bool {
+  every point: Point {
+    if joint.is_low(plan.owner(point)) or joint.is_high(plan.owner(point)) { bounds.has(point) }
   }
+}
+
+fn is_flat(plan: Plan, joint: Joint, bounds: Block) -> Bool {
+  claim if result and holds_parts(bounds, plan, joint) { rules.is_flat(plan, joint) }
+
+  bounds.all(
+    low => not joint.is_low(plan.owner(low)) or Direction.all.all(direction => {
+      high = low.moved(direction)
+      not joint.is_high(plan.owner(high))
+        or low.along(joint.axis) < joint.plane <= high.along(joint.axis)
+        or joint.pegs.any(peg => peg.block.has(low) or peg.block.has(high))
+    })
+  )
+}
+
+// For each column of cubes along the joint's axis, finds where the low part ends.
+fn low_part_ends(plan: Plan, joint: Joint, bounds: Block) -> Grid<Int> {
+  var ends = grid.blank(bounds.layer(joint.axis, 0), Int.min_value())
+  bounds.each(point => {
+    if joint.is_low(plan.owner(point)) {
+      ends.set(point.placed(joint.axis, 0), point.along(joint.axis))
+    }
+  })
+
+  ends
+}
+
+fn slides_shut(plan: Plan, joint: Joint, bounds: Block) -> Bool {
+  claim if result and holds_parts(bounds, plan, joint) { rules.slides_shut(plan, joint) }
+
+  ends = low_part_ends(plan, joint, bounds)
+  bounds.all(point => {
+    owner = plan.owner(point)
+    is_past_end = point.along(joint.axis) > ends.at(point.placed(joint.axis, 0))
+    if is_past_end { not joint.is_low(owner) } else { not joint.is_high(owner) }
+  })
+}
+
+fn is_built(done: [Joint], first: Int, end: Int) -> Bool {
+  claim if result { rules.is_built(done, first, end) }
+
+  end == first + 1 or done.any(joint => joint.first == first and joint.end == end)
+}
+
+fn is_in_order(plan: Plan) -> Bool {
+  claim if result { rules.is_in_order(plan) }
+
+  for step, joint in plan.joints {
+    done = plan.joints[..step]
+    if not is_built(done, joint.first, joint.middle) { return false }
+    if not is_built(done, joint.middle, joint.end) { return false }
+  }
+
+  plan.joints.size == plan.pieces.size - 1 and is_built(plan.joints, 0, plan.pieces.size)
+}
+
+pub table Rule | description: Str {
+  covers_model | "every cube is in exactly one piece"
+  connected    | "each piece is connected"
+  fits_printer | "each piece fits the printer"
+  spares_marks | "no cut crosses a marked surface"
+  walls        | "each hole has its wall"
+  in_order     | "the gluing order ends with one sculpture"
+  flat         | "each joint is flat"
+  slides_shut  | "each joint slides shut"
+}
+
+fn broken_joint_rule(plan: Plan, joint: Joint, wall: Int) -> Rule? {
+  claim if result is none and has_true_bounds(plan) { rules.joint_holds(plan, joint, wall) }
+
+  if not (0 <= joint.first < joint.middle < joint.end <= plan.pieces.size) { return :in_order }
+  bounds = joined_bounds(plan.pieces, joint.first, joint.end)
+  prove every index in joint.first..joint.end { bounds.holds(plan.pieces[index].bounds) }
+  prove every point: Point {
+    if joint.first <= plan.owner(point) < joint.end {
+      bounds.holds(plan.pieces[plan.owner(point)].bounds)
+    }
+  }
+
+  prove if has_true_bounds(plan) { holds_parts(bounds, plan, joint) }
+  if not joint.pegs.all(peg => has_wall(plan, joint, peg, wall)) { return :walls }
+  if not is_flat(plan, joint, bounds) { return :flat }
+  if not slides_shut(plan, joint, bounds) { return :slides_shut }
+  none
+}
+
+fn broken_rule(plan: Plan, model: Model, limits: Limits) -> Rule? {
+  claim if result is none { rules.all_hold(plan, model, limits) }
 
   if not covers_model(plan, model) { return :covers_model }
   if not is_connected(plan) { return :connected }
   if not fits_printer(plan, limits.printer) { return :fits_printer }
   if not spares_marks(plan, model) { return :spares_marks }
+  if not is_in_order(plan) { return :in_order }
   for joint in plan.joints {
-    if not joint.pegs.all(peg => has_wall(plan, joint, peg, limits.wall)) { return :walls }
+    if broken_joint_rule(plan, joint, limits.wall) is some(rule) { return rule }
   }
 
   none
+}
+
+// Only this module can make one, and the output is made from nothing else.
+pub type Approved { pub readonly plan: Plan, pub readonly model: Model, pub readonly setup: Setup }
+  claim rules.all_hold(@plan, @model, @setup.limits())
+
+// Fails with the first rule that the plan breaks.
+pub fn approve(take plan: Plan, take model: Model, setup: Setup) -> Approved {
+  claim if succeeds { result.model == old model and result.setup == setup }
+
+  if broken_rule(plan, model, setup.limits()) is some(rule) { fail rule }
+  Approved { plan, model, setup }
 }

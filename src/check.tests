@@ -7,7 +7,7 @@ import ./space { Block }
 const limits = Limits { printer: Point { x: 3, y: 3, z: 3 }, peg_width: 1, peg_length: 1, wall: 1 }
 
 // Reads one layer in which each cube is drawn as the index of its piece.
-fn drawn_plan(rows: [Str]) -> Plan {
+fn drawn_plan(rows: [Str], take joints: List<Joint> = []) -> Plan {
   size = Point { x: rows[0].size, y: rows.size, z: 1 }
   layer = Block { low: space.origin, high: size }
   var owners = grid.blank(layer, no_piece)
@@ -24,11 +24,15 @@ fn drawn_plan(rows: [Str]) -> Plan {
     Piece { bounds: bounds.get(index) else panic("a number is skipped"), pose }
   })
 
-  Plan { owners, pieces, joints: [] }
+  Plan { owners, pieces, joints }
 }
 
-fn judge(sculpture: Str, rows: [Str]) -> Rule? {
-  broken_rule(drawn_plan(rows), model.parse(sculpture), limits)
+fn plain_joint(axis: space.Axis, plane: Int, first: Int, middle: Int, end: Int) -> Joint {
+  Joint { axis, plane, first, middle, end, pegs: [] }
+}
+
+fn judge(sculpture: Str, rows: [Str], joints: [Joint] = [plain_joint(:x, 2, 0, 1, 2)]) -> Rule? {
+  broken_rule(drawn_plan(rows, copy joints), model.parse(sculpture), limits)
 }
 
 test "a good plan passes" { expect judge("*####\n##..#", ["00111", "00..1"]) is none }
@@ -104,4 +108,39 @@ test "a hole can't break through, or come too near a side, the far end or anothe
   expect judge_walls(pegged_plan([each((1, 2), (3, 2), (2, 1), (2, 3))], 1), 2) == :walls
   expect judge_walls(pegged_plan([(2, 2)], 2), 2) == :walls
   expect judge_walls(pegged_plan([(1, 1), (2, 2)], 1), 1) == :walls
+}
+
+test "a hole that isn't listed is found" {
+  var plan = pegged_plan([(0, 2)], 1)
+  plan.joints[0].pegs.clear()
+  expect judge_walls(plan, 1) == :flat
+}
+
+test "a joint has to lie on its plane" {
+  expect judge("####\n####", ["0011", "0111"]) == :flat
+  expect judge("####", ["0111"]) == :flat
+}
+
+test "a part can't be glued into a gap that's too tight to slide it in" {
+  wide = Limits { ..limits, printer: Point { x: 9, y: 9, z: 9 } }
+  joints: List<Joint> = [plain_joint(:x, 1, 0, 1, 2)]
+  expect broken_rule(
+    drawn_plan(["01..", "0...", "0000"], joints),
+    model.parse("##..\n#...\n####"),
+    wide,
+  ) is none
+  expect broken_rule(
+    drawn_plan(["01.0", "0..0", "0000"], joints),
+    model.parse("##.#\n#..#\n####"),
+    wide,
+  ) == :slides_shut
+}
+
+test "each joint takes parts that are ready, and none is missing or spare" {
+  (pair, whole) = (plain_joint(:x, 1, 0, 1, 2), plain_joint(:x, 2, 0, 2, 3))
+  expect judge("###", ["012"], [pair, whole]) is none
+  expect judge("###", ["012"], [whole, pair]) == :in_order
+  expect judge("###", ["012"], [pair]) == :in_order
+  expect judge("###", ["012"], [pair, pair, whole]) == :in_order
+  expect judge("###", ["012"], [pair, plain_joint(:x, 2, 1, 2, 3)]) == :in_order
 }

@@ -8,6 +8,15 @@ pub const no_piece: i32 = -1
 // `bounds` includes the piece's pegs.
 pub data Piece { bounds: Block, pose: Pose }
 
+// The block that holds the pieces `first..end`.
+pub fn joined_bounds(pieces: [Piece], first: Int, end: Int) -> Block {
+  claim every index in first..end { result.holds(pieces[index].bounds) }
+
+  var bounds = pieces[first].bounds
+  for index in first..end { bounds = bounds.joined(pieces[index].bounds) }
+  bounds
+}
+
 // A peg is printed with the piece `from`, and fills a hole in the piece `into`. `block` is both the
 // peg and its hole, and `direction` is the way that the peg points.
 pub data Peg { block: Block, direction: Direction, from: Int, into: Int }

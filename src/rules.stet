@@ -2,6 +2,7 @@
 // check.stet has the code that tests a plan, which is proved to pass only plans that keep them.
 import ./model { Model }
 import ./plan { Joint, Peg, Plan, no_piece }
+import ./setup { Limits }
 import ./space { Point }
 
 // A point has one owner, so no cube can be in two pieces.
@@ -84,4 +85,56 @@ pub spec fn has_wall(plan: Plan, joint: Joint, peg: Peg, wall: Int) -> Bool {
       plan.owner(near) == if peg.block.has(near) { peg.from } else { peg.into }
     }
   }
+}
+
+// The two parts only meet on the joint's plane, and at its pegs. So every hole is a peg's.
+pub spec fn is_flat(plan: Plan, joint: Joint) -> Bool {
+  every low: Point, high: Point {
+    if joint.is_low(plan.owner(low)) and joint.is_high(plan.owner(high)) and touches(low, high) {
+      (low.along(joint.axis) < joint.plane and joint.plane <= high.along(joint.axis))
+        or any peg in joint.pegs { peg.block.has(low) or peg.block.has(high) }
+    }
+  }
+}
+
+// Nothing is in the way when the two parts come together from far apart, along the joint's axis.
+pub spec fn slides_shut(plan: Plan, joint: Joint) -> Bool {
+  every low: Point, high: Point {
+    if joint.is_low(plan.owner(low))
+        and joint.is_high(plan.owner(high))
+        and low.placed(joint.axis, 0) == high.placed(joint.axis, 0) {
+      low.along(joint.axis) < high.along(joint.axis)
+    }
+  }
+}
+
+// Whether the pieces `first..end` are a single piece, or were glued into one part by these joints.
+pub spec fn is_built(done: [Joint], first: Int, end: Int) -> Bool {
+  end == first + 1 or any joint in done { joint.first == first and joint.end == end }
+}
+
+// Each joint takes two parts that are ready, and they end as one. With one joint fewer than there
+// are pieces, none can be spare.
+pub spec fn is_in_order(plan: Plan) -> Bool {
+  plan.joints.size == plan.pieces.size - 1
+    and is_built(plan.joints, 0, plan.pieces.size)
+    and every step, joint in plan.joints {
+      is_built(plan.joints[..step], joint.first, joint.middle)
+        and is_built(plan.joints[..step], joint.middle, joint.end)
+    }
+}
+
+pub spec fn joint_holds(plan: Plan, joint: Joint, wall: Int) -> Bool {
+  is_flat(plan, joint)
+    and slides_shut(plan, joint)
+    and every peg in joint.pegs { has_wall(plan, joint, peg, wall) }
+}
+
+pub spec fn all_hold(plan: Plan, model: Model, limits: Limits) -> Bool {
+  covers_model(plan, model)
+    and (every index in 0..plan.pieces.size { is_connected(plan, index) })
+    and fits_printer(plan, limits.printer)
+    and spares_marks(plan, model)
+    and is_in_order(plan)
+    and every joint in plan.joints { joint_holds(plan, joint, limits.wall) }
 }

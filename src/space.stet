@@ -2,11 +2,11 @@
 
 pub type Axis = x | y | z
 
-// The two axes that lie in a plane square to this one, in right-handed order.
+// The two axes that lie in a plane square to this one. A grid is quicker to read along the first.
 pub fn Axis.others(self) -> (Axis, Axis) {
   match self {
     :x => (:y, :z)
-    :y => (:z, :x)
+    :y => (:x, :z)
     :z => (:x, :y)
   }
 }
@@ -18,6 +18,12 @@ pub table Direction | axis: Axis | is_positive: Bool {
   left              | :x         | false
   back              | :y         | true
   front             | :y         | false
+}
+
+pub table Axis.forward(self) -> Direction {
+  :x => :right
+  :y => :back
+  :z => :top
 }
 
 pub table Direction.opposite(self) -> Direction {
@@ -76,6 +82,10 @@ pub fn Block.of_cube(point: Point) -> Block {
   Block { low: point, high: Point { x: point.x + 1, y: point.y + 1, z: point.z + 1 } }
 }
 
+pub fn Block.holds(self, inner: Block) -> Bool {
+  lowest(@low, inner.low) == @low and highest(@high, inner.high) == @high
+}
+
 // The smallest block that holds both.
 pub fn Block.joined(self, other: Block) -> Block {
   claim every point: Point {
@@ -83,6 +93,12 @@ pub fn Block.joined(self, other: Block) -> Block {
   }
 
   Block { low: lowest(@low, other.low), high: highest(@high, other.high) }
+}
+
+// The cubes that are in both blocks, if there are any.
+pub fn Block.overlap(self, other: Block) -> Block? {
+  (low, high) = (highest(@low, other.low), lowest(@high, other.high))
+  if low.x < high.x and low.y < high.y and low.z < high.z { Block { low, high } } else { none }
 }
 
 pub fn Block.has(self, point: Point) -> Bool {
@@ -110,6 +126,11 @@ pub fn Block.extended(self, side: Direction, distance: Int) -> Block {
   } else {
     Block { low: @low.moved(side, distance), high: @high }
   }
+}
+
+// The layer of cubes at that position, as wide as the block is.
+pub fn Block.layer(self, axis: Axis, position: Int) -> Block {
+  Block { low: @low.placed(axis, position), high: @high.placed(axis, position + 1) }
 }
 
 pub fn Block.grown(self, margin: Int) -> Block {

@@ -1,0 +1,182 @@
+// A shape as a stack of layers along one axis. Each layer is a few flat regions, and regions in
+// neighboring layers have contacts. This graph is far smaller than the shape, and is all that's
+// needed to tell what any cut along the axis would do.
+import graph { UnionFind }
+import ./grid { Grid }
+import ./model { Cell }
+import ./peg_site
+import ./setup { Limits }
+import ./space { Axis, Block, Direction, Point }
+
+// The bounds and the number of some cubes.
+pub data Mass { bounds: Block, volume: Int }
+
+pub fn Mass.joined(self, other: Mass) -> Mass {
+  Mass { bounds: @bounds.joined(other.bounds), volume: @volume + other.volume }
+}
+
+// Where cubes rest on others across a plane. `cubes` are those on the low side. A peg that points
+// forward stands on the low side, and one that points backward on the high side.
+pub data Face { cubes: Mass, touches_mark: Bool, takes_forward_peg: Bool, takes_backward_peg: Bool }
+
+pub fn Face.joined(self, other: Face) -> Face {
+  Face {
+    cubes: @cubes.joined(other.cubes),
+    touches_mark: @touches_mark or other.touches_mark,
+    takes_forward_peg: @takes_forward_peg or other.takes_forward_peg,
+    takes_backward_peg: @takes_backward_peg or other.takes_backward_peg,
+  }
+}
+
+// `low` and `high` are indexes of regions.
+pub data Contact { low: Int, high: Int, face: Face }
+
+// An unbroken line of cubes, from `start` up to `end` in its row.
+pub data Run { first: Point, row: Int, start: Int, end: Int, has_mark: Bool, region: Int }
+
+// `contacts[i]` are those on the plane `first_plane + i`.
+pub data Slices {
+  axis: Axis,
+  first_plane: Int,
+  runs: List<Run>,
+  regions: List<Mass>,
+  contacts: List<List<Contact>>,
+}
+
+// The cubes of a run from `start` up to `end`.
+pub fn Run.stretch(self, along: Axis, start: Int, end: Int) -> Block {
+  Block.of_cube(@first.placed(along, start)).extended(along.forward(), end - start - 1)
+}
+
+fn find_runs(shape: Grid<Cell>, axis: Axis, layer: Int) -> List<Run> {
+  (along, across) = axis.others()
+  (low, high) = (shape.bounds.low, shape.bounds.high)
+  var runs = List<Run>()
+  for row in low.along(across)..high.along(across) {
+    row_start = low.placed(axis, layer).placed(across, row)
+    var position = low.along(along)
+    while position < high.along(along) {
+      start = position
+      var has_mark = false
+      loop {
+        cell = shape.at(row_start.placed(along, position))
+        if cell == :empty { break }
+        has_mark = has_mark or cell == :marked
+        position += 1
+      }
+
+      if position > start {
+        first = row_start.placed(along, start)
+        runs.push(Run { first, row, start, end: position, has_mark, region: 0 })
+      }
+
+      position += 1
+    }
+  }
+
+  runs
+}
+
+// Calls `meet` with the indexes of each two runs that overlap, where the second is `row_step` rows
+// on from the first.
+fn each_overlap(firsts: [Run], seconds: [Run], row_step: Int, meet: fn(Int, Int)) {
+  var i = 0, j = 0
+  while i < firsts.size and j < seconds.size {
+    (a, b) = (firsts[i], seconds[j])
+    if a.row + row_step == b.row and a.start < b.end and b.start < a.end { meet(i, j) }
+    if (a.row + row_step, a.end) < (b.row, b.end) { i += 1 } else { j += 1 }
+  }
+}
+
+// Adds a layer's regions, and gives each run the index of its own.
+fn add_regions(edit regions: List<Mass>, edit runs: [Run], along: Axis) {
+  var sets = UnionFind.new()
+  each_overlap(runs, runs, 1, (i, j) => { _ = sets.union(i, j) })
+
+  // A set's root is its first run.
+  for index, root in sets.labels(runs.size) {
+    run = runs[index]
+    mass = Mass { bounds: run.stretch(along, run.start, run.end), volume: run.end - run.start }
+    if root == index {
+      runs[index].region = regions.size
+      regions.push(mass)
+    } else {
+      region = runs[root].region
+      runs[index].region = region
+      regions[region] = regions[region].joined(mass)
+    }
+  }
+}
+
+// Whether a peg's square can have its corner on this line of the low side's cubes.
+fn takes_peg(shape: Grid<Cell>, line: Block, direction: Direction, limits: Limits) -> Bool {
+  (along, _) = direction.axis.others()
+  first = if direction.is_positive { line.low } else { line.low.moved(direction.opposite()) }
+  for offset in 0..=line.size().along(along) - peg_site.side(limits) {
+    hole = peg_site.hole_at(
+      first.moved(along.forward(), offset),
+      direction,
+      limits,
+      point => shape.at(point) == :plain,
+      point => shape.at(point) == :plain,
+    )
+    if hole is not none { return true }
+  }
+
+  false
+}
+
+fn find_contacts(
+  shape: Grid<Cell>,
+  axis: Axis,
+  lows: [Run],
+  highs: [Run],
+  limits: Limits,
+) -> List<Contact> {
+  (along, _) = axis.others()
+  forward = axis.forward()
+  var faces = Map<(Int, Int), Face>()
+  each_overlap(lows, highs, 0, (i, j) => {
+    (low, high) = (lows[i], highs[j])
+    line = low.stretch(along, max(low.start, high.start), min(low.end, high.end))
+    cubes = Mass { bounds: line, volume: line.volume() }
+    edit face = faces.get_or_insert((low.region, high.region), Face {
+      cubes: Mass { ..cubes, volume: 0 },
+      touches_mark: false,
+      takes_forward_peg: false,
+      takes_backward_peg: false,
+    })
+
+    face.cubes = face.cubes.joined(cubes)
+    if (low.has_mark or high.has_mark) and not face.touches_mark {
+      face.touches_mark = not line.extended(forward, 1).all(point => shape.at(point) == :plain)
+    }
+
+    // No cut will be made through a mark, so its pegs don't matter.
+    if face.touches_mark { return }
+    face.takes_forward_peg = face.takes_forward_peg or takes_peg(shape, line, forward, limits)
+    face.takes_backward_peg =
+      face.takes_backward_peg or takes_peg(shape, line, forward.opposite(), limits)
+  })
+
+  faces.map((regions, face) => Contact { low: regions.0, high: regions.1, face })
+}
+
+pub fn slice(shape: Grid<Cell>, axis: Axis, limits: Limits) -> Slices {
+  (along, _) = axis.others()
+  first_layer = shape.bounds.low.along(axis)
+  var slices = Slices { axis, first_plane: first_layer + 1, runs: [], regions: [], contacts: [] }
+  var below = List<Run>()
+  for layer in first_layer..shape.bounds.high.along(axis) {
+    var runs = find_runs(shape, axis, layer)
+    add_regions(edit slices.regions, edit runs, along)
+    if layer > first_layer {
+      slices.contacts.push(find_contacts(shape, axis, below, runs, limits))
+    }
+
+    slices.runs.extend(runs)
+    below = runs
+  }
+
+  slices
+}
