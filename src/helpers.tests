@@ -1,7 +1,8 @@
 // Models and limits for the tests of several modules.
+import random
 import ./model { Model }
 import ./setup { Limits }
-import ./space { Point }
+import ./space { Block, Point }
 
 // Writes a model's text, with the symbol that `symbol_at` gives for each cube.
 pub fn model_text(x: Int, y: Int, z: Int, symbol_at: fn(Point) -> Str) -> Text {
@@ -23,4 +24,48 @@ pub fn solid(x: Int, y: Int, z: Int) -> Model { model.parse(model_text(x, y, z, 
 // A peg and its wall take up 3 by 3 cubes, and go 3 deep.
 pub fn small_pegs(x: Int, y: Int, z: Int) -> Limits {
   Limits { printer: Point { x, y, z }, peg_width: 1, peg_length: 2, wall: 1 }
+}
+
+// The biggest connected body in a block of random cubes. `filled` and `marked` are percentages.
+pub fn random_model(seed: Int, size: Point, filled: Int, marked: Int) -> Model {
+  var rng = random.new(u64(seed)), cubes = Set<Point>()
+  block = Block { low: space.origin, high: size }
+  block.each(point => {
+    if point == space.origin or rng.below(100) < filled { cubes.add(point) }
+  })
+
+  var body = Set<Point>()
+  for start in cubes {
+    if body.size * 2 > cubes.size { break }
+    if body.has(start) { continue }
+    reached = body_of(start, point => cubes.has(point))
+    if reached.size > body.size { body = reached }
+  }
+
+  model.parse(model_text(size.x, size.y, size.z, point => {
+    if not body.has(point) { "." } else if rng.below(100) < marked { "*" } else { "#" }
+  }))
+}
+
+// The cubes that can be reached from `start`, found without the program's own helpers.
+pub fn body_of(start: Point, is_cube: fn(Point) -> Bool) -> Set<Point> {
+  var body = Set.of([start]), waiting: List<Point> = [start]
+  while waiting.pop() is some(point) {
+    for next in neighbors(point) {
+      if is_cube(next) and not body.has(next) {
+        body.add(next)
+        waiting.push(next)
+      }
+    }
+  }
+
+  body
+}
+
+pub fn neighbors(point: Point) -> List<Point> {
+  [(1, 0, 0), (-1, 0, 0), (0, 1, 0), (0, -1, 0), (0, 0, 1), (0, 0, -1)].map(((x, y, z)) => Point {
+    x: point.x + x,
+    y: point.y + y,
+    z: point.z + z,
+  })
 }

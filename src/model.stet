@@ -30,6 +30,19 @@ pub fn ModelError.message(self) -> Text {
 
 pub fn Model.has(self, point: Point) -> Bool { @cells.at(point) != :empty }
 
+// The cubes without the empty rows and layers around them.
+pub fn Model.shape(self) -> Grid<Cell> {
+  first = @cells.bounds.first_where(point => @has(point)) else panic("a model has a cube")
+  var bounds = Block.of_cube(first)
+  @cells.bounds.each(point => {
+    if @has(point) { bounds = bounds.joined(Block.of_cube(point)) }
+  })
+
+  var shape = grid.blank(bounds, Cell.empty)
+  bounds.each(point => shape.set(point, @cells.at(point)))
+  shape
+}
+
 type Row { line: Int, symbols: Str }
 
 // Groups the rows into layers, which blank lines separate.

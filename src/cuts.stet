@@ -1,0 +1,194 @@
+// The flat cuts that would divide a connected shape into two connected halves.
+//
+// A cut doesn't have to go through everything on its plane. It can take off one arm and leave the
+// marked face beside it alone. So a cut is some of the contacts on a plane.
+import graph { UnionFind }
+import ./grid { Grid }
+import ./model { Cell }
+import ./slices { Contact, Face, Mass, Slices }
+import ./space { Axis }
+
+// `contacts` are indexes into the plane's contacts.
+pub data Cut { axis: Axis, plane: Int, contacts: List<Int>, face: Face, low: Mass, high: Mass }
+
+// Cubes that stay joined when a whole plane is cut. `id` is the index of one of its regions.
+data Lump { id: Int, mass: Mass }
+
+// Regions, as they're joined into lumps.
+type Lumps { sets: UnionFind, masses: List<Mass> }
+
+fn Lumps.of(edit self, region: Int) -> Lump {
+  id = @sets.find(region)
+  Lump { id, mass: @masses[id] }
+}
+
+fn Lumps.join(edit self, contacts: [Contact]) {
+  for contact in contacts {
+    (a, b) = (@of(contact.low), @of(contact.high))
+    if @sets.union(a.id, b.id) { @masses[@sets.find(a.id)] = a.mass.joined(b.mass) }
+  }
+}
+
+// For each contact of each plane, the lump on its low side.
+fn low_lumps(stack: Slices) -> List<List<Lump>> {
+  var lumps = Lumps { sets: UnionFind.new(), masses: stack.regions }
+  stack.contacts.map(contacts => {
+    found = contacts.map(contact => lumps.of(contact.low))
+    lumps.join(contacts)
+    found
+  })
+}
+
+fn high_lumps(stack: Slices) -> List<List<Lump>> {
+  var lumps = Lumps { sets: UnionFind.new(), masses: stack.regions }, found = List<List<Lump>>()
+  for contacts in reverse stack.contacts {
+    found.push(contacts.map(contact => lumps.of(contact.high)))
+    lumps.join(contacts)
+  }
+
+  found.reverse()
+  found
+}
+
+// The lumps on both sides of one plane. `ends` has the low lump and the high lump of each contact,
+// and `edges` has the contacts of each lump.
+data PlaneGraph { masses: List<Mass>, ends: List<(Int, Int)>, edges: List<List<Int>> }
+
+fn plane_graph(lows: [Lump], highs: [Lump]) -> PlaneGraph {
+  var plane = PlaneGraph { masses: [], ends: [], edges: [] }, indexes = Map<Int, Int>()
+  for lump in lows + highs {
+    if indexes.has(lump.id) { continue }
+    indexes[lump.id] = plane.masses.size
+    plane.masses.push(lump.mass)
+    plane.edges.push([])
+  }
+
+  for contact in 0..lows.size {
+    low = indexes.get(lows[contact].id) else panic("every lump has an index")
+    high = indexes.get(highs[contact].id) else panic("every lump has an index")
+    plane.ends.push((low, high))
+    plane.edges[low].push(contact)
+    plane.edges[high].push(contact)
+  }
+
+  plane
+}
+
+fn PlaneGraph.other_end(self, contact: Int, lump: Int) -> Int {
+  (low, high) = @ends[contact]
+  if low == lump { high } else { low }
+}
+
+// What would fall off in one piece if a lump were taken away, and the contacts that hold it on.
+data Branch { mass: Mass, contacts: List<Int> }
+
+fn PlaneGraph.branches(self, hub: Int) -> List<Branch> {
+  var sets = UnionFind.new()
+  for (low, high) in @ends {
+    if low != hub and high != hub { _ = sets.union(low, high) }
+  }
+
+  var found = Map<Int, Branch>()
+  for lump, mass in @masses {
+    if lump == hub { continue }
+    edit branch = found.get_or_insert(sets.find(lump), Branch {
+      mass: Mass { ..mass, volume: 0 },
+      contacts: [],
+    })
+
+    branch.mass = branch.mass.joined(mass)
+    branch.contacts.extend(@edges[lump].filter(contact => @other_end(contact, lump) == hub))
+  }
+
+  found.values()
+}
+
+// For each branch, the mass of the hub and all of the other branches.
+fn remainders(hub: Mass, branches: [Branch]) -> List<Mass> {
+  var found = List<Mass>(), before = hub, after = Mass { ..hub, volume: 0 }
+  for branch in branches {
+    found.push(before)
+    before = before.joined(branch.mass)
+  }
+
+  for index, branch in reverse branches {
+    found[index] = found[index].joined(after)
+    after = after.joined(branch.mass)
+  }
+
+  found
+}
+
+// Each cut takes one branch off a lump, so both halves are connected, and each is on its own side
+// of the face between them.
+fn cuts_on_plane(axis: Axis, plane: Int, contacts: [Contact], lumps: PlaneGraph) -> List<Cut> {
+  var cuts = List<Cut>()
+  for hub, edges in lumps.edges {
+    // A lump with only one neighbor is found as a branch of that neighbor.
+    neighbor = lumps.other_end(edges[0], hub)
+    is_tip = edges.all(contact => lumps.other_end(contact, hub) == neighbor)
+    if is_tip and not (hub == 0 and lumps.masses.size == 2) { continue }
+
+    is_hub_low = lumps.ends[edges[0]].0 == hub
+    branches = lumps.branches(hub)
+    for index, rest in remainders(lumps.masses[hub], branches) {
+      branch = branches[index]
+      var face = contacts[branch.contacts[0]].face
+      for contact in branch.contacts[1..] { face = face.joined(contacts[contact].face) }
+      if face.touches_mark { continue }
+      (low, high) = if is_hub_low { (rest, branch.mass) } else { (branch.mass, rest) }
+      cuts.push(Cut { axis, plane, contacts: branch.contacts, face, low, high })
+    }
+  }
+
+  cuts
+}
+
+// Returns the cuts along the slices' axis that touch no marked cube.
+pub fn find(stack: Slices) -> List<Cut> {
+  (lows, highs) = (low_lumps(stack), high_lumps(stack))
+  var cuts = List<Cut>()
+  for index, contacts in stack.contacts {
+    lumps = plane_graph(lows[index], highs[index])
+    cuts.append(cuts_on_plane(stack.axis, stack.first_plane + index, contacts, lumps))
+  }
+
+  cuts
+}
+
+// Returns the low half and the high half, unless one would be in the way as the other slid on.
+pub fn Cut.make(self, shape: Grid<Cell>, stack: Slices) -> (Grid<Cell>, Grid<Cell>)? {
+  cut_plane = @plane - stack.first_plane
+  parted = Set.of(@contacts)
+  var sets = UnionFind.new()
+  for plane, contacts in stack.contacts {
+    for index, contact in contacts {
+      if plane != cut_plane or not parted.has(index) { _ = sets.union(contact.low, contact.high) }
+    }
+  }
+
+  low_root = sets.find(stack.contacts[cut_plane][@contacts[0]].low)
+  (along, _) = @axis.others()
+  var low = grid.blank(@low.bounds, Cell.empty), high = grid.blank(@high.bounds, Cell.empty)
+  for run in stack.runs {
+    edit half = if sets.find(run.region) == low_root { low } else { high }
+    run.stretch(along, run.start, run.end).each(point => half.set(point, shape.at(point)))
+  }
+
+  if can_slide(low, high, @axis) { (low, high) } else { none }
+}
+
+fn can_slide(low: Grid<Cell>, high: Grid<Cell>, axis: Axis) -> Bool {
+  (start, end) = (high.bounds.low.along(axis), low.bounds.high.along(axis))
+  columns = low.bounds.layer(axis, 0).overlap(high.bounds.layer(axis, 0)) else return true
+  columns.all(column => {
+    var has_met_high = false
+    for position in start..end {
+      point = column.placed(axis, position)
+      if has_met_high and low.at(point) != :empty { return false }
+      has_met_high = has_met_high or high.at(point) != :empty
+    }
+
+    true
+  })
+}
