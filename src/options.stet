@@ -1,0 +1,149 @@
+// Ranks the cuts of a part by how promising they look, without trying them out.
+import ./cuts { Cut }
+import ./grid { Grid }
+import ./model { Cell }
+import ./orientation { Orientation }
+import ./setup { Limits }
+import ./slices
+import ./space { Axis, Block, Direction, Point }
+
+// Pegs may stand on the part's cubes in `face`, and point this way.
+data PegRoom { face: Block, direction: Direction }
+
+// Some of the model that's connected, and may still need cutting.
+pub type Part { pub readonly cubes: Grid<Cell>, peg_rooms: List<PegRoom> }
+
+pub fn Part.new(take cubes: Grid<Cell>) -> Part { Part { cubes, peg_rooms: [] } }
+
+fn with_pegs(bounds: Block, peg_rooms: [PegRoom], limits: Limits) -> Block {
+  var reach = bounds
+  for room in peg_rooms {
+    face = room.face.overlap(bounds) else continue
+    reach = reach.joined(face.extended(room.direction, limits.peg_length))
+  }
+
+  reach
+}
+
+// The part's bounds, with room for the pegs that it may get.
+pub fn Part.reach(self, limits: Limits) -> Block { with_pegs(@cubes.bounds, @peg_rooms, limits) }
+
+// Each piece in a row but the last gives up a peg's length.
+fn pieces_in_row(length: Int, room: Int, peg_length: Int) -> Int {
+  if length <= room {
+    1
+  } else if room > 2 * peg_length {
+    (length - peg_length).ceil_div(room - peg_length)
+  } else {
+    length.ceil_div(room)
+  }
+}
+
+// How many pieces a solid block of this size would take.
+fn estimate(size: Point, printer: Point, peg_length: Int) -> Int {
+  var fewest = Int.max_value()
+  for way in Orientation.all {
+    turned = way.turned_size(size)
+    count = pieces_in_row(turned.x, printer.x, peg_length)
+      * pieces_in_row(turned.y, printer.y, peg_length)
+      * pieces_in_row(turned.z, printer.z, peg_length)
+    fewest = min(fewest, count)
+  }
+
+  fewest
+}
+
+// `peg_room` is none if the face has no room for a peg. `pieces` is an estimate for both halves,
+// and the cut makes progress if each half should need fewer pieces than the whole.
+data Rated { cut: Cut, peg_room: PegRoom?, pieces: Int, makes_progress: Bool }
+
+fn rate(part: Part, cut: Cut, peg_direction: Direction?, limits: Limits) -> Rated {
+  var low = with_pegs(cut.low.bounds, part.peg_rooms, limits)
+  var high = with_pegs(cut.high.bounds, part.peg_rooms, limits)
+  var peg_room: PegRoom? = none, peg_length = 0
+  if peg_direction is some(direction) {
+    layer = if direction.is_positive { cut.plane - 1 } else { cut.plane }
+    face = cut.face.cubes.bounds.layer(cut.axis, layer)
+    edit carrier = if direction.is_positive { low } else { high }
+    carrier = carrier.joined(face.extended(direction, limits.peg_length))
+    peg_room = PegRoom { face, direction }
+    peg_length = limits.peg_length
+  }
+
+  counts =
+    [part.reach(limits), low, high].map(block => estimate(block.size(), limits.printer, peg_length))
+  Rated {
+    cut,
+    peg_room,
+    pieces: counts[1] + counts[2],
+    makes_progress: max(counts[1], counts[2]) < counts[0],
+  }
+}
+
+// A cut is rated once for each side that could carry its pegs.
+fn ratings(part: Part, cut: Cut, limits: Limits) -> List<Rated> {
+  var found = List<Rated>()
+  if cut.face.takes_forward_peg { found.push(rate(part, cut, cut.axis.forward(), limits)) }
+  if cut.face.takes_backward_peg {
+    found.push(rate(part, cut, cut.axis.forward().opposite(), limits))
+  }
+
+  if found.is_empty() { found.push(rate(part, cut, none, limits)) }
+  found
+}
+
+fn smaller_volume(cut: Cut) -> Int { min(cut.low.volume, cut.high.volume) }
+
+// Lower is better. Progress comes first, or the search would shave off slivers to put off a cut
+// that it dislikes. The last key prefers a narrow neck between two large halves.
+fn Rated.rank(self) -> (Bool, Bool, Int, F64) {
+  is_bare = @peg_room is none
+  width = F64(@cut.face.cubes.volume) / F64(smaller_volume(@cut)).pow(2.0 / 3.0)
+  (
+    not @makes_progress,
+    @makes_progress and is_bare,
+    @pieces,
+    if is_bare { 2.0 * width } else { width },
+  )
+}
+
+// A cut that has been made.
+pub data Option {
+  axis: Axis,
+  plane: Int,
+  has_peg_room: Bool,
+  makes_progress: Bool,
+  low: Part,
+  high: Part,
+}
+
+fn half(take cubes: Grid<Cell>, peg_rooms: [PegRoom]) -> Part {
+  kept = peg_rooms.filter(room => {
+    face = room.face.overlap(cubes.bounds) else return false
+    not face.all(point => cubes.at(point) == :empty)
+  })
+
+  Part { cubes, peg_rooms: kept }
+}
+
+// Returns the most promising cut that can be made, if there is one.
+pub fn Part.best_option(self, limits: Limits) -> Option? {
+  stacks = Axis.all.map(axis => slices.slice(@cubes, axis, limits))
+  var rated = stacks.flat_map(stack => cuts.find(stack)).flat_map(cut => ratings(self, cut, limits))
+  rated.sort_by(each => each.rank())
+  for each in rated {
+    (low, high) = each.cut.make(@cubes, stacks[Int(each.cut.axis)]) else continue
+    var peg_rooms = copy @peg_rooms
+    if each.peg_room is some(room) { peg_rooms.push(room) }
+    return Option {
+      axis: each.cut.axis,
+      plane: each.cut.plane,
+      has_peg_room: each.peg_room is not none,
+      makes_progress: each.makes_progress,
+      low: half(low, peg_rooms),
+      high: half(high, peg_rooms),
+    }
+  }
+
+  none
+}

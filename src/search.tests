@@ -1,0 +1,51 @@
+import ./helpers { model_text, small_pegs, solid }
+import ./space { Point }
+
+fn leaves(division: Division) -> List<Leaf> {
+  match division {
+    :whole(found) => [found]
+    :split(split) => leaves(split.low) + leaves(split.high)
+  }
+}
+
+fn heights(sculpture: Model, limits: Limits) -> List<Int> {
+  leaves(divide(sculpture, limits)).map(found => found.cubes.bounds.size().z)
+}
+
+// A post that's 3 by 3, and marked from the layer `low` up to `high`.
+fn marked_post(height: Int, low: Int, high: Int) -> Model {
+  model.parse(model_text(3, 3, height, point => if low <= point.z < high { "*" } else { "#" }))
+}
+
+test "a model that fits, turned if need be, isn't cut" {
+  expect heights(solid(3, 3, 10), small_pegs(10, 3, 3)) == [10]
+}
+
+test "a cut leaves room for its pegs" {
+  expect heights(solid(3, 3, 18), small_pegs(3, 3, 10)).sorted() == [8, 10]
+  expect heights(solid(3, 3, 19), small_pegs(3, 3, 10)).size == 3
+}
+
+test "a post that's too thin for pegs uses the printer's whole height" {
+  expect heights(solid(1, 1, 30), small_pegs(3, 3, 10)) == [10, 10, 10]
+}
+
+test "a block takes no more pieces than a regular grid of cuts would" {
+  expect leaves(divide(solid(26, 26, 26), small_pegs(10, 10, 10))).size == 27
+}
+
+test "the cuts go around a marked area that only just fits" {
+  expect heights(marked_post(20, 6, 14), small_pegs(3, 3, 10)) == [5, 10, 5]
+}
+
+test "a marked area that's too large is named" {
+  expect divide(marked_post(20, 6, 15), small_pegs(3, 3, 10)) fails NoPlan.marked_area(Block {
+    low: Point { x: 0, y: 0, z: 5 },
+    high: Point { x: 3, y: 3, z: 16 },
+  })
+}
+
+test "marks that each fit, but leave no plane free between them, are reported" {
+  staggered = model.parse("*###*###*\n#########\n##*###*##\n")
+  expect divide(staggered, small_pegs(3, 3, 3)) fails NoPlan.uncuttable(_)
+}
