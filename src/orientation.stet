@@ -40,6 +40,10 @@ pub fn Orientation.fits(self, size: Point, printer: Point) -> Bool {
   turned.x <= printer.x and turned.y <= printer.y and turned.z <= printer.z
 }
 
+pub fn fitting(up: Direction, size: Point, printer: Point) -> Orientation? {
+  Orientation.all.first_where(way => way.up == up and way.fits(size, printer))
+}
+
 pub fn fits_somehow(size: Point, printer: Point) -> Bool {
   Orientation.all.any(way => way.fits(size, printer))
 }
@@ -79,12 +83,14 @@ fn pose(shape: Grid<Cell>, orientation: Orientation) -> Pose {
   Pose { orientation, support, footprint }
 }
 
+// Returns a pose for each side that can be up when the shape fits.
+pub fn poses(shape: Grid<Cell>, printer: Point) -> List<Pose> {
+  size = shape.bounds.size()
+  Direction.all.filter_map(up => fitting(up, size, printer)).map(way => pose(shape, way))
+}
+
 // Returns the pose that needs the least support, of those that fit. A tie goes to the one that
 // stands the most firmly.
 pub fn best_pose(shape: Grid<Cell>, printer: Point) -> Pose? {
-  size = shape.bounds.size()
-  Direction.all
-    .filter_map(up => Orientation.all.first_where(way => way.up == up and way.fits(size, printer)))
-    .map(way => pose(shape, way))
-    .min_by(each => (each.support, -each.footprint))
+  poses(shape, printer).min_by(each => (each.support, -each.footprint))
 }

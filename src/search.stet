@@ -2,13 +2,13 @@
 import ./grid { Grid }
 import ./model { Cell, Model }
 import ./options { Part }
-import ./orientation { Pose, best_pose, fits_somehow }
+import ./orientation { Pose, fits_somehow, poses }
 import ./setup { Limits }
 import ./space { Axis, Block }
 
 // `room` fits the printer. It holds the cubes, and the pegs that the search has left room for.
-// `pose` is the best one without pegs.
-pub data Leaf { cubes: Grid<Cell>, room: Block, pose: Pose }
+// `poses` are those of the cubes alone.
+pub data Leaf { cubes: Grid<Cell>, room: Block, poses: List<Pose> }
 
 pub data Split { axis: Axis, plane: Int, low: Division, high: Division }
 
@@ -18,8 +18,7 @@ pub type Division = whole(Leaf) | split(Split)
 pub type NoPlan = marked_area(Block) | uncuttable(Block)
 
 fn leaf(part: Part, room: Block, limits: Limits) -> Division {
-  pose = best_pose(part.cubes, limits.printer) else panic("a leaf fits the printer")
-  :whole(Leaf { cubes: part.cubes, room, pose })
+  :whole(Leaf { cubes: part.cubes, room, poses: poses(part.cubes, limits.printer) })
 }
 
 // Takes the most promising cut each time. It never goes back on one, since making a part smaller

@@ -67,6 +67,10 @@ pub fn Point.moved(self, direction: Direction, distance: Int = 1) -> Point {
   }
 }
 
+pub fn Point.squared_distance(self, other: Point) -> Int {
+  (@x - other.x).pow(2) + (@y - other.y).pow(2) + (@z - other.z).pow(2)
+}
+
 fn lowest(a: Point, b: Point) -> Point {
   Point { x: min(a.x, b.x), y: min(a.y, b.y), z: min(a.z, b.z) }
 }

@@ -1,0 +1,72 @@
+// Makes a whole plan: the cuts, then the pegs, and then each piece's pose.
+import parallel
+import ./grid { Grid }
+import ./model { Cell, Model }
+import ./orientation
+import ./pegs { Draft, Workbench }
+import ./plan { Joint, Piece, Plan, no_piece }
+import ./search { Division }
+import ./setup { Limits }
+import ./space { Block }
+
+// Numbers the pieces so that each part is a range of them, and lists each joint after those inside
+// its two parts.
+fn lay_out(edit bench: Workbench, division: Division) {
+  first = bench.drafts.size
+  match division {
+    :whole(leaf) => {
+      leaf.cubes.bounds.each(point => {
+        if leaf.cubes.at(point) != :empty { bench.owners.set(point, i32(first)) }
+      })
+
+      bench.drafts.push(Draft {
+        bounds: leaf.cubes.bounds,
+        room: leaf.room,
+        poses: leaf.poses,
+        peg_directions: [],
+      })
+    }
+    :split(split) => {
+      lay_out(edit bench, split.low)
+      middle = bench.drafts.size
+      lay_out(edit bench, split.high)
+      bench.joints.push(Joint {
+        axis: split.axis,
+        plane: split.plane,
+        first,
+        middle,
+        end: bench.drafts.size,
+        pegs: [],
+      })
+    }
+  }
+}
+
+fn posed_piece(owners: Grid<i32>, index: Int, bounds: Block, limits: Limits) -> Piece {
+  var shape = grid.blank(bounds, Cell.empty)
+  bounds.each(point => {
+    if owners.at(point) == index { shape.set(point, :plain) }
+  })
+
+  pose = orientation.best_pose(shape, limits.printer) else panic("a draft's room fits the printer")
+  Piece { bounds, pose }
+}
+
+pub fn make_plan(model: Model, limits: Limits) -> Plan {
+  division = search.divide(model, limits)
+  var bench = Workbench {
+    model: model.cells,
+    owners: grid.blank(model.cells.bounds, no_piece),
+    drafts: [],
+    joints: [],
+    limits,
+  }
+
+  lay_out(edit bench, division)
+  bench.add_pegs()
+  pieces = parallel.map(List.filled_by(bench.drafts.size, index => index), index => {
+    posed_piece(bench.owners, index, bench.drafts[index].bounds, limits)
+  })
+
+  Plan { owners: take bench.owners, pieces, joints: take bench.joints }
+}

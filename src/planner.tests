@@ -1,0 +1,86 @@
+import ./check
+import ./helpers { model_text, random_model, solid }
+import ./setup { Length, Millimeters, PrinterSize, Setup }
+import ./space { Point }
+
+fn mm(count: Int) -> Length { Millimeters.units(count * 1000) }
+
+// The cubes are 1 mm, so each measurement is also a number of cubes.
+fn setup_of(
+  x: Int,
+  y: Int,
+  z: Int,
+  peg_width: Int = 1,
+  peg_length: Int = 2,
+  wall: Int = 1,
+) -> Setup {
+  Setup {
+    printer: PrinterSize { width: mm(x), depth: mm(y), height: mm(z) },
+    cube: 1,
+    peg_width: mm(peg_width),
+    peg_length: mm(peg_length),
+    wall: mm(wall),
+    clearance: 0,
+  }
+}
+
+fn approved_plan(sculpture: Model, chosen: Setup) -> Plan {
+  check.approve(make_plan(sculpture, chosen.limits()), sculpture, chosen).plan
+}
+
+fn peg_counts(made: Plan) -> List<Int> { made.joints.map(joint => joint.pegs.size) }
+
+test "a wide face gets two pegs at opposite corners, a narrow one gets one, and a thin one none" {
+  wide = approved_plan(solid(7, 7, 18), setup_of(7, 7, 10))
+  expect wide.joints[0].pegs.map(peg => (peg.block.low.x, peg.block.low.y)) == [(1, 1), (5, 5)]
+  expect peg_counts(approved_plan(solid(3, 3, 18), setup_of(7, 7, 10))) == [1]
+  expect peg_counts(approved_plan(solid(2, 7, 18), setup_of(7, 7, 10))) == [0]
+}
+
+test "every face between two pieces gets its pegs" {
+  made = approved_plan(solid(18, 18, 18), setup_of(10, 10, 10))
+  expect made.pieces.size == 8
+  expect peg_counts(made) == [2, 2, 4, 2, 2, 4, 8]
+}
+
+test "the pegs go on the piece that can print them pointing up" {
+  // A post stands on a plinth, or hangs from one. It tapers to its far end, so it's best printed on
+  // its cut face, and only fits the printer upright.
+  is_hanging = each(false, true)
+  sculpture = model.parse(model_text(9, 9, 20, point => {
+    height = if is_hanging { 19 - point.z } else { point.z }
+    reach = max((point.x - 4).abs(), (point.y - 4).abs())
+    if height < 12 or reach <= (19 - height) / 2 { "#" } else { "." }
+  }))
+
+  made = approved_plan(sculpture, setup_of(9, 9, 13))
+  expect made.joints[0].pegs.map(peg => made.pieces[peg.from].pose.orientation.up == peg.direction)
+    == [true, true]
+}
+
+test "a hole keeps clear of a hollow, and of a buried mark" {
+  obstacle = each(".", "*")
+  sculpture = model.parse(model_text(3, 3, 18, point => {
+    if point.x == 1 and point.y == 1 and point.z is 6 | 11 { obstacle } else { "#" }
+  }))
+
+  made = approved_plan(sculpture, setup_of(3, 3, 10))
+  expect made.joints.all(joint => joint.pegs.size == 1)
+}
+
+type Side = Int where 1 <= it <= 12
+type Small = Int where 1 <= it <= 2
+type Fill = Int where 30 <= it <= 100
+
+test "any model without marks gets a plan that keeps the rules" (
+  seed: u16,
+  filled: Fill,
+  printer: [Side; 3],
+  pegs: [Small; 3],
+) {
+  sculpture = random_model(seed, Point { x: 6, y: 7, z: 8 }, filled, 0)
+  _ = approved_plan(
+    sculpture,
+    setup_of(printer[0], printer[1], printer[2], pegs[0], pegs[1], pegs[2]),
+  )
+}
