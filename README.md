@@ -1,3 +1,3 @@
 # sculpt-split
 
-Divides a sculpture that's made of small cubes into pieces that fit a small 3D printer. So far it only reads the model.
+Divides a sculpture that's made of small cubes into pieces that fit a small 3D printer.

@@ -1,23 +1,74 @@
 // These tests run the real main on a simulated machine.
 import server/scenarios { CommandResult, run_command }
+import ./helpers { model_text }
 
 fn with_tool(scene: fn()) {
-  scenarios.run(main, autostart: false, files: [("post", "#\n\n#\n"), ("typo", "#o\n")], scene)
+  post = model_text(3, 3, 18, point => if point.z < 6 { "*" } else { "#" })
+  files: List<(Str, [u8])> = [
+    ("post", post),
+    ("wire", "#\n\n#\n"),
+    ("studded", "*###*###*\n#########\n##*###*##\n"),
+    ("typo", "#o\n"),
+  ]
+  scenarios.run(main, autostart: false, files: files, scene)
 }
 
-test "a model is read" with scenarios {
+const cut_post = "post --printer 6x6x20 --cube 2 --peg-width 2 --peg-length 3"
+
+const post_plan = """
+  Model:   162 cubes of 2 mm
+  Printer: 6x6x20 mm
+  Holes:   2 mm square and 4 mm deep, with walls of at least 2 mm
+  Plan:    2 pieces, 1 joint, 1 peg
+
+  Piece  Place (mm)             Side up  To the right  Printed size   Pegs  Holes  Support
+  1      x 0-6, y 0-6, z 0-20   top      right         6 x 6 x 20 mm  1     0      none
+  2      x 0-6, y 0-6, z 16-36  bottom   right         6 x 6 x 20 mm  0     1      none
+
+  1. Glue piece 2 to piece 1 from the top, at z = 16 mm: 1 peg.
+
+  """
+
+fn refused(exit_code: u8, message: Str) -> CommandResult {
+  CommandResult { exit_code, stderr: "sculpt-split: {message}\n" }
+}
+
+test "the plan is printed" with scenarios {
+  with_tool(() => expect run_command(cut_post) == CommandResult { stdout: post_plan })
+}
+
+test "the plan says if a joint has no peg, or there's no joint" with scenarios {
   with_tool(() => {
-    expect run_command("post") == CommandResult { stdout: "2 cubes\n" }
+    expect run_command("wire --printer 1x1x1").stdout
+      .ends_with("at z = 1 mm: no room for a peg, so line it up by eye.\n")
+    expect run_command("wire --printer 2x1x1").stdout.ends_with("so there's nothing to glue.\n")
   })
 }
 
-test "a model that can't be read exits with 2" with scenarios {
+test "a model that can't be divided exits with 1, and says where the trouble is" with scenarios {
   with_tool(() => {
-    expect run_command("gone")
-      == CommandResult { exit_code: 2, stderr: "sculpt-split: \"gone\": no such file or folder\n" }
-    expect run_command("typo") == CommandResult {
-      exit_code: 2,
-      stderr: "sculpt-split: typo: line 1, column 2: expected . for a gap, # for a cube or * for a marked cube\n",
+    expect run_command("post --printer 6x6x6") == refused(
+      1,
+      "a marked area needs a piece of 3 x 3 x 7 mm, which doesn't fit the printer. It's at x 0-3, y 0-3, z 0-7 mm",
+    )
+    expect run_command("studded --printer 3x3x3") == refused(
+      1,
+      "found no flat cut that spares the marks and can be glued, in a part of 9 x 3 x 1 mm. It's at x 0-9, y 0-3, z 0-1 mm",
+    )
+  })
+}
+
+test "a bad model or a bad option exits with 2" with scenarios {
+  with_tool(() => {
+    expect run_command("gone --printer 9x9x9") == refused(2, "\"gone\": no such file or folder")
+    expect run_command("typo --printer 9x9x9") == refused(
+      2,
+      "typo: line 1, column 2: expected . for a gap, # for a cube or * for a marked cube",
+    )
+    expect run_command("post --printer 9x9x9 --cube 10")
+      == refused(2, "a single cube doesn't fit the printer")
+    for options in ["", "--printer 9x9", "--printer 9x9x9 --wall 0", "--printer 9x9x9 --cube -1"] {
+      expect run_command("post {options}").exit_code == 2
     }
   })
 }

@@ -28,7 +28,7 @@ pub PrinterSize is FromText {
 
 fn length(text: Str) -> Length? { Length.of(try Millimeters.read(text)) }
 
-pub fn millimeters(size: Millimeters) -> Text { size.text().without_trailing_zeros() }
+fn millimeters(size: Millimeters) -> Text { size.text().without_trailing_zeros() }
 
 // `clearance` is the gap between a peg and each side of its hole.
 pub data Setup {

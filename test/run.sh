@@ -3,5 +3,5 @@
 set -eu
 
 printf '#\n\n#\n' > post.txt
-"$PROGRAM" post.txt | grep -qx '2 cubes'
+"$PROGRAM" post.txt --printer 1x1x1 | grep -q '2 pieces, 1 joint'
 "$PROGRAM" --help | grep -q usage

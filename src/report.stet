@@ -1,0 +1,94 @@
+// The plan in words.
+import unicode
+import ./check { Approved }
+import ./plan { Joint, Peg, Plan }
+import ./search { NoPlan }
+import ./setup { Setup }
+import ./space { Axis, Block }
+
+fn place(setup: Setup, bounds: Block) -> Text {
+  Axis.all
+    .map(
+      axis => "{axis.name} {setup.span(bounds.low.along(axis))}-{setup.span(bounds.high.along(axis))}"
+    )
+    .join(", ")
+}
+
+fn all_pegs(plan: Plan) -> List<Peg> { plan.joints.flat_map(joint => joint.pegs) }
+
+fn summary(approved: Approved) -> Text {
+  (plan, setup, limits) = (approved.plan, approved.setup, approved.setup.limits())
+  """
+    Model:   {approved.model.cube_count.with_noun("cube")} of {setup.span(1)} mm
+    Printer: {setup.printer} mm
+    Holes:   {setup.span(limits.peg_width)} mm square and {setup.span(limits.peg_length)} mm deep, with walls of at least {setup.span(limits.wall)} mm
+    Plan:    {plan.pieces.size.with_noun("piece")}, {plan.joints.size.with_noun("joint")}, {all_pegs(plan).size.with_noun("peg")}
+
+    """
+}
+
+fn piece_table(plan: Plan, setup: Setup) -> Text {
+  var peg_counts = List.filled(plan.pieces.size, 0), hole_counts = List.filled(plan.pieces.size, 0)
+  for peg in all_pegs(plan) {
+    peg_counts[peg.from] += 1
+    hole_counts[peg.into] += 1
+  }
+
+  cube_volume = (F64(setup.cube.units) / 10_000.0).powi(3)  // In cubic centimeters.
+  var rows: List<List<Text>> = [
+    ["Piece", "Place (mm)", "Side up", "To the right", "Printed size", "Pegs", "Holes", "Support"],
+  ]
+  for index, piece in plan.pieces {
+    way = piece.pose.orientation
+    support = piece.pose.support
+    rows.push([
+      "{index + 1}",
+      place(setup, piece.bounds),
+      way.up.name,
+      way.right.name,
+      setup.size_text(way.turned_size(piece.bounds.size())),
+      "{peg_counts[index]}",
+      "{hole_counts[index]}",
+      if support == 0 {
+        "none"
+      } else {
+        "{((F64(support) * cube_volume * 100.0).ceil() / 100.0).to_fixed(2)} cm3"
+      },
+    ])
+  }
+
+  unicode.format_table(rows, [])
+}
+
+fn part_name(first: Int, end: Int) -> Text {
+  if end == first + 1 { "piece {end}" } else { "pieces {first + 1}-{end}" }
+}
+
+fn gluing_step(joint: Joint, setup: Setup) -> Text {
+  (high, low) = (part_name(joint.middle, joint.end), part_name(joint.first, joint.middle))
+  pegs = if joint.pegs.is_empty() {
+    "no room for a peg, so line it up by eye"
+  } else {
+    joint.pegs.size.with_noun("peg")
+  }
+
+  "Glue {high} to {low} from the {joint.axis.forward().name}, at {joint.axis.name} = {setup.span(joint.plane)} mm: {pegs}."
+}
+
+pub fn text(approved: Approved) -> Text {
+  (plan, setup) = (approved.plan, approved.setup)
+  var out = "{summary(approved)}\n{piece_table(plan, setup)}\n"
+  if plan.joints.is_empty() {
+    out.add("The model fits the printer whole, so there's nothing to glue.\n")
+  }
+
+  for index, joint in plan.joints { out.add("{index + 1}. {gluing_step(joint, setup)}\n") }
+  out
+}
+
+pub fn refusal(reason: NoPlan, setup: Setup) -> Text {
+  match reason {
+    :marked_area(bounds) => "a marked area needs a piece of {setup.size_text(bounds.size())}, which doesn't fit the printer. It's at {place(setup, bounds)} mm"
+    :uncuttable(bounds) => "found no flat cut that spares the marks and can be glued, in a part of {setup.size_text(bounds.size())}. It's at {place(setup, bounds)} mm"
+  }
+}
