@@ -6,6 +6,7 @@ import ./check { Approved }
 import ./model
 import ./planner
 import ./report
+import ./search { Tries }
 import ./setup { Length, PrinterSize, Setup }
 
 // Divides a sculpture into pieces that fit a small 3D printer. MODEL has the sculpture's layers
@@ -18,6 +19,7 @@ data Options {
   peg_width: Length = 4,   // the side of a square peg hole
   peg_length: Length = 6,  // the depth of a peg hole
   wall: Length = 2,        // the thinnest wall that a hole may leave
+  tries: Tries?,           // how many other cuts to try in place of each one (up to 16 by default)
 }
 
 Options is cli.Cli {
@@ -47,8 +49,8 @@ fn read_model(file: cli.File) -> model.Model {
   model.parse(text) catch e { fail Failure.bad_input("{file.text()}: {e.message()}") }
 }
 
-fn find_plan(take sculpture: model.Model, chosen: Setup) -> Approved {
-  plan = planner.make_plan(sculpture, chosen.limits()) catch reason {
+fn find_plan(take sculpture: model.Model, chosen: Setup, tries: Tries?) -> Approved {
+  plan = planner.make_plan(sculpture, chosen.limits(), tries) catch reason {
     fail Failure.no_plan(report.refusal(reason, chosen))
   }
 
@@ -60,7 +62,7 @@ fn find_plan(take sculpture: model.Model, chosen: Setup) -> Approved {
 fn run(options: Options) {
   chosen = options.setup()
   if chosen.problem() is some(problem) { fail Failure.bad_input("{problem.message}") }
-  approved = find_plan(read_model(options.model), chosen)
+  approved = find_plan(read_model(options.model), chosen, options.tries)
   io.with_stdout(add => add(report.text(approved))) catch e {
     fail Failure.write_failed("the output is incomplete: {e}")
   }

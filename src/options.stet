@@ -1,4 +1,5 @@
 // Ranks the cuts of a part by how promising they look, without trying them out.
+import parallel
 import ./cuts { Cut }
 import ./grid { Grid }
 import ./model { Cell }
@@ -107,14 +108,21 @@ fn Rated.rank(self) -> (Bool, Bool, Int, F64) {
   )
 }
 
-// A cut that has been made.
+// Two cuts are alike if they go through the same limb, close together.
+fn is_alike(a: Cut, b: Cut, limits: Limits) -> Bool {
+  distance = min(limits.printer.x, min(limits.printer.y, limits.printer.z)) / 6
+  forward = a.axis.forward()
+  nearby = a.face.cubes.bounds.extended(forward, distance).extended(forward.opposite(), distance)
+  a.axis == b.axis and nearby.overlap(b.face.cubes.bounds) is not none
+}
+
+// A cut that has been made. `halves` are the low one and the high one.
 pub data Option {
   axis: Axis,
   plane: Int,
   has_peg_room: Bool,
   makes_progress: Bool,
-  low: Part,
-  high: Part,
+  halves: [Part; 2],
 }
 
 fn half(take cubes: Grid<Cell>, peg_rooms: [PegRoom]) -> Part {
@@ -126,24 +134,27 @@ fn half(take cubes: Grid<Cell>, peg_rooms: [PegRoom]) -> Part {
   Part { cubes, peg_rooms: kept }
 }
 
-// Returns the most promising cut that can be made, if there is one.
-pub fn Part.best_option(self, limits: Limits) -> Option? {
-  stacks = Axis.all.map(axis => slices.slice(@cubes, axis, limits))
+// Returns up to `count` cuts that can be made, the most promising first, and no two alike.
+pub fn Part.options(self, count: Int, limits: Limits) -> List<Option> {
+  stacks = parallel.map(Axis.all, axis => slices.slice(@cubes, axis, limits))
   var rated = stacks.flat_map(stack => cuts.find(stack)).flat_map(cut => ratings(self, cut, limits))
   rated.sort_by(each => each.rank())
+  var found = List<Option>(), made = List<Cut>()
   for each in rated {
+    if found.size == count { break }
+    if made.any(cut => is_alike(cut, each.cut, limits)) { continue }
     (low, high) = each.cut.make(@cubes, stacks[Int(each.cut.axis)]) else continue
     var peg_rooms = copy @peg_rooms
     if each.peg_room is some(room) { peg_rooms.push(room) }
-    return Option {
+    made.push(each.cut)
+    found.push(Option {
       axis: each.cut.axis,
       plane: each.cut.plane,
       has_peg_room: each.peg_room is not none,
       makes_progress: each.makes_progress,
-      low: half(low, peg_rooms),
-      high: half(high, peg_rooms),
-    }
+      halves: [half(low, peg_rooms), half(high, peg_rooms)],
+    })
   }
 
-  none
+  found
 }

@@ -5,7 +5,7 @@ import ./model { Cell, Model }
 import ./orientation
 import ./pegs { Draft, Workbench }
 import ./plan { Joint, Piece, Plan, no_piece }
-import ./search { Division }
+import ./search { Division, Tries }
 import ./setup { Limits }
 import ./space { Block }
 
@@ -27,9 +27,9 @@ fn lay_out(edit bench: Workbench, division: Division) {
       })
     }
     :split(split) => {
-      lay_out(edit bench, split.low)
+      lay_out(edit bench, split.halves[0])
       middle = bench.drafts.size
-      lay_out(edit bench, split.high)
+      lay_out(edit bench, split.halves[1])
       bench.joints.push(Joint {
         axis: split.axis,
         plane: split.plane,
@@ -52,8 +52,8 @@ fn posed_piece(owners: Grid<i32>, index: Int, bounds: Block, limits: Limits) -> 
   Piece { bounds, pose }
 }
 
-pub fn make_plan(model: Model, limits: Limits) -> Plan {
-  division = search.divide(model, limits)
+pub fn make_plan(model: Model, limits: Limits, tries: Tries? = none) -> Plan {
+  division = search.divide(model, limits, tries)
   var bench = Workbench {
     model: model.cells,
     owners: grid.blank(model.cells.bounds, no_piece),

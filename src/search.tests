@@ -1,10 +1,10 @@
-import ./helpers { model_text, small_pegs, solid }
+import ./helpers { model_text, random_model, small_pegs, solid }
 import ./space { Point }
 
 fn leaves(division: Division) -> List<Leaf> {
   match division {
     :whole(found) => [found]
-    :split(split) => leaves(split.low) + leaves(split.high)
+    :split(split) => split.halves.flat_map(half => leaves(half))
   }
 }
 
@@ -48,4 +48,21 @@ test "a marked area that's too large is named" {
 test "marks that each fit, but leave no plane free between them, are reported" {
   staggered = model.parse("*###*###*\n#########\n##*###*##\n")
   expect divide(staggered, small_pegs(3, 3, 3)) fails NoPlan.uncuttable(_)
+}
+
+type Fill = Int where 40 <= it <= 100
+
+test "the second pass never makes a division worse" (seed: u16, filled: Fill) {
+  sculpture = random_model(seed, Point { x: 5, y: 5, z: 7 }, filled, 0)
+  limits = small_pegs(4, 4, 5)
+  expect not divide(sculpture, limits, 0)
+    .cost()
+    .is_below(divide(sculpture, limits, 3).cost(), limits)
+}
+
+test "the second pass finds a division with fewer pieces" {
+  hook = model.parse("#####\n....#\n#####\n")
+  limits = small_pegs(3, 2, 1)
+  expect leaves(divide(hook, limits, 0)).size == 4
+  expect leaves(divide(hook, limits)).size == 3
 }
