@@ -40,23 +40,36 @@ fn pieces_in_row(length: Int, room: Int, peg_length: Int) -> Int {
   }
 }
 
-// How many pieces a solid block of this size would take.
-fn estimate(size: Point, printer: Point, peg_length: Int) -> Int {
-  var fewest = Int.max_value()
-  for way in Orientation.all {
+// How many pieces a solid block of this size would take along each axis, if it's turned to take
+// the fewest in all.
+fn rows(size: Point, printer: Point, peg_length: Int) -> Point {
+  counts = Orientation.all.map(way => {
     turned = way.turned_size(size)
-    count = pieces_in_row(turned.x, printer.x, peg_length)
-      * pieces_in_row(turned.y, printer.y, peg_length)
-      * pieces_in_row(turned.z, printer.z, peg_length)
-    fewest = min(fewest, count)
-  }
+    size
+      .placed(way.right.axis, pieces_in_row(turned.x, printer.x, peg_length))
+      .placed(way.back.axis, pieces_in_row(turned.y, printer.y, peg_length))
+      .placed(way.up.axis, pieces_in_row(turned.z, printer.z, peg_length))
+  })
 
-  fewest
+  counts.min_by(each => product(each)) else panic("there are orientations")
 }
 
-// `peg_room` is none if the face has no room for a peg. `pieces` is an estimate for both halves,
-// and the cut makes progress if each half should need fewer pieces than the whole.
-data Rated { cut: Cut, peg_room: PegRoom?, pieces: Int, makes_progress: Bool }
+fn product(counts: Point) -> Int { counts.x * counts.y * counts.z }
+
+// What a cut does toward fitting the printer, from the most to the least.
+pub type Progress =
+  | divides  // Each half should need fewer pieces than the whole.
+  | trims    // Each half reaches an end where the part is too long, as one of several legs does.
+  | nibbles
+
+fn reaches_long_end(inner: Block, whole: Block, counts: Point) -> Bool {
+  Direction.all.any(
+    side => counts.along(side.axis) > 1 and inner.last_layer(side) == whole.last_layer(side)
+  )
+}
+
+// `peg_room` is none if the face has no room for a peg. `pieces` is an estimate for both halves.
+data Rated { cut: Cut, peg_room: PegRoom?, pieces: Int, progress: Progress }
 
 fn rate(part: Part, cut: Cut, peg_direction: Direction?, limits: Limits) -> Rated {
   var low = with_pegs(cut.low.bounds, part.peg_rooms, limits)
@@ -71,14 +84,20 @@ fn rate(part: Part, cut: Cut, peg_direction: Direction?, limits: Limits) -> Rate
     peg_length = limits.peg_length
   }
 
-  counts =
-    [part.reach(limits), low, high].map(block => estimate(block.size(), limits.printer, peg_length))
-  Rated {
-    cut,
-    peg_room,
-    pieces: counts[1] + counts[2],
-    makes_progress: max(counts[1], counts[2]) < counts[0],
+  counts = rows(part.reach(limits).size(), limits.printer, peg_length)
+  low_pieces = product(rows(low.size(), limits.printer, peg_length))
+  high_pieces = product(rows(high.size(), limits.printer, peg_length))
+  progress: Progress = if max(low_pieces, high_pieces) < product(counts) {
+    :divides
+  } else if [cut.low, cut.high].all(
+    mass => reaches_long_end(mass.bounds, part.cubes.bounds, counts)
+  ) {
+    :trims
+  } else {
+    :nibbles
   }
+
+  Rated { cut, peg_room, pieces: low_pieces + high_pieces, progress }
 }
 
 // A cut is rated once for each side that could carry its pegs.
@@ -93,18 +112,24 @@ fn ratings(part: Part, cut: Cut, limits: Limits) -> List<Rated> {
   found
 }
 
-fn smaller_volume(cut: Cut) -> Int { min(cut.low.volume, cut.high.volume) }
+// A guess at how much a cut's seam would show, for the size of what it takes off. It's least for a
+// narrow neck between two large halves, and a ledge that's two cubes wide all around halves it.
+// One cube is only a step on a slope.
+fn exposure(cut: Cut) -> F64 {
+  width = F64(cut.face.cubes.volume).sqrt()
+  in_crease = (F64(cut.face.ledge) / (4.0 * width) - 1.0).clamp(0.0, 1.0)
+  width * (1.0 - in_crease / 2.0) / F64(min(cut.low.volume, cut.high.volume)).pow(1.0 / 3.0)
+}
 
 // Lower is better. Progress comes first, or the search would shave off slivers to put off a cut
-// that it dislikes. The last key prefers a narrow neck between two large halves.
-fn Rated.rank(self) -> (Bool, Bool, Int, F64) {
+// that it dislikes.
+fn Rated.rank(self) -> (Int, Bool, Int, F64) {
   is_bare = @peg_room is none
-  width = F64(@cut.face.cubes.volume) / F64(smaller_volume(@cut)).pow(2.0 / 3.0)
   (
-    not @makes_progress,
-    @makes_progress and is_bare,
+    Int(@progress),
+    @progress == :divides and is_bare,
     @pieces,
-    if is_bare { 2.0 * width } else { width },
+    exposure(@cut) * if is_bare { 1.5 } else { 1.0 },
   )
 }
 
@@ -121,7 +146,7 @@ pub data Option {
   axis: Axis,
   plane: Int,
   has_peg_room: Bool,
-  makes_progress: Bool,
+  progress: Progress,
   halves: [Part; 2],
 }
 
@@ -151,7 +176,7 @@ pub fn Part.options(self, count: Int, limits: Limits) -> List<Option> {
       axis: each.cut.axis,
       plane: each.cut.plane,
       has_peg_room: each.peg_room is not none,
-      makes_progress: each.makes_progress,
+      progress: each.progress,
       halves: [half(low, peg_rooms), half(high, peg_rooms)],
     })
   }

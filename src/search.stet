@@ -78,7 +78,7 @@ fn Search.first_pass(self, part: Part) -> Division {
   best = part.options(1, @limits)
   bounds = part.cubes.bounds
   if fits_somehow(bounds.size(), @limits.printer)
-      and not best.any(option => option.makes_progress) {
+      and not best.any(option => option.progress == :divides) {
     // Only its pegs are too long, and no cut would help. The other side may take them.
     return @leaf(part, false)
   }

@@ -66,3 +66,21 @@ test "the second pass finds a division with fewer pieces" {
   expect leaves(divide(hook, limits, 0)).size == 4
   expect leaves(divide(hook, limits)).size == 3
 }
+
+test "a seam goes into a crease, and not across the open surface near it" {
+  collar_top = each(9, 10, 11, 12)
+  post = model.parse(model_text(9, 9, 26, point => {
+    is_core = 2 <= point.x <= 6 and 2 <= point.y <= 6
+    if is_core or point.z < collar_top { "#" } else { "." }
+  }))
+
+  expect heights(post, small_pegs(20, 20, 20)) == [collar_top, 26 - collar_top]
+}
+
+test "each leg of a table is cut once, and no stub is cut off at the crease" {
+  furniture = model.parse(model_text(8, 8, 14, point => {
+    if point.z >= 12 or (point.x is 0 | 7 and point.y is 0 | 7) { "#" } else { "." }
+  }))
+
+  expect leaves(divide(furniture, small_pegs(9, 9, 9), 0)).size == 5
+}

@@ -16,12 +16,20 @@ pub fn Mass.joined(self, other: Mass) -> Mass {
 }
 
 // Where cubes rest on others across a plane. `cubes` are those on the low side. A peg that points
-// forward stands on the low side, and one that points backward on the high side.
-pub data Face { cubes: Mass, touches_mark: Bool, takes_forward_peg: Bool, takes_backward_peg: Bool }
+// forward stands on the low side, and one that points backward on the high side. `ledge` is the
+// area around the face that has cubes on just one side of the plane, which makes a crease.
+pub data Face {
+  cubes: Mass,
+  ledge: Int,
+  touches_mark: Bool,
+  takes_forward_peg: Bool,
+  takes_backward_peg: Bool,
+}
 
 pub fn Face.joined(self, other: Face) -> Face {
   Face {
     cubes: @cubes.joined(other.cubes),
+    ledge: @ledge + other.ledge,
     touches_mark: @touches_mark or other.touches_mark,
     takes_forward_peg: @takes_forward_peg or other.takes_forward_peg,
     takes_backward_peg: @takes_backward_peg or other.takes_backward_peg,
@@ -129,6 +137,7 @@ fn takes_peg(shape: Grid<Cell>, line: Block, direction: Direction, limits: Limit
 fn find_contacts(
   shape: Grid<Cell>,
   axis: Axis,
+  regions: [Mass],
   lows: [Run],
   highs: [Run],
   limits: Limits,
@@ -142,12 +151,14 @@ fn find_contacts(
     cubes = Mass { bounds: line, volume: line.volume() }
     edit face = faces.get_or_insert((low.region, high.region), Face {
       cubes: Mass { ..cubes, volume: 0 },
+      ledge: regions[low.region].volume + regions[high.region].volume,
       touches_mark: false,
       takes_forward_peg: false,
       takes_backward_peg: false,
     })
 
     face.cubes = face.cubes.joined(cubes)
+    face.ledge -= 2 * cubes.volume
     if (low.has_mark or high.has_mark) and not face.touches_mark {
       face.touches_mark = not line.extended(forward, 1).all(point => shape.at(point) == :plain)
     }
@@ -159,7 +170,7 @@ fn find_contacts(
       face.takes_backward_peg or takes_peg(shape, line, forward.opposite(), limits)
   })
 
-  faces.map((regions, face) => Contact { low: regions.0, high: regions.1, face })
+  faces.map((ends, face) => Contact { low: ends.0, high: ends.1, face })
 }
 
 pub fn slice(shape: Grid<Cell>, axis: Axis, limits: Limits) -> Slices {
@@ -171,7 +182,7 @@ pub fn slice(shape: Grid<Cell>, axis: Axis, limits: Limits) -> Slices {
     var runs = find_runs(shape, axis, layer)
     add_regions(edit slices.regions, edit runs, along)
     if layer > first_layer {
-      slices.contacts.push(find_contacts(shape, axis, below, runs, limits))
+      slices.contacts.push(find_contacts(shape, axis, slices.regions, below, runs, limits))
     }
 
     slices.runs.extend(runs)
