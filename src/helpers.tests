@@ -1,7 +1,7 @@
 // Models and limits for the tests of several modules.
 import random
 import ./model { Model }
-import ./setup { Limits }
+import ./setup { Length, Limits, Millimeters, PrinterSize, Setup }
 import ./space { Block, Point }
 
 // Writes a model's text, with the symbol that `symbol_at` gives for each cube.
@@ -68,4 +68,25 @@ pub fn neighbors(point: Point) -> List<Point> {
     y: point.y + y,
     z: point.z + z,
   })
+}
+
+fn mm(count: Int) -> Length { Millimeters.units(count * 1000) }
+
+// The cubes are 1 mm, so each measurement is also a number of cubes.
+pub fn setup_of(
+  x: Int,
+  y: Int,
+  z: Int,
+  peg_width: Int = 1,
+  peg_length: Int = 2,
+  wall: Int = 1,
+) -> Setup {
+  Setup {
+    printer: PrinterSize { width: mm(x), depth: mm(y), height: mm(z) },
+    cube: 1,
+    peg_width: mm(peg_width),
+    peg_length: mm(peg_length),
+    wall: mm(wall),
+    clearance: 0,
+  }
 }

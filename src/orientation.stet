@@ -1,7 +1,7 @@
 // The ways to set a piece on the printer's bed, and how much support each one needs.
 import ./grid { Grid }
 import ./model { Cell }
-import ./space { Direction, Point, origin }
+import ./space { Block, Direction, Point, origin }
 
 // Each column is the side of the sculpture that faces that way in the printer. A further half turn
 // on the bed would change neither the fit nor the support, so twelve of the 24 rotations are
@@ -33,6 +33,25 @@ claim every way: Orientation {
 // The width, depth and height in the printer of a block of this size.
 pub fn Orientation.turned_size(self, size: Point) -> Point {
   Point { x: size.along(@right.axis), y: size.along(@back.axis), z: size.along(@up.axis) }
+}
+
+// How far a corner is into `bounds`, going that way.
+fn depth(corner: Point, bounds: Block, direction: Direction) -> Int {
+  axis = direction.axis
+  if direction.is_positive {
+    corner.along(axis) - bounds.low.along(axis)
+  } else {
+    bounds.high.along(axis) - corner.along(axis)
+  }
+}
+
+// Where a corner of a cube goes when a piece with these bounds is set at the printer's origin.
+pub fn Orientation.turned_corner(self, corner: Point, bounds: Block) -> Point {
+  Point {
+    x: depth(corner, bounds, @right),
+    y: depth(corner, bounds, @back),
+    z: depth(corner, bounds, @up),
+  }
 }
 
 pub fn Orientation.fits(self, size: Point, printer: Point) -> Bool {

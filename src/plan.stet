@@ -43,3 +43,5 @@ pub fn Plan.owner(self, point: Point) -> Int {
 
   @owners.at(point)
 }
+
+pub fn Plan.pegs(self) -> List<Peg> { @joints.flat_map(joint => joint.pegs) }

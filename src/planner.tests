@@ -1,28 +1,7 @@
 import ./check
-import ./helpers { model_text, random_model, solid }
-import ./setup { Length, Millimeters, PrinterSize, Setup }
+import ./helpers { model_text, random_model, setup_of, solid }
+import ./setup { Setup }
 import ./space { Point }
-
-fn mm(count: Int) -> Length { Millimeters.units(count * 1000) }
-
-// The cubes are 1 mm, so each measurement is also a number of cubes.
-fn setup_of(
-  x: Int,
-  y: Int,
-  z: Int,
-  peg_width: Int = 1,
-  peg_length: Int = 2,
-  wall: Int = 1,
-) -> Setup {
-  Setup {
-    printer: PrinterSize { width: mm(x), depth: mm(y), height: mm(z) },
-    cube: 1,
-    peg_width: mm(peg_width),
-    peg_length: mm(peg_length),
-    wall: mm(wall),
-    clearance: 0,
-  }
-}
 
 fn approved_plan(sculpture: Model, chosen: Setup) -> Plan {
   check.approve(make_plan(sculpture, chosen.limits()), sculpture, chosen).plan

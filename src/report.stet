@@ -1,7 +1,7 @@
 // The plan in words.
 import unicode
 import ./check { Approved }
-import ./plan { Joint, Peg, Plan }
+import ./plan { Joint, Plan }
 import ./search { NoPlan }
 import ./setup { Setup }
 import ./space { Axis, Block }
@@ -14,22 +14,20 @@ fn place(setup: Setup, bounds: Block) -> Text {
     .join(", ")
 }
 
-fn all_pegs(plan: Plan) -> List<Peg> { plan.joints.flat_map(joint => joint.pegs) }
-
 fn summary(approved: Approved) -> Text {
   (plan, setup, limits) = (approved.plan, approved.setup, approved.setup.limits())
   """
     Model:   {approved.model.cube_count.with_noun("cube")} of {setup.span(1)} mm
     Printer: {setup.printer} mm
     Holes:   {setup.span(limits.peg_width)} mm square and {setup.span(limits.peg_length)} mm deep, with walls of at least {setup.span(limits.wall)} mm
-    Plan:    {plan.pieces.size.with_noun("piece")}, {plan.joints.size.with_noun("joint")}, {all_pegs(plan).size.with_noun("peg")}
+    Plan:    {plan.pieces.size.with_noun("piece")}, {plan.joints.size.with_noun("joint")}, {plan.pegs().size.with_noun("peg")}
 
     """
 }
 
 fn piece_table(plan: Plan, setup: Setup) -> Text {
   var peg_counts = List.filled(plan.pieces.size, 0), hole_counts = List.filled(plan.pieces.size, 0)
-  for peg in all_pegs(plan) {
+  for peg in plan.pegs() {
     peg_counts[peg.from] += 1
     hole_counts[peg.into] += 1
   }

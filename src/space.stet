@@ -71,6 +71,10 @@ pub fn Point.squared_distance(self, other: Point) -> Int {
   (@x - other.x).pow(2) + (@y - other.y).pow(2) + (@z - other.z).pow(2)
 }
 
+pub fn Point.scaled(self, factor: Int) -> Point {
+  Point { x: @x * factor, y: @y * factor, z: @z * factor }
+}
+
 fn lowest(a: Point, b: Point) -> Point {
   Point { x: min(a.x, b.x), y: min(a.y, b.y), z: min(a.z, b.z) }
 }

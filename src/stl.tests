@@ -1,0 +1,77 @@
+import ./helpers { random_model, setup_of, solid }
+import ./model { Model }
+import ./planner
+
+fn approved_for(sculpture: Model, chosen: Setup) -> Approved {
+  check.approve(planner.make_plan(sculpture, chosen.limits(), 0), sculpture, chosen)
+}
+
+fn number_at(bytes: [u8], at: Int) -> Int {
+  value = F32.from_bits(bytes.le32(at) else panic("the file is cut short"))
+  (F64(value) * 1000.0).round().to_int() else panic("not a number")
+}
+
+// Reads a file back, in micrometers. The first point of each four is the normal.
+fn read_back(bytes: [u8]) -> List<List<Point>> {
+  count = Int(bytes.le32(80) else panic("no header"))
+  expect bytes.size == 84 + 50 * count
+  List.filled_by(count, index => List.filled_by(4, corner => {
+    at = 84 + 50 * index + 12 * corner
+    Point { x: number_at(bytes, at), y: number_at(bytes, at + 4), z: number_at(bytes, at + 8) }
+  }))
+}
+
+fn triple_product(a: Point, b: Point, c: Point) -> Int {
+  a.x * (b.y * c.z - b.z * c.y) + a.y * (b.z * c.x - b.x * c.z) + a.z * (b.x * c.y - b.y * c.x)
+}
+
+// In cubic micrometers. It's negative if the surface is inside out, as a mirror image's would be.
+fn volume(facets: [List<Point>]) -> Int { facets.sum(f => triple_product(f[1], f[2], f[3])) / 6 }
+
+fn is_watertight(facets: [List<Point>]) -> Bool {
+  var edges = Map<(Point, Point), Int>()
+  for f in facets {
+    for edge in [(f[1], f[2]), (f[2], f[3]), (f[3], f[1])] { edges.increment(edge) }
+  }
+
+  edges.all((edge, count) => edges.get((edge.1, edge.0)) == count)
+}
+
+test "a peg is smaller than its hole by the clearance, and the hole is its full size" {
+  approved =
+    approved_for(solid(4, 4, 18), Setup { ..setup_of(4, 4, 10, peg_width: 2), clearance: 0.25 })
+  expect approved.plan.pegs().map(peg => peg.from) == [0]
+  expect volume(read_back(file(approved, 0))) == 4000 * 4000 * 8000 + 1500 * 1500 * 1750
+  expect volume(read_back(file(approved, 1))) == 4000 * 4000 * 10_000 - 2000 * 2000 * 2000
+}
+
+test "a file doesn't begin like the text form of STL, and its normals point outward" {
+  bytes = file(approved_for(solid(1, 1, 1), setup_of(1, 1, 1)), 0)
+  expect not bytes.starts_with("solid")
+  for facet in read_back(bytes) {
+    axis = Axis.all.first_where(each => facet[0].along(each) != 0) else panic("no normal")
+    expect facet[1..].all(corner => 2 * corner.along(axis) - 1000 == facet[0].along(axis))
+  }
+}
+
+type Fill = Int where 85 <= it <= 100
+
+test "each piece is watertight and inside the printer, and together they're the model" (
+  seed: u16,
+  filled: Fill,
+) {
+  sculpture = random_model(seed, Point { x: 4, y: 5, z: 8 }, filled, 0)
+  approved = approved_for(sculpture, Setup { ..setup_of(6, 5, 4, peg_length: 1), clearance: 0.1 })
+  var total = 0
+  for index in 0..approved.plan.pieces.size {
+    facets = read_back(file(approved, index))
+    expect is_watertight(facets)
+    corners = facets.flat_map(facet => copy facet[1..])
+    expect corners.all(at => 0 <= at.x <= 6000 and 0 <= at.y <= 5000 and 0 <= at.z <= 4000)
+    expect corners.any(at => at.z == 0)
+    total += volume(facets)
+  }
+
+  shaved = 1000 * 1000 * 1000 - 800 * 800 * 900
+  expect total == sculpture.cube_count * 1000 * 1000 * 1000 - approved.plan.pegs().size * shaved
+}
