@@ -4,27 +4,34 @@ import io
 import system
 import ./check { Approved }
 import ./model
+import ./output
 import ./planner
 import ./report
 import ./search { Tries }
-import ./setup { Length, PrinterSize, Setup }
+import ./setup { Gap, Length, PrinterSize, Setup }
+
+// No file is ever replaced or removed: the only way to write one fails if its name is taken.
+claim never uses files except [files.read, io.make_folders, io.lock, io.save_new]
 
 // Divides a sculpture into pieces that fit a small 3D printer. MODEL has the sculpture's layers
 // from the bottom up, with a blank line between them: # is a cube, * is a cube that no seam may
 // touch, and . is a gap. All lengths are in millimeters.
 data Options {
   model: cli.File,
-  printer: PrinterSize,    // the printer's width, depth and height, as in 120x120x150
-  cube: Length = 1,        // the side of one cube
-  peg_width: Length = 4,   // the side of a square peg hole
+  printer: PrinterSize,  // the printer's width, depth and height, as in 120x120x150
+  out: cli.File?,  // a new or empty folder for the pieces; without it, the plan is only printed
+  cube: Length = 1,  // the side of one cube
+  peg_width: Length = 4,  // the side of a square peg hole
   peg_length: Length = 6,  // the depth of a peg hole
-  wall: Length = 2,        // the thinnest wall that a hole may leave
-  tries: Tries?,           // how many other cuts to try in place of each one (up to 16 by default)
+  wall: Length = 2,  // the thinnest wall that a hole may leave
+  clearance: Gap = 0.15,  // the gap between a peg and each side of its hole
+  tries: Tries?,  // how many other cuts to try in place of each one (up to 16 by default)
 }
 
 Options is cli.Cli {
   model as "MODEL",
   printer as "--printer WxDxH",
+  out as "-o --out FOLDER",
   cube as "--cube MM",
   peg_width as "--peg-width MM",
   peg_length as "--peg-length MM",
@@ -38,7 +45,7 @@ fn Options.setup(self) -> Setup {
     peg_width: @peg_width,
     peg_length: @peg_length,
     wall: @wall,
-    clearance: 0,
+    clearance: @clearance,
   }
 }
 
@@ -59,10 +66,39 @@ fn find_plan(take sculpture: model.Model, chosen: Setup, tries: Tries?) -> Appro
   }
 }
 
+// Pieces from two plans mustn't end up together, since they wouldn't fit each other.
+fn require_empty(folder: cli.File) {
+  names = io.list_names(folder.path()) catch e {
+    if e.reason is :missing { return }
+    fail Failure.bad_input("{e}")
+  }
+
+  if not names.is_empty() {
+    fail Failure.bad_input("{folder.text()}: the folder isn't empty")
+  }
+}
+
+fn save(approved: Approved, folder: cli.File) {
+  path = folder.path()
+  io.make_folders(path)
+
+  // Another run may have filled the folder during the search.
+  _lock = io.lock("{path}/")
+  require_empty(folder)
+  output.each_file(approved, (name, contents) => io.save_new("{path}/{name}", contents))
+}
+
 fn run(options: Options) {
   chosen = options.setup()
   if chosen.problem() is some(problem) { fail Failure.bad_input("{problem.message}") }
+  if options.out is some(folder) { require_empty(folder) }
   approved = find_plan(read_model(options.model), chosen, options.tries)
+  if options.out is some(folder) {
+    save(approved, folder) catch io.Error(e) {
+      fail Failure.write_failed("the output is incomplete: {e}")
+    }
+  }
+
   io.with_stdout(add => add(report.text(approved))) catch e {
     fail Failure.write_failed("the output is incomplete: {e}")
   }

@@ -2,7 +2,11 @@
 import ./grid { Grid }
 import ./space { Block, Point, origin }
 
-pub type Cell = empty | plain | marked
+pub table Cell | symbol: u8 {
+  empty        | '.'
+  plain        | '#'
+  marked       | '*'
+}
 
 // The grid starts at the origin, and its cubes are all joined.
 pub type Model { pub readonly cells: Grid<Cell>, pub readonly cube_count: Int }
@@ -61,14 +65,7 @@ fn read_layers(text: Str) -> List<List<Row>> {
   layers
 }
 
-fn cell_of(symbol: u8) -> Cell? {
-  match symbol {
-    '.' => :empty
-    '#' => :plain
-    '*' => :marked
-    else => none
-  }
-}
+fn cell_of(symbol: u8) -> Cell? { Cell.all.first_where(cell => cell.symbol == symbol) }
 
 // Returns the model's size, if the layers all have it and every symbol is known.
 fn measure(layers: [List<Row>]) -> Point {
@@ -126,4 +123,19 @@ pub fn parse(text: Str) -> Model {
   }
 
   Model { cells, cube_count }
+}
+
+// Writes cubes the way that `parse` reads them.
+pub fn layers_text(cells: Grid<Cell>) -> List<u8> {
+  (low, high) = (cells.bounds.low, cells.bounds.high)
+  var text = List<u8>()
+  for z in low.z..high.z {
+    if z > low.z { text.push('\n') }
+    for y in reverse low.y..high.y {
+      for x in low.x..high.x { text.push(cells.at(Point { x, y, z }).symbol) }
+      text.push('\n')
+    }
+  }
+
+  text
 }

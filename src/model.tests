@@ -35,3 +35,8 @@ test "damaged text is read or refused, and never panics" (position: u8, symbol: 
   model = parse(text.utf8_lossy()) catch _ { return }
   expect 1 <= model.cube_count <= text.size
 }
+
+test "layers are written as they're read" {
+  text = "#*.\n#..\n\n...\n#..\n"
+  expect layers_text(parse(text).cells) == text.bytes
+}

@@ -54,6 +54,15 @@ pub fn Orientation.turned_corner(self, corner: Point, bounds: Block) -> Point {
   }
 }
 
+pub fn Orientation.turned_cube(self, cube: Point, bounds: Block) -> Point {
+  claim if bounds.has(cube) {
+    Block { low: origin, high: @turned_size(bounds.size()) }.has(result)
+  }
+
+  // Measured from a high side, a cube's nearest corner is its highest.
+  @turned_corner(cube, Block { low: bounds.low, high: bounds.grown(-1).high })
+}
+
 pub fn Orientation.fits(self, size: Point, printer: Point) -> Bool {
   turned = @turned_size(size)
   turned.x <= printer.x and turned.y <= printer.y and turned.z <= printer.z
