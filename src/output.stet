@@ -2,6 +2,7 @@
 import ./check { Approved }
 import ./grid { Grid }
 import ./model { Cell }
+import ./preview
 import ./report
 import ./space { Block, origin }
 import ./stl
@@ -28,6 +29,8 @@ pub fn each_file<E>(approved: Approved, save: fn(Str, [u8]) fails E) {
     save("{name}.stl", stl.file(approved, index))
     save("{name}.txt", model.layers_text(as_printed(approved, index)))
   }
+
+  save("preview.svg", preview.svg(approved))
 
   // The plan goes last, so that a folder that has it is complete.
   save("plan.txt", report.text(approved))
