@@ -141,13 +141,15 @@ fn is_alike(a: Cut, b: Cut, limits: Limits) -> Bool {
   a.axis == b.axis and nearby.overlap(b.face.cubes.bounds) is not none
 }
 
-// A cut that has been made. `halves` are the low one and the high one.
+// A cut that has been made. `halves` are the low one and the high one. `work` is what it took
+// to find, in the time that it takes to look at one cell.
 pub data Option {
   axis: Axis,
   plane: Int,
   has_peg_room: Bool,
   progress: Progress,
   halves: [Part; 2],
+  work: Int,
 }
 
 fn half(take cubes: Grid<Cell>, peg_rooms: [PegRoom]) -> Part {
@@ -159,11 +161,16 @@ fn half(take cubes: Grid<Cell>, peg_rooms: [PegRoom]) -> Part {
   Part { cubes, peg_rooms: kept }
 }
 
+// This was measured on thin and porous models, which have many contacts for their size.
+const work_per_contact = 150
+
 // Returns up to `count` cuts that can be made, the most promising first, and no two alike.
 pub fn Part.options(self, count: Int, limits: Limits) -> List<Option> {
   stacks = parallel.map(Axis.all, axis => slices.slice(@cubes, axis, limits))
   var rated = stacks.flat_map(stack => cuts.find(stack)).flat_map(cut => ratings(self, cut, limits))
   rated.sort_by(each => each.rank())
+  contact_count = stacks.sum(stack => stack.contacts.sum(plane => plane.size))
+  work = @cubes.bounds.volume() + work_per_contact * contact_count
   var found = List<Option>(), made = List<Cut>()
   for each in rated {
     if found.size == count { break }
@@ -178,6 +185,7 @@ pub fn Part.options(self, count: Int, limits: Limits) -> List<Option> {
       has_peg_room: each.peg_room is not none,
       progress: each.progress,
       halves: [half(low, peg_rooms), half(high, peg_rooms)],
+      work,
     })
   }
 

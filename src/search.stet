@@ -16,7 +16,7 @@ import ./space { Axis, Block }
 // `poses` are those of the cubes alone.
 pub data Leaf { cubes: Grid<Cell>, room: Block, poses: List<Pose>, cost: Cost }
 
-// `work` is the number of cells that the first pass looks at to make all of its cuts.
+// `work` is what the first pass takes to find all of its cuts.
 pub data Split { axis: Axis, plane: Int, halves: List<Division>, cost: Cost, work: Int }
 
 pub type Division = whole(Leaf) | split(Split)
@@ -27,8 +27,8 @@ pub type NoPlan = marked_area(Block) | uncuttable(Block)
 // How many other cuts the second pass tries in place of each cut.
 pub type Tries = Int where 0 <= it <= 1000
 
-// Unless it's told otherwise, the second pass looks at about this many cells, which takes seconds.
-const usual_work = 1_500_000_000
+// Unless it's told otherwise, the second pass does about this much work, which takes seconds.
+const usual_work = 1_000_000_000
 const most_usual_tries = 16
 
 fn Division.cost(self) -> Cost {
@@ -62,7 +62,7 @@ fn Search.split(self, option: Option, take halves: List<Division>) -> Division {
     axis: option.axis,
     plane: option.plane,
     cost: cost.of_cut(option, @model).plus(halves[0].cost()).plus(halves[1].cost()),
-    work: option.halves.sum(half => half.cubes.bounds.volume()) + halves.sum(half => half.work()),
+    work: option.work + halves.sum(half => half.work()),
     halves,
   })
 }
