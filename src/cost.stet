@@ -33,12 +33,7 @@ pub fn Cost.is_below(self, other: Cost, limits: Limits) -> Bool {
   if mine == theirs { @blemish(limits) < other.blemish(limits) } else { mine < theirs }
 }
 
-// A piece with no room for its pegs may leave a joint bare.
-pub fn of_piece(support: Int, has_peg_room: Bool) -> Cost {
-  Cost { bare_joints: Int(not has_peg_room), pieces: 1, support }
-}
-
-pub fn of_cut(option: Option, model: Model) -> Cost {
+pub fn seam_of(option: Option, model: Model) -> Int {
   (low, high) = (option.halves[0].cubes, option.halves[1].cubes)
   var seam = 0
   low.bounds.layer(option.axis, option.plane - 1).each(below => {
@@ -54,5 +49,5 @@ pub fn of_cut(option: Option, model: Model) -> Cost {
     }
   })
 
-  Cost { bare_joints: Int(not option.has_peg_room), seam }
+  seam
 }

@@ -7,7 +7,7 @@ const limits = small_pegs(10, 10, 10)
 fn seam(text: Str) -> Int {
   sculpture = model.parse(text)
   [option] = Part.new(sculpture.shape()).options(9, limits) else panic("expected one cut")
-  of_cut(option, sculpture).seam
+  seam_of(option, sculpture)
 }
 
 test "a seam counts for less along a crease" {

@@ -9,8 +9,9 @@ import ./grid { Grid }
 import ./model { Cell, Model }
 import ./options { Option, Part }
 import ./orientation { Pose, fits_somehow, poses }
+import ./peg_site
 import ./setup { Limits }
-import ./space { Axis, Block }
+import ./space { Axis, Block, Direction }
 
 // `room` fits the printer. It holds the cubes, and the pegs that the search has left room for.
 // `poses` are those of the cubes alone.
@@ -50,18 +51,70 @@ fn Division.work_per_try(self) -> Int {
 
 data Search { model: read Model, limits: Limits }
 
-fn Search.leaf(self, part: Part, has_peg_room: Bool) -> Division {
-  room = if has_peg_room { part.reach(@limits) } else { part.cubes.bounds }
+fn Search.leaf(self, part: Part, room: Block) -> Division {
   found = poses(part.cubes, @limits.printer)
   support = found.map(pose => pose.support).min() else panic("a leaf fits the printer")
-  :whole(Leaf { cubes: part.cubes, room, poses: found, cost: cost.of_piece(support, has_peg_room) })
+  :whole(Leaf { cubes: part.cubes, room, poses: found, cost: Cost { pieces: 1, support } })
+}
+
+// Whether any of the leaves that have cubes in this layer passes the test.
+fn Division.any_leaf_in(self, layer: Block, passes: fn(Leaf) -> Bool) -> Bool {
+  match self {
+    :whole(leaf) => leaf.cubes.bounds.overlap(layer) is not none and passes(leaf)
+    :split(split) => split.halves.any(half => half.any_leaf_in(layer, passes))
+  }
+}
+
+// Whether a peg that stands on `from`, in this layer, could point this way into `into`.
+fn Search.takes_peg(
+  self,
+  from: Division,
+  into: Division,
+  layer: Block,
+  direction: Direction,
+) -> Bool {
+  axis = direction.axis
+  position = layer.low.along(axis)
+  next_position = layer.low.moved(direction).along(axis)
+  from.any_leaf_in(
+    layer,
+    carrier => into.any_leaf_in(carrier.cubes.bounds.layer(axis, next_position), host => {
+      corners =
+        carrier.cubes.bounds.overlap(host.cubes.bounds.layer(axis, position)) else return false
+      not corners.all(corner => {
+        hole = peg_site.hole_at(
+          corner,
+          direction,
+          @limits,
+          point => carrier.cubes.at(point) == :plain,
+          point => host.cubes.at(point) == :plain,
+        ) else return true
+        not fits_somehow(carrier.room.joined(hole).size(), @limits.printer)
+      })
+    }),
+  )
+}
+
+// A face that had room for a peg may have lost it to the later cuts, so this asks the pieces.
+fn Search.is_bare(self, option: Option, halves: [Division]) -> Bool {
+  (low, high) = (option.halves[0].cubes.bounds, option.halves[1].cubes.bounds)
+  forward = option.axis.forward()
+  not option.has_peg_room
+    or not (@takes_peg(halves[0], halves[1], low.layer(option.axis, option.plane - 1), forward)
+      or @takes_peg(
+        halves[1],
+        halves[0],
+        high.layer(option.axis, option.plane),
+        forward.opposite(),
+      ))
 }
 
 fn Search.split(self, option: Option, take halves: List<Division>) -> Division {
+  joint = Cost { bare_joints: Int(@is_bare(option, halves)), seam: cost.seam_of(option, @model) }
   :split(Split {
     axis: option.axis,
     plane: option.plane,
-    cost: cost.of_cut(option, @model).plus(halves[0].cost()).plus(halves[1].cost()),
+    cost: joint.plus(halves[0].cost()).plus(halves[1].cost()),
     work: option.work + halves.sum(half => half.work()),
     halves,
   })
@@ -73,14 +126,15 @@ fn Search.finish(self, option: Option) -> Division {
 
 // This never goes back on a cut, since making a part smaller puts no new mark in the way.
 fn Search.first_pass(self, part: Part) -> Division {
-  if fits_somehow(part.reach(@limits).size(), @limits.printer) { return @leaf(part, true) }
+  reach = part.reach(@limits)
+  if fits_somehow(reach.size(), @limits.printer) { return @leaf(part, reach) }
 
   best = part.options(1, @limits)
   bounds = part.cubes.bounds
   if fits_somehow(bounds.size(), @limits.printer)
       and not best.any(option => option.progress == :divides) {
     // Only its pegs are too long, and no cut would help. The other side may take them.
-    return @leaf(part, false)
+    return @leaf(part, bounds)
   }
 
   @finish(best.first() else fail NoPlan.uncuttable(bounds))
@@ -100,10 +154,12 @@ fn Search.second_pass(self, part: Part, take first: Division, tries: Tries) -> D
 
   :split(split) = best else panic("a cut gives a split")
   option = candidates[chosen]
-  @split(
-    option,
-    parallel.map([0, 1], side => @second_pass(option.halves[side], split.halves[side], tries)),
-  )
+  halves =
+    parallel.map([0, 1], side => @second_pass(option.halves[side], split.halves[side], tries))
+  refined = @split(option, halves)
+
+  // A half's new cuts may have left no room for this joint's pegs.
+  if best.cost().is_below(refined.cost(), @limits) { best } else { refined }
 }
 
 // Finds marked cubes that, with their neighbors, have to be in one piece that's too large.
