@@ -1,5 +1,4 @@
 // A piece's surface as a binary STL file, in millimeters, turned the way that it's to be printed.
-import arrays
 import ./check { Approved }
 import ./plan { Peg }
 import ./setup { Setup }
@@ -58,7 +57,7 @@ fn each_triangle(approved: Approved, index: Int, add: fn(Triangle)) {
     if plan.owner(cube) != index { return }
     for side in Direction.all {
       if plan.owner(cube.moved(side)) == index { continue }
-      corners = arrays.map(square(cube, side), corner => {
+      corners = square(cube, side).map(corner => {
         exact = if pegs.first_where(peg => has_corner(peg.block, corner)) is some(peg) {
           shrunk(corner, peg, setup)
         } else {
@@ -76,10 +75,8 @@ fn each_triangle(approved: Approved, index: Int, add: fn(Triangle)) {
 
 // Every triangle is square to an axis, so the signs of the cross product are its unit normal.
 fn normal(triangle: Triangle) -> [Int; 3] {
-  [a, b] = arrays.map(
-    [triangle[1], triangle[2]],
-    corner => Block { low: triangle[0], high: corner }.size(),
-  )
+  a = Block { low: triangle[0], high: triangle[1] }.size()
+  b = Block { low: triangle[0], high: triangle[2] }.size()
   [(a.y * b.z - a.z * b.y).sign(), (a.z * b.x - a.x * b.z).sign(), (a.x * b.y - a.y * b.x).sign()]
 }
 
