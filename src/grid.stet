@@ -21,6 +21,11 @@ fn Grid.index(self, point: Point) -> Int {
   claim never panics
   claim 0 <= result < @cells.size
 
+  // No two points share a cell.
+  claim result % @bounds.size().x == point.x - @bounds.low.x
+  claim result / @bounds.size().x % @bounds.size().y == point.y - @bounds.low.y
+  claim result / @bounds.size().x / @bounds.size().y == point.z - @bounds.low.z
+
   (low, size) = (@bounds.low, @bounds.size())
   proof fits_table(point.z - low.z, size.z, point.y - low.y, size.y)
   proof fits_table(
@@ -30,6 +35,8 @@ fn Grid.index(self, point: Point) -> Int {
     size.x,
   )
   row = (point.z - low.z) * size.y + (point.y - low.y)
+  proof index_splits(point.z - low.z, point.y - low.y, size.y)
+  proof index_splits(row, point.x - low.x, size.x)
   row * size.x + (point.x - low.x)
 }
 
@@ -41,6 +48,10 @@ pub fn Grid.at<T: Plain>(self, point: Point) -> T {
 
 pub fn Grid.set<T: Plain>(edit self, point: Point, value: T) {
   require @bounds.has(point)
+  claim @bounds == old @bounds and identical(@at(point), value)
+  claim every other: Point {
+    if other != point { identical(@at(other), (old self).at(other)) }
+  }
 
   @cells[@index(point)] = value
 }
