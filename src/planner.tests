@@ -63,3 +63,14 @@ test "any model without marks gets a plan that keeps the rules" (
     setup_of(printer[0], printer[1], printer[2], pegs[0], pegs[1], pegs[2]),
   )
 }
+
+test "a model with marks gets a plan that keeps the rules, or none" (
+  seed: u16,
+  filled: Fill,
+  side: Side,
+) {
+  sculpture = random_model(seed, Point { x: 5, y: 6, z: 12 }, filled, 1)
+  chosen = setup_of(side, 6, 7)
+  made = make_plan(sculpture, chosen.limits(), 1) catch search.NoPlan(_) { return }
+  _ = check.approve(made, sculpture, chosen)
+}
