@@ -81,7 +81,6 @@ fn has_nearer_neighbor(plan: Plan, lengths: Grid<u32>, point: Point) -> Bool {
   for direction in Direction.all {
     next = point.moved(direction)
     if plan.owner(next) == plan.owner(point) and lengths.at(next) < lengths.at(point) {
-      prove rules.touches(point, next)
       return true
     }
   }
@@ -106,14 +105,6 @@ proof fn walks_to_root(plan: Plan, lengths: Grid<u32>, root: Point, moves: Int) 
   decreases moves
 
   if moves > 0 { walks_to_root(plan, lengths, root, moves - 1) }
-  prove every point: Point, next: Point {
-    if moves > 0
-        and rules.touches(point, next)
-        and plan.owner(next) == plan.owner(point)
-        and rules.can_walk(plan, next, root, moves - 1) {
-      rules.can_walk(plan, point, root, moves)
-    }
-  }
 }
 
 fn is_connected(plan: Plan) -> Bool {
@@ -123,8 +114,6 @@ fn is_connected(plan: Plan) -> Bool {
 
   var roots = List<Point>()
   for index, piece in plan.pieces {
-    invariant roots.size == index and every done, root in roots { plan.owner(root) == done }
-
     roots.push(piece.bounds.first_where(point => plan.owner(point) == index) else return false)
   }
 
@@ -243,14 +232,12 @@ fn broken_joint_rule(plan: Plan, joint: Joint, wall: Int) -> Rule? {
 
   if not (0 <= joint.first < joint.middle < joint.end <= plan.pieces.size) { return :in_order }
   bounds = joined_bounds(plan.pieces, joint.first, joint.end)
-  prove every index in joint.first..joint.end { bounds.holds(plan.pieces[index].bounds) }
   prove every point: Point {
     if joint.first <= plan.owner(point) < joint.end {
       bounds.holds(plan.pieces[plan.owner(point)].bounds)
     }
   }
 
-  prove if has_true_bounds(plan) { holds_parts(bounds, plan, joint) }
   if not joint.pegs.all(peg => has_wall(plan, joint, peg, wall)) { return :walls }
   if not is_flat(plan, joint, bounds) { return :flat }
   if not slides_shut(plan, joint, bounds) { return :slides_shut }

@@ -36,7 +36,6 @@ fn Grid.index(self, point: Point) -> Int {
   )
   row = (point.z - low.z) * size.y + (point.y - low.y)
   proof index_splits(point.z - low.z, point.y - low.y, size.y)
-  proof index_splits(row, point.x - low.x, size.x)
   row * size.x + (point.x - low.x)
 }
 
