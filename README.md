@@ -1,3 +1,63 @@
 # sculpt-split
 
-Divides a sculpture that's made of small cubes into pieces that fit a small 3D printer.
+Divides a sculpture that's made of small cubes into pieces that fit a small 3D printer. It keeps seams off the surfaces that you mark, puts pegs on the joining faces, turns each piece to need little support, and tells you the order for gluing.
+
+## Running it
+`stet build` makes the program, as tmp/main. This splits a statue that's 400 mm tall, with a marked face:
+
+    python3 test/statue.py 100 > tmp/statue.txt
+    tmp/main tmp/statue.txt --cube 4 --printer 120x120x120 --out tmp/pieces
+
+It prints the plan, which begins and ends like this:
+
+    Piece  Place (mm)                     Side up  To the right  Printed size        Pegs  Holes  Support
+    1      x 20-124, y 4-124, z 0-104     top      right         104 x 120 x 104 mm  4     0      0.33 cm3
+    ...
+    6. Glue piece 7 to pieces 1-6 from the right, at x = 164 mm: 2 pegs.
+
+Places are measured from the model's left, front, bottom corner, and include pegs. "Side up" and "To the right" name the sides of the sculpture that face those ways in the printer. The folder gets:
+
+- `piece-N.stl`, in millimeters, already turned for printing
+- `piece-N.txt`, the same piece as layers of cubes
+- `preview.svg`, a picture of the numbered pieces, glued and pulled apart
+- `plan.txt`, which is written last, so a folder without it is incomplete
+
+| Option | Default | Meaning, with lengths in mm |
+|-|-|-|
+| `--printer WxDxH` | required | the printer's width, depth and height |
+| `--out FOLDER` | only print the plan | a new or empty folder |
+| `--cube` | 1 | the side of one cube |
+| `--peg-width`, `--peg-length` | 4, 6 | the side and the depth of a square hole |
+| `--wall` | 2 | the thinnest wall that a hole may leave |
+| `--clearance` | 0.15 | how much comes off each side and the tip of a peg |
+| `--tries` | up to 16, fewer for a large model | how many other cuts to try in place of each one |
+
+It exits with 1 if it finds no plan, and says which area is the trouble. It exits with 2 for a bad model or option, and 3 if it couldn't write its output.
+
+## The model
+A model is a text file of layers, from the bottom up, with a blank line between them. Each layer is drawn as it's seen from above, so its last row is the front, and all layers are the same size. `#` is a cube, `*` is a cube that no seam may touch, and `.` is a gap. A line that begins with `;` is a comment.
+
+    ; A step, with its front edge marked.
+    ###
+    ***
+
+    ###
+    ...
+
+## The search
+It cuts the model in two until every part fits. A cut is flat and square to an axis, and can take off one limb without cutting the rest of its plane. It prefers pegs on every joint, then fewer pieces, and then short seams in creases and little support.
+
+It isn't exhaustive. There may be a plan with fewer pieces, or one that it misses, such as cutting a marked ring at two different heights. On four cores, the statue at 400 cubes tall takes about 10 seconds, and a solid block of 64 million cubes takes under a minute and 600 MB.
+
+## What's proved, and what isn't
+**Checked on every run.** The search itself isn't proved. Its plan goes through a check before anything is written, and the program stops if that fails. The check is proved to pass only plans in which, counting in whole cubes (src/rules.stet):
+
+- Every cube of the model is in exactly one piece, and the pieces have no other cubes.
+- Each piece is connected, and fits the printer with its pegs, the way that it's turned.
+- A marked cube is in the same piece as every cube that it shares a face with.
+- Each hole has at least the minimum wall of its own piece, on every side but its mouth.
+- Each joint is flat apart from its pegs, and slides straight shut. Each step glues two parts that are ready, and the last leaves one.
+
+**Proved.** Rounding to whole cubes never makes the printer larger or a wall thinner. None of the ways to turn a piece is a mirror image. The only way that the program writes a file is one that fails if its name is taken.
+
+**Only tested.** Reading the model. That the search finds a plan, and that the check accepts a good one. That faces get pegs, and that the pieces, seams and support are few. Turning the checked plan into text, STL files and the picture, including the pegs' clearance. A separate script, test/verify.py, puts the written pieces back together and checks the rules again. The support is an estimate, and no piece has been tried on a real printer.
