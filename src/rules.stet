@@ -75,16 +75,23 @@ spec fn is_near(a: Point, b: Point, distance: Int) -> Bool {
   (a.x - b.x).abs() <= distance and (a.y - b.y).abs() <= distance and (a.z - b.z).abs() <= distance
 }
 
-// The hole holds nothing but its peg. On the hole's side of the joint, everything else that's near
-// the hole is the piece that it's in: not air, another piece or another hole.
+spec fn is_past_mouth(point: Point, joint: Joint, peg: Peg) -> Bool {
+  (point.along(joint.axis) >= joint.plane) == peg.direction.is_positive
+}
+
+// The hole is all on one side of the joint, and holds nothing but its peg. On that side, everything
+// else that's near the hole is the piece that it's in: not air, another piece or another hole.
 pub spec fn has_wall(plan: Plan, joint: Joint, peg: Peg, wall: Int) -> Bool {
-  peg.from != peg.into and 0 <= peg.into and every hole: Point, near: Point {
-    if peg.block.has(hole)
-        and is_near(hole, near, wall)
-        and (near.along(joint.axis) >= joint.plane) == peg.direction.is_positive {
-      plan.owner(near) == if peg.block.has(near) { peg.from } else { peg.into }
+  peg.from != peg.into
+    and 0 <= peg.into
+    and (every hole: Point {
+      if peg.block.has(hole) { is_past_mouth(hole, joint, peg) }
+    })
+    and every hole: Point, near: Point {
+      if peg.block.has(hole) and is_near(hole, near, wall) and is_past_mouth(near, joint, peg) {
+        plan.owner(near) == if peg.block.has(near) { peg.from } else { peg.into }
+      }
     }
-  }
 }
 
 // The two parts only meet on the joint's plane, and at its pegs. So every hole is a peg's.
