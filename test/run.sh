@@ -10,7 +10,7 @@ split() {
   rm -rf pieces
   "$PROGRAM" "$model" --out pieces "$@" > printed
   cmp printed pieces/plan.txt
-  python3 -B "$here/verify.py" "$model" pieces
+  python3 -B "$here/verify.py" "$model" --out pieces "$@"
   if grep 'no room for a peg' printed; then exit 1; fi
   pieces=$(ls pieces/*.stl | wc -l)
   [ "$pieces" -le "$most_pieces" ] || { echo "$model $*: $pieces pieces"; exit 1; }

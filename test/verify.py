@@ -1,11 +1,13 @@
-"""Checks an output folder against its model, from the files alone: verify.py MODEL FOLDER.
+"""Checks an output folder against its model. It takes the arguments that the program was given.
 
-It shares no code with the program, and puts the pieces back together as the plan says to.
+It shares no code with the program, and puts the pieces back together as the plan says to. Every
+limit comes from the arguments, and none from the plan that's being judged.
 """
+import argparse
 import itertools
+import math
 import re
 import struct
-import sys
 from fractions import Fraction
 from pathlib import Path
 
@@ -14,6 +16,26 @@ SIDES = dict(
 )
 PIECE = r"^(\d+) +x ([\d.]+)-\S+ y ([\d.]+)-\S+ z ([\d.]+)-\S+ +(\w+) +(\w+) "
 STEP = r"Glue pieces? ([\d-]+) to pieces? ([\d-]+) from the \w+, at (\w) = ([\d.]+) mm: (\d+|no)"
+
+
+def read_options(arguments=None):
+    """The defaults are those that README.md gives."""
+    parser = argparse.ArgumentParser()
+    parser.add_argument("model", type=Path)
+    parser.add_argument("--out", type=Path, required=True)
+    parser.add_argument("--printer", type=lambda text: [Fraction(side) for side in text.split("x")], required=True)
+    parser.add_argument("--tries")
+    for name, default in {"cube": "1", "peg-width": "4", "peg-length": "6", "wall": "2", "clearance": "0.15"}.items():
+        parser.add_argument(f"--{name}", type=Fraction, default=default)
+    return parser.parse_args(arguments)
+
+
+def cubes_to_cover(length, options):
+    return math.ceil(length / options.cube)
+
+
+def numbers_in(text):
+    return [Fraction(number) for number in re.findall(r"[\d.]+", text.replace(",", ""))]
 
 
 def read_cubes(path):
@@ -47,6 +69,14 @@ def turned_back(cubes, up, right, low):
     return [(x + shift[0], y + shift[1], z + shift[2]) for x, y, z in turned]
 
 
+def check_summary(plan, model, options):
+    cubes, printer, holes = (numbers_in(line) for line in plan.split("\n")[:3])
+    sizes = [options.peg_width, options.peg_length, options.wall]
+    assert cubes == [len(model), options.cube], "the plan misstates the model"
+    assert printer == options.printer, "the plan misstates the printer"
+    assert holes == [cubes_to_cover(size, options) * options.cube for size in sizes], "the plan misstates the holes"
+
+
 def check_stl_fits(path, printer):
     for facet in struct.iter_unpack("<12fH", path.read_bytes()[84:]):
         assert all(0 <= facet[i] <= printer[i % 3] + 1e-4 for i in range(3, 12)), f"{path} doesn't fit"
@@ -78,18 +108,17 @@ def check_joint(owners, low, high, axis, plane, wall):
     return len(pegs)
 
 
-def verify(model_path, folder):
-    model, plan = read_cubes(model_path), (folder / "plan.txt").read_text()
-    cube_size = Fraction(re.search(r"of ([\d.]+) mm", plan)[1])
-    in_cubes = lambda length: int(Fraction(length) / cube_size)
-    printer = [float(side) for side in re.search(r"Printer: (\S+)", plan)[1].split("x")]
-    wall = in_cubes(re.search(r"at least ([\d.]+)", plan)[1])
+def verify(options):
+    model, plan = read_cubes(options.model), (options.out / "plan.txt").read_text()
+    in_cubes = lambda length: int(Fraction(length) / options.cube)
+    wall = cubes_to_cover(options.wall, options)
+    check_summary(plan, model, options)
 
     owners, pieces = {}, re.findall(PIECE, plan, re.M)
     for number, x, y, z, up, right in pieces:
         name = "piece-" + number.zfill(len(str(len(pieces))))
-        check_stl_fits(folder / f"{name}.stl", printer)
-        cubes = read_cubes(folder / f"{name}.txt")
+        check_stl_fits(options.out / f"{name}.stl", options.printer)
+        cubes = read_cubes(options.out / f"{name}.txt")
         assert body_of(next(iter(cubes)), cubes.get) == cubes.keys(), f"{name} isn't connected"
         for cube in turned_back(cubes, SIDES[up], SIDES[right], [in_cubes(at) for at in (x, y, z)]):
             assert cube not in owners, f"{cube} is in two pieces"
@@ -110,4 +139,4 @@ def verify(model_path, folder):
 
 
 if __name__ == "__main__":
-    verify(sys.argv[1], Path(sys.argv[2]))
+    verify(read_options())
