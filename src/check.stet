@@ -175,6 +175,14 @@ fn is_flat(plan: Plan, joint: Joint, bounds: Block) -> Bool {
   )
 }
 
+fn parts_meet(plan: Plan, joint: Joint, bounds: Block) -> Bool {
+  claim if result { rules.parts_meet(plan, joint) }
+
+  bounds.layer(joint.axis, joint.plane - 1).first_where(low => {
+    joint.is_low(plan.owner(low)) and joint.is_high(plan.owner(low.moved(joint.axis.forward())))
+  }) is not none
+}
+
 // For each column of cubes along the joint's axis, finds where the low part ends.
 fn low_part_ends(plan: Plan, joint: Joint, bounds: Block) -> Grid<Int> {
   var ends = grid.blank(bounds.layer(joint.axis, 0), Int.min_value())
@@ -224,6 +232,7 @@ pub table Rule | description: Str {
   walls        | "each hole has its wall"
   in_order     | "the gluing order ends with one sculpture"
   flat         | "each joint is flat"
+  parts_meet   | "the two parts of each joint touch"
   slides_shut  | "each joint slides shut"
 }
 
@@ -240,6 +249,7 @@ fn broken_joint_rule(plan: Plan, joint: Joint, wall: Int) -> Rule? {
 
   if not joint.pegs.all(peg => has_wall(plan, joint, peg, wall)) { return :walls }
   if not is_flat(plan, joint, bounds) { return :flat }
+  if not parts_meet(plan, joint, bounds) { return :parts_meet }
   if not slides_shut(plan, joint, bounds) { return :slides_shut }
   none
 }

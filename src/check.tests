@@ -121,6 +121,21 @@ test "a joint has to lie on its plane" {
   expect judge("####", ["0111"]) == :flat
 }
 
+test "two parts that don't touch can't be glued, on any plane" {
+  (arch, plane) = ("###\n#.#", each(0, 1, 2, 3, 77))
+  legs_first = [plain_joint(:x, plane, 0, 1, 2), plain_joint(:y, 1, 0, 2, 3)]
+  expect judge(arch, ["222", "0.1"], legs_first) == :parts_meet
+
+  // These legs meet at an edge, which holds no glue.
+  legs_at_edge = [plain_joint(:x, 1, 0, 1, 2), plain_joint(:y, 1, 0, 2, 3)]
+  expect judge("##\n#.", ["21", "0."], legs_at_edge) == :parts_meet
+}
+
+test "an arch can be glued a leg at a time" {
+  leg_by_leg = [plain_joint(:y, 1, 1, 2, 3), plain_joint(:y, 1, 0, 1, 3)]
+  expect judge("###\n#.#", ["222", "0.1"], leg_by_leg) is none
+}
+
 test "a part can't be glued into a gap that's too tight to slide it in" {
   wide = Limits { ..limits, printer: Point { x: 9, y: 9, z: 9 } }
   joints: List<Joint> = [plain_joint(:x, 1, 0, 1, 2)]

@@ -104,6 +104,16 @@ pub spec fn is_flat(plan: Plan, joint: Joint) -> Bool {
   }
 }
 
+// There's somewhere to put the glue: a cube of each part, face to face across the joint's plane.
+pub spec fn parts_meet(plan: Plan, joint: Joint) -> Bool {
+  any low: Point, high: Point {
+    joint.is_low(plan.owner(low))
+      and joint.is_high(plan.owner(high))
+      and touches(low, high)
+      and low.along(joint.axis) < joint.plane <= high.along(joint.axis)
+  }
+}
+
 // Nothing is in the way when the two parts come together from far apart, along the joint's axis.
 pub spec fn slides_shut(plan: Plan, joint: Joint) -> Bool {
   every low: Point, high: Point {
@@ -133,6 +143,7 @@ pub spec fn is_in_order(plan: Plan) -> Bool {
 
 pub spec fn joint_holds(plan: Plan, joint: Joint, wall: Int) -> Bool {
   is_flat(plan, joint)
+    and parts_meet(plan, joint)
     and slides_shut(plan, joint)
     and every peg in joint.pegs { has_wall(plan, joint, peg, wall) }
 }

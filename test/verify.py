@@ -53,6 +53,10 @@ def neighbors(cube):
     return [(cube[0] + x, cube[1] + y, cube[2] + z) for x, y, z in SIDES.values()]
 
 
+def placed(cube, axis, position):
+    return cube[:axis] + (position,) + cube[axis + 1 :]
+
+
 def body_of(start, belongs):
     body, waiting = {start}, [start]
     while waiting:
@@ -89,6 +93,9 @@ def check_joint(owners, low, high, axis, plane, wall):
     for cube, piece in owners.items():
         if piece in low:
             low_ends[column(cube)] = max(cube[axis], low_ends.get(column(cube), -1))
+
+    face = (cube for cube, piece in owners.items() if piece in low and cube[axis] == plane - 1)
+    assert any(owners.get(placed(cube, axis, plane)) in high for cube in face), f"{low} doesn't touch {high}"
 
     for cube, piece in owners.items():
         if piece not in low and piece not in high:
