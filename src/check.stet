@@ -132,8 +132,9 @@ fn is_connected(plan: Plan) -> Bool {
   true
 }
 
-// Whether the peg stands on the joint's plane, and reaches from one of its parts into the other.
 fn crosses_joint(joint: Joint, peg: Peg) -> Bool {
+  claim if result { rules.crosses_joint(joint, peg) }
+
   peg.direction.axis == joint.axis
     and if peg.direction.is_positive {
       peg.block.low.along(joint.axis) == joint.plane
@@ -146,14 +147,19 @@ fn crosses_joint(joint: Joint, peg: Peg) -> Bool {
     }
 }
 
-fn has_wall(plan: Plan, joint: Joint, peg: Peg, wall: Int) -> Bool {
-  claim if result { rules.has_wall(plan, joint, peg, wall) }
+fn has_stated_size(peg: Peg, limits: Limits) -> Bool {
+  claim if result { rules.has_stated_size(peg, limits) }
 
-  crosses_joint(joint, peg)
-    and peg.into >= 0
-    and socket(peg.block, peg.direction, wall).all(point => {
-      plan.owner(point) == if peg.block.has(point) { peg.from } else { peg.into }
-    })
+  square = Point { x: limits.peg_width, y: limits.peg_width, z: limits.peg_width }
+  peg.block.size() == square.placed(peg.direction.axis, limits.peg_length)
+}
+
+fn has_wall(plan: Plan, joint: Joint, peg: Peg, wall: Int) -> Bool {
+  claim if result and rules.crosses_joint(joint, peg) { rules.has_wall(plan, joint, peg, wall) }
+
+  peg.into >= 0 and socket(peg.block, peg.direction, wall).all(point => {
+    plan.owner(point) == if peg.block.has(point) { peg.from } else { peg.into }
+  })
 }
 
 spec fn holds_parts(bounds: Block, plan: Plan, joint: Joint) -> Bool {
@@ -229,6 +235,8 @@ pub table Rule | description: Str {
   connected    | "each piece is connected"
   fits_printer | "each piece fits the printer"
   spares_marks | "no cut crosses a marked surface"
+  peg_crosses  | "each peg crosses its joint"
+  hole_size    | "each hole is the size that the plan states"
   walls        | "each hole has its wall"
   in_order     | "the gluing order ends with one sculpture"
   flat         | "each joint is flat"
@@ -236,8 +244,17 @@ pub table Rule | description: Str {
   slides_shut  | "each joint slides shut"
 }
 
-fn broken_joint_rule(plan: Plan, joint: Joint, wall: Int) -> Rule? {
-  claim if result is none and has_true_bounds(plan) { rules.joint_holds(plan, joint, wall) }
+fn broken_peg_rule(plan: Plan, joint: Joint, peg: Peg, limits: Limits) -> Rule? {
+  claim if result is none { rules.peg_holds(plan, joint, peg, limits) }
+
+  if not crosses_joint(joint, peg) { return :peg_crosses }
+  if not has_stated_size(peg, limits) { return :hole_size }
+  if not has_wall(plan, joint, peg, limits.wall) { return :walls }
+  none
+}
+
+fn broken_joint_rule(plan: Plan, joint: Joint, limits: Limits) -> Rule? {
+  claim if result is none and has_true_bounds(plan) { rules.joint_holds(plan, joint, limits) }
 
   if not (0 <= joint.first < joint.middle < joint.end <= plan.pieces.size) { return :in_order }
   bounds = joined_bounds(plan.pieces, joint.first, joint.end)
@@ -247,7 +264,10 @@ fn broken_joint_rule(plan: Plan, joint: Joint, wall: Int) -> Rule? {
     }
   }
 
-  if not joint.pegs.all(peg => has_wall(plan, joint, peg, wall)) { return :walls }
+  for peg in joint.pegs {
+    if broken_peg_rule(plan, joint, peg, limits) is some(rule) { return rule }
+  }
+
   if not is_flat(plan, joint, bounds) { return :flat }
   if not parts_meet(plan, joint, bounds) { return :parts_meet }
   if not slides_shut(plan, joint, bounds) { return :slides_shut }
@@ -263,7 +283,7 @@ fn broken_rule(plan: Plan, model: Model, limits: Limits) -> Rule? {
   if not spares_marks(plan, model) { return :spares_marks }
   if not is_in_order(plan) { return :in_order }
   for joint in plan.joints {
-    if broken_joint_rule(plan, joint, limits.wall) is some(rule) { return rule }
+    if broken_joint_rule(plan, joint, limits) is some(rule) { return rule }
   }
 
   none

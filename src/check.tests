@@ -92,22 +92,49 @@ fn pegged_plan(places: [(Int, Int)], length: Int) -> Plan {
   }
 }
 
-fn judge_walls(plan: Plan, wall: Int) -> Rule? {
+fn judge_walls(plan: Plan, wall: Int, peg_length: Int = 1, peg_width: Int = 1) -> Rule? {
   solid = model.parse(("#####\n".repeat(5) + "\n").repeat(6))
-  broken_rule(plan, solid, Limits { ..limits, printer: Point { x: 6, y: 6, z: 6 }, wall })
+  printer = Point { x: 6, y: 6, z: 6 }
+  broken_rule(plan, solid, Limits { printer, peg_width, peg_length, wall })
 }
 
 test "a wall of exactly the minimum passes" {
   expect judge_walls(pegged_plan([(2, 2)], 1), 2) is none
-  expect judge_walls(pegged_plan([(1, 1), (3, 1)], 2), 1) is none
+  expect judge_walls(pegged_plan([(1, 1), (3, 1)], 2), 1, peg_length: 2) is none
 }
 
 test "a hole can't break through, or come too near a side, the far end or another hole" {
   expect judge_walls(pegged_plan([(0, 2)], 1), 1) == :walls
-  expect judge_walls(pegged_plan([(2, 2)], 3), 1) == :walls
+  expect judge_walls(pegged_plan([(2, 2)], 3), 1, peg_length: 3) == :walls
   expect judge_walls(pegged_plan([each((1, 2), (3, 2), (2, 1), (2, 3))], 1), 2) == :walls
-  expect judge_walls(pegged_plan([(2, 2)], 2), 2) == :walls
+  expect judge_walls(pegged_plan([(2, 2)], 2), 2, peg_length: 2) == :walls
   expect judge_walls(pegged_plan([(1, 1), (2, 2)], 1), 1) == :walls
+}
+
+test "a hole can't be deeper, shallower, wider or narrower than the plan states" {
+  expect judge_walls(pegged_plan([(2, 2)], 2), 1, peg_length: 1) == :hole_size
+  expect judge_walls(pegged_plan([(2, 2)], each(0, 1)), 1, peg_length: 2) == :hole_size
+  expect judge_walls(pegged_plan([(2, 2)], 1), 1, peg_width: 2) == :hole_size
+
+  (side, beside) = each((Direction.right, (3, 2)), (:back, (2, 3)))
+  var slot = pegged_plan([(2, 2), beside], 1)
+  peg = slot.joints[0].pegs[0]
+  slot.joints[0].pegs = [Peg { ..peg, block: peg.block.extended(side, 1) }]
+  expect judge_walls(slot, 1, peg_width: each(1, 2)) == :hole_size
+}
+
+test "a peg has to stand on its joint, and point into the other part" {
+  var plan = pegged_plan([(2, 2)], 1)
+  peg = plan.joints[0].pegs[0]
+  plan.joints[0].pegs = [
+    each(
+      Peg { ..peg, direction: :bottom },
+      Peg { ..peg, direction: :right },
+      Peg { ..peg, from: 1, into: 0 },
+      Peg { ..peg, block: peg.block.layer(:z, 4) },
+    ),
+  ]
+  expect judge_walls(plan, 1) == :peg_crosses
 }
 
 test "a hole that isn't listed is found" {

@@ -3,7 +3,7 @@
 import ./model { Model }
 import ./plan { Joint, Peg, Plan, no_piece }
 import ./setup { Limits }
-import ./space { Point }
+import ./space { Axis, Point }
 
 // A point has one owner, so no cube can be in two pieces.
 pub spec fn covers_model(plan: Plan, model: Model) -> Bool {
@@ -79,6 +79,25 @@ spec fn is_past_mouth(point: Point, joint: Joint, peg: Peg) -> Bool {
   (point.along(joint.axis) >= joint.plane) == peg.direction.is_positive
 }
 
+// The peg stands on the joint's plane, and points straight from one of its parts into the other.
+pub spec fn crosses_joint(joint: Joint, peg: Peg) -> Bool {
+  peg.direction.axis == joint.axis
+    and if peg.direction.is_positive {
+      peg.block.low.along(joint.axis) == joint.plane
+        and joint.first <= peg.from < joint.middle <= peg.into < joint.end
+    } else {
+      peg.block.high.along(joint.axis) == joint.plane
+        and joint.first <= peg.into < joint.middle <= peg.from < joint.end
+    }
+}
+
+pub spec fn has_stated_size(peg: Peg, limits: Limits) -> Bool {
+  every axis: Axis {
+    peg.block.high.along(axis) - peg.block.low.along(axis)
+      == if axis == peg.direction.axis { limits.peg_length } else { limits.peg_width }
+  }
+}
+
 // The hole is all on one side of the joint, and holds nothing but its peg. On that side, everything
 // else that's near the hole is the piece that it's in: not air, another piece or another hole.
 pub spec fn has_wall(plan: Plan, joint: Joint, peg: Peg, wall: Int) -> Bool {
@@ -141,11 +160,17 @@ pub spec fn is_in_order(plan: Plan) -> Bool {
     }
 }
 
-pub spec fn joint_holds(plan: Plan, joint: Joint, wall: Int) -> Bool {
+pub spec fn peg_holds(plan: Plan, joint: Joint, peg: Peg, limits: Limits) -> Bool {
+  crosses_joint(joint, peg)
+    and has_stated_size(peg, limits)
+    and has_wall(plan, joint, peg, limits.wall)
+}
+
+pub spec fn joint_holds(plan: Plan, joint: Joint, limits: Limits) -> Bool {
   is_flat(plan, joint)
     and parts_meet(plan, joint)
     and slides_shut(plan, joint)
-    and every peg in joint.pegs { has_wall(plan, joint, peg, wall) }
+    and every peg in joint.pegs { peg_holds(plan, joint, peg, limits) }
 }
 
 pub spec fn all_hold(plan: Plan, model: Model, limits: Limits) -> Bool {
@@ -154,5 +179,5 @@ pub spec fn all_hold(plan: Plan, model: Model, limits: Limits) -> Bool {
     and fits_printer(plan, limits.printer)
     and spares_marks(plan, model)
     and is_in_order(plan)
-    and every joint in plan.joints { joint_holds(plan, joint, limits.wall) }
+    and every joint in plan.joints { joint_holds(plan, joint, limits) }
 }

@@ -86,7 +86,17 @@ def check_stl_fits(path, printer):
         assert all(0 <= facet[i] <= printer[i % 3] + 1e-4 for i in range(3, 12)), f"{path} doesn't fit"
 
 
-def check_joint(owners, low, high, axis, plane, wall):
+def check_peg(owners, peg, hosts, axis, is_past, options):
+    sizes = [cubes_to_cover(options.peg_length if i == axis else options.peg_width, options) for i in range(3)]
+    corner, wall = min(peg), cubes_to_cover(options.wall, options)
+    block = itertools.product(*(range(start, start + size) for start, size in zip(corner, sizes)))
+    assert peg == set(block), f"the hole at {corner} is the wrong size"
+    near = itertools.product(*(range(start - wall, start + size + wall) for start, size in zip(corner, sizes)))
+    around = {owners.get(other) for other in near if other not in peg and is_past(other)}
+    assert around == hosts and len(hosts) == 1, f"the wall at {corner} is too thin"
+
+
+def check_joint(owners, low, high, axis, plane, options):
     """Returns the number of pegs, which it finds as the cubes that meet off the plane."""
     low_ends, pegs = {}, []
     column = lambda cube: cube[:axis] + cube[axis + 1 :]
@@ -108,17 +118,13 @@ def check_joint(owners, low, high, axis, plane, wall):
         if hosts:
             peg = body_of(cube, lambda other: owners.get(other) == piece and is_past(other))
             pegs.append(peg)
-            reach = list(itertools.product(range(-wall, wall + 1), repeat=3))
-            near = {(x + a, y + b, z + c) for x, y, z in peg for a, b, c in reach}
-            around = {owners.get(other) for other in near - peg if is_past(other)}
-            assert around == hosts and len(hosts) == 1, f"the wall at {cube} is too thin"
+            check_peg(owners, peg, hosts, axis, is_past, options)
     return len(pegs)
 
 
 def verify(options):
     model, plan = read_cubes(options.model), (options.out / "plan.txt").read_text()
     in_cubes = lambda length: int(Fraction(length) / options.cube)
-    wall = cubes_to_cover(options.wall, options)
     check_summary(plan, model, options)
 
     owners, pieces = {}, re.findall(PIECE, plan, re.M)
@@ -140,7 +146,7 @@ def verify(options):
         high, low = (range(int(name.split("-")[0]), int(name.split("-")[-1]) + 1) for name in names)
         assert {high, low} <= parts and low.stop == high.start, f"{names} aren't ready to glue"
         parts = parts - {high, low} | {range(low.start, high.stop)}
-        found = check_joint(owners, low, high, "xyz".index(axis), in_cubes(plane), wall)
+        found = check_joint(owners, low, high, "xyz".index(axis), in_cubes(plane), options)
         assert found == (0 if pegs == "no" else int(pegs)), f"{names} have {found} pegs"
     assert len(parts) == 1, "the gluing isn't finished"
 
