@@ -162,6 +162,21 @@ fn has_wall(plan: Plan, joint: Joint, peg: Peg, wall: Int) -> Bool {
   })
 }
 
+fn covers_mouth(plan: Plan, joint: Joint, peg: Peg, wall: Int) -> Bool {
+  claim if result { rules.covers_mouth(plan, joint, peg, wall) }
+
+  layer = if peg.direction.is_positive { joint.plane - 1 } else { joint.plane }
+  peg.block.grown(wall).layer(joint.axis, layer).all(point => plan.owner(point) == peg.from)
+}
+
+fn avoids_marks(model: Model, peg: Peg, wall: Int) -> Bool {
+  claim every joint: Joint {
+    if result and rules.crosses_joint(joint, peg) { rules.avoids_marks(model, joint, peg, wall) }
+  }
+
+  socket(peg.block, peg.direction, wall).all(point => model.cells.at(point) != :marked)
+}
+
 spec fn holds_parts(bounds: Block, plan: Plan, joint: Joint) -> Bool {
   every point: Point {
     if joint.is_low(plan.owner(point)) or joint.is_high(plan.owner(point)) { bounds.has(point) }
@@ -238,23 +253,29 @@ pub table Rule | description: Str {
   peg_crosses  | "each peg crosses its joint"
   hole_size    | "each hole is the size that the plan states"
   walls        | "each hole has its wall"
+  covers_mouth | "each hole's mouth is covered all around"
+  avoids_marks | "no hole or wall takes in a marked cube"
   in_order     | "the gluing order ends with one sculpture"
   flat         | "each joint is flat"
   parts_meet   | "the two parts of each joint touch"
   slides_shut  | "each joint slides shut"
 }
 
-fn broken_peg_rule(plan: Plan, joint: Joint, peg: Peg, limits: Limits) -> Rule? {
-  claim if result is none { rules.peg_holds(plan, joint, peg, limits) }
+fn broken_peg_rule(plan: Plan, model: Model, joint: Joint, peg: Peg, limits: Limits) -> Rule? {
+  claim if result is none { rules.peg_holds(plan, model, joint, peg, limits) }
 
   if not crosses_joint(joint, peg) { return :peg_crosses }
   if not has_stated_size(peg, limits) { return :hole_size }
   if not has_wall(plan, joint, peg, limits.wall) { return :walls }
+  if not covers_mouth(plan, joint, peg, limits.wall) { return :covers_mouth }
+  if not avoids_marks(model, peg, limits.wall) { return :avoids_marks }
   none
 }
 
-fn broken_joint_rule(plan: Plan, joint: Joint, limits: Limits) -> Rule? {
-  claim if result is none and has_true_bounds(plan) { rules.joint_holds(plan, joint, limits) }
+fn broken_joint_rule(plan: Plan, model: Model, joint: Joint, limits: Limits) -> Rule? {
+  claim if result is none and has_true_bounds(plan) {
+    rules.joint_holds(plan, model, joint, limits)
+  }
 
   if not (0 <= joint.first < joint.middle < joint.end <= plan.pieces.size) { return :in_order }
   bounds = joined_bounds(plan.pieces, joint.first, joint.end)
@@ -265,7 +286,7 @@ fn broken_joint_rule(plan: Plan, joint: Joint, limits: Limits) -> Rule? {
   }
 
   for peg in joint.pegs {
-    if broken_peg_rule(plan, joint, peg, limits) is some(rule) { return rule }
+    if broken_peg_rule(plan, model, joint, peg, limits) is some(rule) { return rule }
   }
 
   if not is_flat(plan, joint, bounds) { return :flat }
@@ -283,7 +304,7 @@ fn broken_rule(plan: Plan, model: Model, limits: Limits) -> Rule? {
   if not spares_marks(plan, model) { return :spares_marks }
   if not is_in_order(plan) { return :in_order }
   for joint in plan.joints {
-    if broken_joint_rule(plan, joint, limits) is some(rule) { return rule }
+    if broken_joint_rule(plan, model, joint, limits) is some(rule) { return rule }
   }
 
   none

@@ -1,5 +1,6 @@
 // The proofs show that the check passes no bad plan. These tests show that it passes good ones, and
 // that the rules mean what they should.
+import ./helpers { model_text }
 import ./orientation { Pose }
 import ./plan { Piece }
 import ./space { Block }
@@ -135,6 +136,30 @@ test "a peg has to stand on its joint, and point into the other part" {
     ),
   ]
   expect judge_walls(plan, 1) == :peg_crosses
+}
+
+// Judges a peg in the middle, when the model has this symbol in place of one of its cubes.
+fn judge_with(symbol: Str, place: Point) -> Rule? {
+  var plan = pegged_plan([(2, 2)], 1)
+  if symbol == "." { plan.owners.set(place, no_piece) }
+  sculpture = model.parse(model_text(5, 5, 6, point => if point == place { symbol } else { "#" }))
+  broken_rule(plan, sculpture, Limits { ..limits, printer: Point { x: 6, y: 6, z: 6 } })
+}
+
+test "a hole's mouth has to be covered as far as its wall goes" {
+  (x, y) = (each(0..5), each(0..5))
+  if x == 2 and y == 2 {
+    expect judge_with(".", Point { x, y, z: 2 }) == :connected
+  } else if 1 <= x <= 3 and 1 <= y <= 3 {
+    expect judge_with(".", Point { x, y, z: 2 }) == :covers_mouth
+  } else {
+    expect judge_with(".", Point { x, y, z: 2 }) is none
+  }
+}
+
+test "a hole's wall can't take in a marked cube, even at a corner" {
+  expect judge_with("*", Point { x: each(1, 3), y: each(1, 2, 3), z: 4 }) == :avoids_marks
+  expect judge_with("*", each(Point { x: 0, y: 2, z: 4 }, Point { x: 2, y: 2, z: 5 })) is none
 }
 
 test "a hole that isn't listed is found" {

@@ -47,6 +47,24 @@ test "a hole keeps clear of a hollow, and of a buried mark" {
   expect made.joints.all(joint => joint.pegs.size == 1)
 }
 
+// Where the pegs stand in a post that's cut once, at z = 8 or z = 10. It has this symbol in place
+// of one cube of its front left edge.
+fn peg_places(symbol: Str, height: Int) -> List<(Int, Int)> {
+  sculpture = model.parse(model_text(7, 7, 18, point => {
+    if point == Point { x: 0, y: 0, z: height } { symbol } else { "#" }
+  }))
+
+  made = approved_plan(sculpture, setup_of(7, 7, 10))
+  expect made.joints.size == 1
+  made.pegs().map(peg => (peg.block.low.x, peg.block.low.y))
+}
+
+test "a peg moves aside for a mark or a gap, in its wall or around its mouth" {
+  (symbol, height) = (each("*", "."), each(6..=11))
+  is_in_way = 7 <= height <= 10
+  expect peg_places(symbol, height) == if is_in_way { [(2, 1), (1, 5)] } else { [(1, 1), (5, 5)] }
+}
+
 type Side = Int where 1 <= it <= 12
 type Small = Int where 1 <= it <= 2
 type Fill = Int where 30 <= it <= 100

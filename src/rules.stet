@@ -113,6 +113,25 @@ pub spec fn has_wall(plan: Plan, joint: Joint, peg: Peg, wall: Int) -> Bool {
     }
 }
 
+// The piece that has the peg lies against the hole's mouth, and all of the wall around it.
+pub spec fn covers_mouth(plan: Plan, joint: Joint, peg: Peg, wall: Int) -> Bool {
+  layer = if peg.direction.is_positive { joint.plane - 1 } else { joint.plane }
+  every hole: Point, near: Point {
+    if peg.block.has(hole) and is_near(hole, near, wall) and near.along(joint.axis) == layer {
+      plan.owner(near) == peg.from
+    }
+  }
+}
+
+// Neither the hole nor its wall takes in a marked cube.
+pub spec fn avoids_marks(model: Model, joint: Joint, peg: Peg, wall: Int) -> Bool {
+  every hole: Point, near: Point {
+    if peg.block.has(hole) and is_near(hole, near, wall) and is_past_mouth(near, joint, peg) {
+      model.cells.at(near) != :marked
+    }
+  }
+}
+
 // The two parts only meet on the joint's plane, and at its pegs. So every hole is a peg's.
 pub spec fn is_flat(plan: Plan, joint: Joint) -> Bool {
   every low: Point, high: Point {
@@ -160,17 +179,19 @@ pub spec fn is_in_order(plan: Plan) -> Bool {
     }
 }
 
-pub spec fn peg_holds(plan: Plan, joint: Joint, peg: Peg, limits: Limits) -> Bool {
+pub spec fn peg_holds(plan: Plan, model: Model, joint: Joint, peg: Peg, limits: Limits) -> Bool {
   crosses_joint(joint, peg)
     and has_stated_size(peg, limits)
     and has_wall(plan, joint, peg, limits.wall)
+    and covers_mouth(plan, joint, peg, limits.wall)
+    and avoids_marks(model, joint, peg, limits.wall)
 }
 
-pub spec fn joint_holds(plan: Plan, joint: Joint, limits: Limits) -> Bool {
+pub spec fn joint_holds(plan: Plan, model: Model, joint: Joint, limits: Limits) -> Bool {
   is_flat(plan, joint)
     and parts_meet(plan, joint)
     and slides_shut(plan, joint)
-    and every peg in joint.pegs { peg_holds(plan, joint, peg, limits) }
+    and every peg in joint.pegs { peg_holds(plan, model, joint, peg, limits) }
 }
 
 pub spec fn all_hold(plan: Plan, model: Model, limits: Limits) -> Bool {
@@ -179,5 +200,5 @@ pub spec fn all_hold(plan: Plan, model: Model, limits: Limits) -> Bool {
     and fits_printer(plan, limits.printer)
     and spares_marks(plan, model)
     and is_in_order(plan)
-    and every joint in plan.joints { joint_holds(plan, joint, limits) }
+    and every joint in plan.joints { joint_holds(plan, model, joint, limits) }
 }

@@ -86,17 +86,21 @@ def check_stl_fits(path, printer):
         assert all(0 <= facet[i] <= printer[i % 3] + 1e-4 for i in range(3, 12)), f"{path} doesn't fit"
 
 
-def check_peg(owners, peg, hosts, axis, is_past, options):
+def check_peg(model, owners, peg, hosts, axis, is_past, options):
     sizes = [cubes_to_cover(options.peg_length if i == axis else options.peg_width, options) for i in range(3)]
     corner, wall = min(peg), cubes_to_cover(options.wall, options)
     block = itertools.product(*(range(start, start + size) for start, size in zip(corner, sizes)))
     assert peg == set(block), f"the hole at {corner} is the wrong size"
     near = itertools.product(*(range(start - wall, start + size + wall) for start, size in zip(corner, sizes)))
-    around = {owners.get(other) for other in near if other not in peg and is_past(other)}
+    socket = {other for other in near if is_past(other)}
+    around = {owners.get(other) for other in socket - peg}
     assert around == hosts and len(hosts) == 1, f"the wall at {corner} is too thin"
+    assert all(model[other] == "#" for other in socket), f"the hole at {corner} is too near a mark"
+    base = {other for cube in socket for other in neighbors(cube) if not is_past(other)}
+    assert {owners.get(other) for other in base} == {owners[corner]}, f"the mouth at {corner} isn't covered"
 
 
-def check_joint(owners, low, high, axis, plane, options):
+def check_joint(model, owners, low, high, axis, plane, options):
     """Returns the number of pegs, which it finds as the cubes that meet off the plane."""
     low_ends, pegs = {}, []
     column = lambda cube: cube[:axis] + cube[axis + 1 :]
@@ -118,7 +122,7 @@ def check_joint(owners, low, high, axis, plane, options):
         if hosts:
             peg = body_of(cube, lambda other: owners.get(other) == piece and is_past(other))
             pegs.append(peg)
-            check_peg(owners, peg, hosts, axis, is_past, options)
+            check_peg(model, owners, peg, hosts, axis, is_past, options)
     return len(pegs)
 
 
@@ -146,7 +150,7 @@ def verify(options):
         high, low = (range(int(name.split("-")[0]), int(name.split("-")[-1]) + 1) for name in names)
         assert {high, low} <= parts and low.stop == high.start, f"{names} aren't ready to glue"
         parts = parts - {high, low} | {range(low.start, high.stop)}
-        found = check_joint(owners, low, high, "xyz".index(axis), in_cubes(plane), options)
+        found = check_joint(model, owners, low, high, "xyz".index(axis), in_cubes(plane), options)
         assert found == (0 if pegs == "no" else int(pegs)), f"{names} have {found} pegs"
     assert len(parts) == 1, "the gluing isn't finished"
 
