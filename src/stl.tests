@@ -1,5 +1,6 @@
-import ./helpers { random_model, setup_of, solid }
+import ./helpers { neighbors, random_model, setup_of, solid }
 import ./model { Model }
+import ./orientation { Orientation }
 import ./planner
 
 fn approved_for(sculpture: Model, chosen: Setup) -> Approved {
@@ -37,6 +38,79 @@ fn is_watertight(facets: [List<Point>]) -> Bool {
   edges.all((edge, count) => edges.get((edge.1, edge.0)) == count)
 }
 
+fn minus(a: Point, b: Point) -> Point { Point { x: a.x - b.x, y: a.y - b.y, z: a.z - b.z } }
+
+fn cross(a: Point, b: Point) -> Point {
+  Point { x: a.y * b.z - a.z * b.y, y: a.z * b.x - a.x * b.z, z: a.x * b.y - a.y * b.x }
+}
+
+fn around(points: [Point]) -> Block {
+  var bounds = Block { low: points[0], high: points[0] }
+  for point in points { bounds = bounds.joined(Block { low: point, high: point }) }
+  bounds
+}
+
+// Turns a corner back as a person would, from just the two sides that the plan names, and rounds it
+// to the nearest millimeter.
+fn turned_back(corner: Point, way: Orientation) -> Point {
+  (up, right) = (space.origin.moved(way.up), space.origin.moved(way.right))
+  back = cross(up, right)
+  (x, y, z) = ((corner.x + 500) / 1000, (corner.y + 500) / 1000, (corner.z + 500) / 1000)
+  Point {
+    x: x * right.x + y * back.x + z * up.x,
+    y: x * right.y + y * back.y + z * up.y,
+    z: x * right.z + y * back.z + z * up.z,
+  }
+}
+
+// How many triangles are on each side of a cube, which is given by its middle, in half cubes, and
+// the way that it faces.
+type Skin = Map<(Point, Point), Int>
+
+fn printed_skin(facets: [List<Point>], way: Orientation) -> Skin {
+  triangles = facets.map(facet => facet[1..].map(corner => turned_back(corner, way)))
+  start = around(triangles.flat_map(corners => corners)).low
+  var skin = Skin()
+  for corners in triangles {
+    square = around(corners)
+    middle = minus(minus(square.low, start), minus(start, square.high))
+    skin.increment((middle, cross(minus(corners[1], corners[0]), minus(corners[2], corners[0]))))
+  }
+
+  skin
+}
+
+fn planned_skin(approved: Approved, index: Int) -> Skin {
+  var cubes = List<Point>(), skin = Skin()
+  approved.model.cells.bounds.each(cube => {
+    if approved.plan.owner(cube) == index { cubes.push(cube) }
+  })
+
+  start = around(cubes).low
+  for cube in cubes {
+    for next in neighbors(cube) {
+      if approved.plan.owner(next) == index { continue }
+      middle = minus(minus(Block.of_cube(cube).high, start), minus(start, next))
+      skin[(middle, minus(next, cube))] = 2
+    }
+  }
+
+  skin
+}
+
+fn expect_planned_shape(approved: Approved, index: Int) {
+  way = approved.plan.pieces[index].pose.orientation
+  expect printed_skin(read_back(file(approved, index)), way) == planned_skin(approved, index)
+}
+
+test "a piece that differs from its mirror image keeps its hand, however it's turned" {
+  screw = model.parse("..#\n###\n\n..#\n...\n")
+  chosen = setup_of(3, 3, 3)
+  var made = planner.make_plan(screw, chosen.limits())
+  made.pieces[0].pose.orientation = each(Orientation.all)
+  expect_planned_shape(check.approve(made, screw, chosen), 0)
+}
+
 test "a peg is smaller than its hole by the clearance, and the hole is its full size" {
   approved =
     approved_for(solid(4, 4, 18), Setup { ..setup_of(4, 4, 10, peg_width: 2), clearance: 0.25 })
@@ -56,7 +130,7 @@ test "a file doesn't begin like the text form of STL, and its normals point outw
 
 type Fill = Int where 85 <= it <= 100
 
-test "each piece is watertight and inside the printer, and together they're the model" (
+test "each piece is watertight, inside the printer and as planned, and they add up to the model" (
   seed: u16,
   filled: Fill,
 ) {
@@ -66,6 +140,7 @@ test "each piece is watertight and inside the printer, and together they're the 
   for index in 0..approved.plan.pieces.size {
     facets = read_back(file(approved, index))
     expect is_watertight(facets)
+    expect_planned_shape(approved, index)
     corners = facets.flat_map(facet => copy facet[1..])
     expect corners.all(at => 0 <= at.x <= 6000 and 0 <= at.y <= 5000 and 0 <= at.z <= 4000)
     expect corners.any(at => at.z == 0)

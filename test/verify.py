@@ -8,6 +8,7 @@ import itertools
 import math
 import re
 import struct
+from collections import Counter, namedtuple
 from fractions import Fraction
 from pathlib import Path
 
@@ -16,6 +17,9 @@ SIDES = dict(
 )
 PIECE = r"^(\d+) +x ([\d.]+)-\S+ y ([\d.]+)-\S+ z ([\d.]+)-\S+ +(\w+) +(\w+) "
 STEP = r"Glue pieces? ([\d-]+) to pieces? ([\d-]+) from the \w+, at (\w) = ([\d.]+) mm: (\d+|no)"
+
+# `cubes` are where the piece is in the model. `pegs` has each peg's cubes and the way that it points.
+Piece = namedtuple("Piece", "name up right cubes pegs")
 
 
 def read_options(arguments=None):
@@ -66,8 +70,12 @@ def body_of(start, belongs):
     return body
 
 
+def cross(a, b):
+    return [a[1] * b[2] - a[2] * b[1], a[2] * b[0] - a[0] * b[2], a[0] * b[1] - a[1] * b[0]]
+
+
 def turned_back(cubes, up, right, low):
-    back = [up[(i + 1) % 3] * right[(i + 2) % 3] - up[(i + 2) % 3] * right[(i + 1) % 3] for i in range(3)]
+    back = cross(up, right)
     turned = [[x * right[i] + y * back[i] + z * up[i] for i in range(3)] for x, y, z in cubes]
     shift = [low[i] - min(cube[i] for cube in turned) for i in range(3)]
     return [(x + shift[0], y + shift[1], z + shift[2]) for x, y, z in turned]
@@ -81,9 +89,66 @@ def check_summary(plan, model, options):
     assert holes == [cubes_to_cover(size, options) * options.cube for size in sizes], "the plan misstates the holes"
 
 
-def check_stl_fits(path, printer):
-    for facet in struct.iter_unpack("<12fH", path.read_bytes()[84:]):
-        assert all(0 <= facet[i] <= printer[i % 3] + 1e-4 for i in range(3, 12)), f"{path} doesn't fit"
+def micrometers(length):
+    return round(length * 1000)
+
+
+def read_stl(path, printer):
+    """Returns the corners in micrometers, three for each triangle."""
+    data, corners, edges = path.read_bytes(), [], Counter()
+    assert len(data) == 84 + 50 * int.from_bytes(data[80:84], "little"), f"{path} miscounts its triangles"
+    for facet in struct.iter_unpack("<12fH", data[84:]):
+        a, b, c = (tuple(map(micrometers, facet[at : at + 3])) for at in (3, 6, 9))
+        assert tuple(facet[:3]) == facing(a, b, c) in SIDES.values(), f"{path} has a wrong normal"
+        corners += [a, b, c]
+        edges.update([(a, b), (b, c), (c, a)])
+    assert all(edges[b, a] == count for (a, b), count in edges.items()), f"{path} isn't watertight"
+    for side, positions in zip(printer, zip(*corners)):
+        assert 0 <= min(positions) and max(positions) <= micrometers(side), f"{path} doesn't fit"
+    return corners
+
+
+def facing(a, b, c):
+    normal = cross([q - p for p, q in zip(a, b)], [q - p for p, q in zip(a, c)])
+    return tuple((part > 0) - (part < 0) for part in normal)
+
+
+def planned_boxes(cubes, pegs, options):
+    """Returns a piece's solid in micrometers, as boxes that have a range on each axis."""
+    size, gap = micrometers(options.cube), micrometers(options.clearance)
+    boxes = [[(at * size, (at + 1) * size) for at in cube] for cube in cubes.difference(*(peg for peg, _ in pegs))]
+    for peg, tip in pegs:
+        low = [at * size + (0 if way > 0 else gap) for at, way in zip(min(peg), tip)]
+        high = [(at + 1) * size - (0 if way < 0 else gap) for at, way in zip(max(peg), tip)]
+        boxes.append(list(zip(low, high)))
+    return boxes
+
+
+def rays_through(box, axis, size):
+    """A ray runs through each row of cubes. It's a little off their middle, to miss every edge."""
+    rows = lambda low, high, offset: [
+        (row + offset) * size for row in range(math.ceil(low / size - offset), math.ceil(high / size - offset))
+    ]
+    return itertools.product(rows(*box[axis - 2], math.sqrt(0.2)), rows(*box[axis - 1], math.sqrt(0.3)))
+
+
+def check_shape(name, corners, boxes, size):
+    """Each ray has to enter and leave the STL file's surface just where it does the boxes."""
+    found, planned = Counter(), Counter()
+    for triangle in zip(corners[0::3], corners[1::3], corners[2::3]):
+        axis, sign = next((axis, sign) for axis, sign in enumerate(facing(*triangle)) if sign)
+        flat = [(corner[axis - 2], corner[axis - 1]) for corner in triangle]
+        edges = list(zip(flat, flat[1:] + flat[:1]))
+        for u, v in rays_through([(min(each), max(each)) for each in zip(*triangle)], axis, size):
+            if all(sign * ((b[0] - a[0]) * (v - a[1]) - (b[1] - a[1]) * (u - a[0])) > 0 for a, b in edges):
+                found[axis, u, v, triangle[0][axis], sign] += 1
+
+    for box, axis in itertools.product(boxes, range(3)):
+        for u, v in rays_through(box, axis, size):
+            for position, sign in zip(box[axis], (-1, 1)):
+                if not planned.pop((axis, u, v, position, -sign), 0):
+                    planned[axis, u, v, position, sign] = 1
+    assert found == planned, f"{name}.stl isn't the shape that was planned"
 
 
 def check_peg(model, owners, peg, hosts, axis, is_past, options):
@@ -101,7 +166,7 @@ def check_peg(model, owners, peg, hosts, axis, is_past, options):
 
 
 def check_joint(model, owners, low, high, axis, plane, options):
-    """Returns the number of pegs, which it finds as the cubes that meet off the plane."""
+    """Returns the pegs, which it finds as the cubes that meet off the plane."""
     low_ends, pegs = {}, []
     column = lambda cube: cube[:axis] + cube[axis + 1 :]
     for cube, piece in owners.items():
@@ -123,7 +188,7 @@ def check_joint(model, owners, low, high, axis, plane, options):
             peg = body_of(cube, lambda other: owners.get(other) == piece and is_past(other))
             pegs.append(peg)
             check_peg(model, owners, peg, hosts, axis, is_past, options)
-    return len(pegs)
+    return pegs
 
 
 def verify(options):
@@ -131,13 +196,14 @@ def verify(options):
     in_cubes = lambda length: int(Fraction(length) / options.cube)
     check_summary(plan, model, options)
 
-    owners, pieces = {}, re.findall(PIECE, plan, re.M)
+    owners, printed, pieces = {}, {}, re.findall(PIECE, plan, re.M)
     for number, x, y, z, up, right in pieces:
         name = "piece-" + number.zfill(len(str(len(pieces))))
-        check_stl_fits(options.out / f"{name}.stl", options.printer)
         cubes = read_cubes(options.out / f"{name}.txt")
         assert body_of(next(iter(cubes)), cubes.get) == cubes.keys(), f"{name} isn't connected"
-        for cube in turned_back(cubes, SIDES[up], SIDES[right], [in_cubes(at) for at in (x, y, z)]):
+        cubes = set(turned_back(cubes, SIDES[up], SIDES[right], [in_cubes(at) for at in (x, y, z)]))
+        printed[int(number)] = Piece(name, SIDES[up], SIDES[right], cubes, [])
+        for cube in cubes:
             assert cube not in owners, f"{cube} is in two pieces"
             owners[cube] = int(number)
 
@@ -151,8 +217,17 @@ def verify(options):
         assert {high, low} <= parts and low.stop == high.start, f"{names} aren't ready to glue"
         parts = parts - {high, low} | {range(low.start, high.stop)}
         found = check_joint(model, owners, low, high, "xyz".index(axis), in_cubes(plane), options)
-        assert found == (0 if pegs == "no" else int(pegs)), f"{names} have {found} pegs"
+        assert len(found) == (0 if pegs == "no" else int(pegs)), f"{names} have {len(found)} pegs"
+        for peg in found:
+            carrier = owners[min(peg)]
+            printed[carrier].pegs.append((peg, placed((0, 0, 0), "xyz".index(axis), 1 if carrier in low else -1)))
     assert len(parts) == 1, "the gluing isn't finished"
+
+    for piece in printed.values():
+        boxes = planned_boxes(piece.cubes, piece.pegs, options)
+        start = [min(box[axis][0] for box in boxes) for axis in range(3)]
+        corners = read_stl(options.out / f"{piece.name}.stl", options.printer)
+        check_shape(piece.name, turned_back(corners, piece.up, piece.right, start), boxes, micrometers(options.cube))
 
 
 if __name__ == "__main__":
