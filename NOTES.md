@@ -22,5 +22,6 @@
 - A face's pegs go on the side where they should add the least support, if they fit the printer there.
 - A hole's mouth is covered all around by the other piece, and neither a hole nor its wall takes in a marked cube. A hollow inside the model counts as outside.
 - A piece is only turned by quarter turns. If two ways need the same support, it stands on the larger footprint.
+- A piece's STL file starts at 0 on each axis, so it rests on the bed even if it stands on its pegs.
 - A cube needs support if there's a gap under it and no cube beside that gap, so slopes of 45 degrees need none. Support runs down to the next cube or the bed.
 - The same model and options always give the same files.

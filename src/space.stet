@@ -113,6 +113,11 @@ pub fn Block.has(self, point: Point) -> Bool {
   @low.x <= point.x < @high.x and @low.y <= point.y < @high.y and @low.z <= point.z < @high.z
 }
 
+// Whether the point is a corner of one of the block's cubes.
+pub fn Block.has_corner(self, point: Point) -> Bool {
+  @low.x <= point.x <= @high.x and @low.y <= point.y <= @high.y and @low.z <= point.z <= @high.z
+}
+
 pub fn Block.size(self) -> Point {
   Point { x: @high.x - @low.x, y: @high.y - @low.y, z: @high.z - @low.z }
 }

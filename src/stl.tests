@@ -2,6 +2,8 @@ import ./helpers { neighbors, random_model, setup_of, solid }
 import ./model { Model }
 import ./orientation { Orientation }
 import ./planner
+import ./setup { Setup }
+import ./space { Axis }
 
 fn approved_for(sculpture: Model, chosen: Setup) -> Approved {
   check.approve(planner.make_plan(sculpture, chosen.limits(), 0), sculpture, chosen)
@@ -117,6 +119,17 @@ test "a peg is smaller than its hole by the clearance, and the hole is its full 
   expect approved.plan.pegs().map(peg => peg.from) == [0]
   expect volume(read_back(file(approved, 0))) == 4000 * 4000 * 8000 + 1500 * 1500 * 1750
   expect volume(read_back(file(approved, 1))) == 4000 * 4000 * 10_000 - 2000 * 2000 * 2000
+}
+
+test "a piece that stands on a peg is on the bed, and not above it by the clearance" {
+  chosen = Setup { ..setup_of(3, 3, 6, peg_length: 1), clearance: 0.15 }
+  approved = approved_for(solid(3, 3, 13), chosen)
+  peg = approved.plan.pegs().first_where(
+    each => approved.plan.pieces[each.from].pose.orientation.up == each.direction.opposite()
+  ) else panic("no peg points down")
+  heights =
+    read_back(file(approved, peg.from)).flat_map(facet => facet[1..].map(corner => corner.z))
+  expect heights.min() == 0
 }
 
 test "a file doesn't begin like the text form of STL, and its normals point outward" {

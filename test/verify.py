@@ -105,6 +105,7 @@ def read_stl(path, printer):
     assert all(edges[b, a] == count for (a, b), count in edges.items()), f"{path} isn't watertight"
     for side, positions in zip(printer, zip(*corners)):
         assert 0 <= min(positions) and max(positions) <= micrometers(side), f"{path} doesn't fit"
+    assert min(z for _, _, z in corners) == 0, f"{path} isn't on the bed"
     return corners
 
 
