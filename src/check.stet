@@ -18,16 +18,8 @@ fn covers_model(plan: Plan, model: Model) -> Bool {
     })
 }
 
-spec fn has_true_bounds(plan: Plan) -> Bool {
-  every index, piece in plan.pieces {
-    every point: Point {
-      if plan.owner(point) == index { piece.bounds.has(point) }
-    }
-  }
-}
-
 fn stays_in_bounds(plan: Plan) -> Bool {
-  claim if result { has_true_bounds(plan) }
+  claim if result { rules.has_true_bounds(plan) }
 
   plan.owners.outside == no_piece and plan.owners.bounds.all(point => {
     if plan.pieces.get(plan.owner(point)) is some(piece) { piece.bounds.has(point) } else { true }
@@ -35,7 +27,9 @@ fn stays_in_bounds(plan: Plan) -> Bool {
 }
 
 fn fits_printer(plan: Plan, printer: Point) -> Bool {
-  claim if result { rules.fits_printer(plan, printer) and has_true_bounds(plan) }
+  claim if result {
+    rules.fits_printer(plan, printer) and rules.has_true_bounds(plan)
+  }
 
   stays_in_bounds(plan)
     and plan.pieces.all(piece => piece.pose.orientation.fits(piece.bounds.size(), printer))
@@ -273,7 +267,7 @@ fn broken_peg_rule(plan: Plan, model: Model, joint: Joint, peg: Peg, limits: Lim
 }
 
 fn broken_joint_rule(plan: Plan, model: Model, joint: Joint, limits: Limits) -> Rule? {
-  claim if result is none and has_true_bounds(plan) {
+  claim if result is none and rules.has_true_bounds(plan) {
     rules.joint_holds(plan, model, joint, limits)
   }
 
@@ -313,9 +307,11 @@ fn broken_rule(plan: Plan, model: Model, limits: Limits) -> Rule? {
 // Only this module can make one, and the output is made from nothing else.
 pub type Approved { pub readonly plan: Plan, pub readonly model: Model, pub readonly setup: Setup }
   claim rules.all_hold(@plan, @model, @setup.limits())
+  claim @setup.leaves_peg()
 
 // Fails with the first rule that the plan breaks.
 pub fn approve(take plan: Plan, take model: Model, setup: Setup) -> Approved {
+  require setup.problem() is none
   claim if succeeds { result.model == old model and result.setup == setup }
 
   if broken_rule(plan, model, setup.limits()) is some(rule) { fail rule }

@@ -16,6 +16,15 @@ pub spec fn covers_model(plan: Plan, model: Model) -> Bool {
   }
 }
 
+// The output looks for a piece's cubes only in its bounds.
+pub spec fn has_true_bounds(plan: Plan) -> Bool {
+  every index, piece in plan.pieces {
+    every point: Point {
+      if plan.owner(point) == index { piece.bounds.has(point) }
+    }
+  }
+}
+
 // Two cubes of a piece are never further apart than the printer is wide, deep or tall.
 pub spec fn fits_printer(plan: Plan, printer: Point) -> Bool {
   every index, piece in plan.pieces {
@@ -197,6 +206,7 @@ pub spec fn joint_holds(plan: Plan, model: Model, joint: Joint, limits: Limits) 
 pub spec fn all_hold(plan: Plan, model: Model, limits: Limits) -> Bool {
   covers_model(plan, model)
     and (every index in 0..plan.pieces.size { is_connected(plan, index) })
+    and has_true_bounds(plan)
     and fits_printer(plan, limits.printer)
     and spares_marks(plan, model)
     and is_in_order(plan)

@@ -87,7 +87,17 @@ pub table SetupError | message: LogLine {
   peg_too_thin       | "--clearance leaves nothing of the peg"
 }
 
+// The clearance comes off both sides of a peg, and off its tip.
+pub spec fn Setup.leaves_peg(self) -> Bool {
+  @limits().peg_width * @cube.units - 2 * @clearance.units > 0
+    and @limits().peg_length * @cube.units - @clearance.units > 0
+}
+
 pub fn Setup.problem(self) -> SetupError? {
+  claim (result is none)
+    == (@leaves_peg()
+      and [@printer.width, @printer.depth, @printer.height].all(side => @cube <= side))
+
   if @cube > min(@printer.width, min(@printer.depth, @printer.height)) { return :cube_too_large }
   limits = @limits()
   leaves_peg = 2 * @clearance.units < limits.peg_width * @cube.units
