@@ -1,6 +1,8 @@
 // A piece's surface in micrometers, where it lies in the sculpture.
 import ./check { Approved }
 import ./plan { Peg, Plan }
+import ./print_rules
+import ./rules
 import ./setup { Setup }
 import ./space { Axis, Block, Direction, Point }
 
@@ -9,6 +11,8 @@ pub data Side { cube: Point, direction: Direction }
 
 // The corners go counterclockwise, as they're seen from outside.
 pub fn Side.corners(self) -> [Point; 4] {
+  claim print_rules.goes_around(result, self)
+
   first = if @direction.is_positive { @cube.moved(@direction) } else { @cube }
   (along, across) = @direction.axis.others()
 
@@ -23,15 +27,65 @@ pub fn Side.corners(self) -> [Point; 4] {
   [first, first.moved(a), first.moved(a).moved(b), first.moved(b)]
 }
 
+spec fn times_listed(sides: [Side], side: Side) -> Int { sides.count(each => each == side) }
+
+fn add_open_sides(edit sides: List<Side>, cube: Point, plan: Plan, index: Int) {
+  claim every side: Side {
+    times_listed(sides, side)
+      == times_listed(old sides, side)
+        + Int(side.cube == cube and print_rules.is_open(side, plan, index))
+  }
+
+  if plan.owner(cube) != index { return }
+  for at, direction in Direction.all {
+    invariant every side: Side {
+      times_listed(sides, side)
+        == times_listed(old sides, side) + Int(
+          side.cube == cube and Int(side.direction) < at and print_rules.is_open(side, plan, index)
+        )
+    }
+
+    is_open = plan.owner(cube.moved(direction)) != index
+    prove is_open == print_rules.is_open(Side { cube, direction }, plan, index)
+    if is_open { sides.push(Side { cube, direction }) }
+  }
+}
+
+// Whether the list has each open side of the cubes that come before x, y, z, and no other side.
+spec fn is_listed_up_to(sides: [Side], plan: Plan, index: Int, x: Int, y: Int, z: Int) -> Bool {
+  every side: Side {
+    cube = side.cube
+    is_earlier = cube.z < z or (cube.z == z and (cube.y < y or (cube.y == y and cube.x < x)))
+    times_listed(sides, side) == Int(is_earlier and print_rules.is_open(side, plan, index))
+  }
+}
+
 // The sides of the piece's cubes that don't lie against another of its cubes.
 fn open_sides(plan: Plan, index: Int) -> List<Side> {
+  proved require rules.has_true_bounds(plan)
+  claim every side: Side {
+    times_listed(result, side) == Int(print_rules.is_open(side, plan, index))
+  }
+
+  Block { low, high } = plan.pieces[index].bounds
+  prove every side: Side {
+    if print_rules.is_open(side, plan, index) { plan.pieces[index].bounds.has(side.cube) }
+  }
+
   var sides = List<Side>()
-  plan.pieces[index].bounds.each(cube => {
-    if plan.owner(cube) != index { return }
-    for direction in Direction.all {
-      if plan.owner(cube.moved(direction)) != index { sides.push(Side { cube, direction }) }
+  for z in low.z..high.z {
+    invariant is_listed_up_to(sides, plan, index, low.x, low.y, z)
+
+    for y in low.y..high.y {
+      invariant is_listed_up_to(sides, plan, index, low.x, y, z)
+
+      for x in low.x..high.x {
+        invariant is_listed_up_to(sides, plan, index, x, y, z)
+
+        add_open_sides(edit sides, Point { x, y, z }, plan, index)
+      }
     }
-  })
+  }
 
   sides
 }
