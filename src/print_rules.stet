@@ -1,5 +1,6 @@
 // What ties a piece's STL file to the checked plan. Like those in rules.stet, these never run.
 import ./plan { Peg, Plan }
+import ./setup { Setup }
 import ./space { Axis, Block, Direction, Point }
 import ./surface { Side, Tile }
 
@@ -50,4 +51,58 @@ pub spec fn is_open(side: Side, plan: Plan, piece: Int) -> Bool {
   plan.owner(side.cube) == piece and every beyond: Point {
     if between(side.cube, beyond) == toward(side.direction) { plan.owner(beyond) != piece }
   }
+}
+
+pub spec fn carries(plan: Plan, piece: Int, peg: Peg) -> Bool {
+  peg.from == piece and any joint in plan.joints { joint.pegs.has(peg) }
+}
+
+// Whether the point is inside the block or on its surface.
+pub spec fn is_within(point: Point, block: Block) -> Bool {
+  every axis: Axis {
+    block.low.along(axis) <= point.along(axis) <= block.high.along(axis)
+  }
+}
+
+// The peg is its hole less the clearance, on every side but its foot. `place` is as far across that
+// as `corner` is across the hole, rounded down to a micrometer.
+pub spec fn is_on_peg(place: Int, corner: Point, axis: Axis, peg: Peg, setup: Setup) -> Bool {
+  opaque
+  (low, high) = (peg.block.low.along(axis), peg.block.high.along(axis))
+  (cube, gap) = (setup.cube.units, setup.clearance.units)
+  start = low * cube + if peg.direction == axis.forward() { 0 } else { gap }
+  end = high * cube - if peg.direction.opposite() == axis.forward() { 0 } else { gap }
+  low < high
+    and start <= place <= end
+    and place - start == (end - start) * (corner.along(axis) - low) / (high - low)
+}
+
+// `place` is the corner in micrometers. It's exact unless it's on one of the piece's own pegs.
+pub spec fn is_measured(place: Point, corner: Point, plan: Plan, piece: Int, setup: Setup) -> Bool {
+  opaque
+  if any peg: Peg { carries(plan, piece, peg) and is_within(corner, peg.block) } {
+    any peg: Peg {
+      carries(plan, piece, peg)
+        and is_within(corner, peg.block)
+        and every axis: Axis { is_on_peg(place.along(axis), corner, axis, peg, setup) }
+    }
+  } else {
+    every axis: Axis { place.along(axis) == corner.along(axis) * setup.cube.units }
+  }
+}
+
+pub spec fn is_true_tile(tile: Tile, plan: Plan, piece: Int, setup: Setup) -> Bool {
+  opaque
+  any corners: [Point; 4] {
+    goes_around(corners, tile.side) and every at in 0..4 {
+      is_measured(tile.corners[at], corners[at], plan, piece, setup)
+    }
+  }
+}
+
+// Each open side of the piece has one tile, which is in its true place, and there are no others.
+pub spec fn is_whole_surface(tiles: [Tile], plan: Plan, piece: Int, setup: Setup) -> Bool {
+  (every side: Side {
+    tiles.count(tile => tile.side == side) == Int(is_open(side, plan, piece))
+  }) and every tile in tiles { is_true_tile(tile, plan, piece, setup) }
 }

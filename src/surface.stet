@@ -90,41 +90,65 @@ fn open_sides(plan: Plan, index: Int) -> List<Side> {
   sides
 }
 
+// The peg has some length and width left when the clearance has come off.
+spec fn is_solid(peg: Peg, setup: Setup) -> Bool {
+  setup.leaves_peg() and rules.has_stated_size(peg, setup.limits())
+}
+
 // Where a corner of one of the peg's cubes goes, along one axis.
 fn shrunk(corner: Point, axis: Axis, peg: Peg, setup: Setup) -> Int {
+  claim if is_solid(peg, setup) and peg.block.has_corner(corner) {
+    print_rules.is_on_peg(result, corner, axis, peg, setup)
+  }
+
   (cube, gap) = (setup.cube.units, setup.clearance.units)
   (low, high) = (peg.block.low.along(axis), peg.block.high.along(axis))
   is_lengthwise = axis == peg.direction.axis
   start = low * cube + if is_lengthwise and peg.direction.is_positive { 0 } else { gap }
   end = high * cube - if is_lengthwise and not peg.direction.is_positive { 0 } else { gap }
-  start + (end - start) * (corner.along(axis) - low) / (high - low)
+  start + share(end - start, corner.along(axis) - low, high - low)
+}
+
+fn share(length: Int, part: Int, whole: Int) -> Int {
+  claim if length >= 0 and 0 <= part <= whole and whole > 0 { 0 <= result <= length }
+
+  length * part / whole
+}
+
+// What's needed to measure one piece.
+data Ruler { plan: read Plan, piece: Int, pegs: List<Peg>, setup: Setup }
+
+spec fn Ruler.is_true(self) -> Bool {
+  every peg: Peg { @pegs.has(peg) == print_rules.carries(@plan, @piece, peg) }
+    and every peg in @pegs { is_solid(peg, @setup) }
 }
 
 // A hole is exactly its cubes, so its wall is too. The clearance comes off the peg's sides and tip.
-fn measured(corner: Point, pegs: [Peg], setup: Setup) -> Point {
-  peg = pegs.first_where(each => each.block.has_corner(corner))
-    else return corner.scaled(setup.cube.units)
-  Point {
-    x: shrunk(corner, :x, peg, setup),
-    y: shrunk(corner, :y, peg, setup),
-    z: shrunk(corner, :z, peg, setup),
+fn Ruler.measured(self, corner: Point) -> Point {
+  claim if @is_true() {
+    print_rules.is_measured(result, corner, @plan, @piece, @setup)
+  }
+
+  if @pegs.first_where(each => each.block.has_corner(corner)) is some(peg) {
+    Point {
+      x: shrunk(corner, :x, peg, @setup),
+      y: shrunk(corner, :y, peg, @setup),
+      z: shrunk(corner, :z, peg, @setup),
+    }
+  } else {
+    corner.scaled(@setup.cube.units)
   }
 }
 
 // An open side, and its corners in micrometers.
 pub data Tile { side: Side, corners: [Point; 4] }
 
-fn tile(side: Side, pegs: [Peg], setup: Setup) -> Tile {
+fn Ruler.tile(self, side: Side) -> Tile {
+  claim result.side == side
+  claim if @is_true() { print_rules.is_true_tile(result, @plan, @piece, @setup) }
+
   [a, b, c, d] = side.corners()
-  Tile {
-    side,
-    corners: [
-      measured(a, pegs, setup),
-      measured(b, pegs, setup),
-      measured(c, pegs, setup),
-      measured(d, pegs, setup),
-    ],
-  }
+  Tile { side, corners: [@measured(a), @measured(b), @measured(c), @measured(d)] }
 }
 
 fn bounds_of(tiles: [Tile]) -> Block {
@@ -142,7 +166,11 @@ pub data Surface { tiles: List<Tile>, bounds: Block }
 
 // The tiles aren't merged, so that they meet corner to corner and a slicer finds no cracks.
 pub fn of_piece(approved: Approved, index: Int) -> Surface {
+  claim print_rules.is_whole_surface(result.tiles, approved.plan, index, approved.setup)
+
   pegs = approved.plan.pegs().filter(peg => peg.from == index)
-  tiles = open_sides(approved.plan, index).map(side => tile(side, pegs, approved.setup))
+  ruler = Ruler { plan: approved.plan, piece: index, pegs, setup: approved.setup }
+  prove ruler.is_true()
+  tiles = open_sides(approved.plan, index).map(side => ruler.tile(side))
   Surface { bounds: bounds_of(tiles), tiles }
 }
