@@ -28,7 +28,9 @@ fn stays_in_bounds(plan: Plan) -> Bool {
 
 fn fits_printer(plan: Plan, printer: Point) -> Bool {
   claim if result {
-    rules.fits_printer(plan, printer) and rules.has_true_bounds(plan)
+    rules.fits_printer(plan, printer)
+      and rules.bounds_fit(plan, printer)
+      and rules.has_true_bounds(plan)
   }
 
   stays_in_bounds(plan)

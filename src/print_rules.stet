@@ -1,8 +1,10 @@
 // What ties a piece's STL file to the checked plan. Like those in rules.stet, these never run.
+import ./orientation { Orientation }
 import ./plan { Peg, Plan }
-import ./setup { Setup }
+import ./rules
+import ./setup { PrinterSize, Setup }
 import ./space { Axis, Block, Direction, Point }
-import ./surface { Side, Tile }
+import ./surface { Side, Surface, Tile }
 
 // An offset, whose parts have no limit.
 spec data Vector { x: Int, y: Int, z: Int }
@@ -26,7 +28,7 @@ spec fn cross(a: Vector, b: Vector) -> Vector {
   Vector { x: a.y * b.z - a.z * b.y, y: a.z * b.x - a.x * b.z, z: a.x * b.y - a.y * b.x }
 }
 
-spec fn is_on_side(corner: Point, side: Side) -> Bool {
+pub spec fn is_on_side(corner: Point, side: Side) -> Bool {
   every axis: Axis {
     offset = corner.along(axis) - side.cube.along(axis)
     if axis == side.direction.axis {
@@ -105,4 +107,28 @@ pub spec fn is_whole_surface(tiles: [Tile], plan: Plan, piece: Int, setup: Setup
   (every side: Side {
     tiles.count(tile => tile.side == side) == Int(is_open(side, plan, piece))
   }) and every tile in tiles { is_true_tile(tile, plan, piece, setup) }
+}
+
+pub spec fn holds_tiles(bounds: Block, tiles: [Tile]) -> Bool {
+  every tile in tiles {
+    every corner in tile.corners { is_within(corner, bounds) }
+  }
+}
+
+pub spec fn lies_on(corner: Point, bounds: Block, side: Direction) -> Bool {
+  corner.along(side.axis)
+    == (if side.is_positive { bounds.high } else { bounds.low }).along(side.axis)
+}
+
+pub spec fn reaches(tiles: [Tile], bounds: Block, side: Direction) -> Bool {
+  any tile in tiles {
+    any corner in tile.corners { lies_on(corner, bounds, side) }
+  }
+}
+
+// The bounds are what's set on the bed. So the piece touches the bed, and is inside the printer.
+pub spec fn has_printable_bounds(shape: Surface, way: Orientation, printer: PrinterSize) -> Bool {
+  holds_tiles(shape.bounds, shape.tiles)
+    and (every side: Direction { reaches(shape.tiles, shape.bounds, side) })
+    and rules.fits_turned(shape.bounds, way, printer.micrometers())
 }

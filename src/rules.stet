@@ -1,9 +1,10 @@
 // The rules that a plan has to keep, as they'd be said of any point in space. They never run.
 // check.stet has the code that tests a plan, which is proved to pass only plans that keep them.
 import ./model { Model }
+import ./orientation { Orientation }
 import ./plan { Joint, Peg, Plan, no_piece }
 import ./setup { Limits }
-import ./space { Axis, Point }
+import ./space { Axis, Block, Point }
 
 // A point has one owner, so no cube can be in two pieces.
 pub spec fn covers_model(plan: Plan, model: Model) -> Bool {
@@ -23,6 +24,17 @@ pub spec fn has_true_bounds(plan: Plan) -> Bool {
       if plan.owner(point) == index { piece.bounds.has(point) }
     }
   }
+}
+
+// The size that the plan states for each piece fits the printer.
+pub spec fn bounds_fit(plan: Plan, printer: Point) -> Bool {
+  every piece in plan.pieces { fits_turned(piece.bounds, piece.pose.orientation, printer) }
+}
+
+pub spec fn fits_turned(block: Block, way: Orientation, printer: Point) -> Bool {
+  block.high.along(way.right.axis) - block.low.along(way.right.axis) <= printer.x
+    and block.high.along(way.back.axis) - block.low.along(way.back.axis) <= printer.y
+    and block.high.along(way.up.axis) - block.low.along(way.up.axis) <= printer.z
 }
 
 // Two cubes of a piece are never further apart than the printer is wide, deep or tall.
@@ -207,6 +219,7 @@ pub spec fn all_hold(plan: Plan, model: Model, limits: Limits) -> Bool {
   covers_model(plan, model)
     and (every index in 0..plan.pieces.size { is_connected(plan, index) })
     and has_true_bounds(plan)
+    and bounds_fit(plan, limits.printer)
     and fits_printer(plan, limits.printer)
     and spares_marks(plan, model)
     and is_in_order(plan)

@@ -11,6 +11,10 @@ pub type Length = Millimeters
 
 pub data PrinterSize { width: Length, depth: Length, height: Length }
 
+pub spec fn PrinterSize.micrometers(self) -> Point {
+  Point { x: @width.units, y: @depth.units, z: @height.units }
+}
+
 pub PrinterSize is Shown {
   fn text(self) -> Text {
     "{millimeters(@width)}x{millimeters(@depth)}x{millimeters(@height)}"

@@ -86,6 +86,8 @@ fn highest(a: Point, b: Point) -> Point {
 // The cubes from `low` up to `high`, which isn't included.
 pub data Block { low: Point, high: Point }
 
+pub fn Block.of_point(point: Point) -> Block { Block { low: point, high: point } }
+
 pub fn Block.of_cube(point: Point) -> Block {
   Block { low: point, high: Point { x: point.x + 1, y: point.y + 1, z: point.z + 1 } }
 }

@@ -47,8 +47,8 @@ fn cross(a: Point, b: Point) -> Point {
 }
 
 fn around(points: [Point]) -> Block {
-  var bounds = Block { low: points[0], high: points[0] }
-  for point in points { bounds = bounds.joined(Block { low: point, high: point }) }
+  var bounds = Block.of_point(points[0])
+  for point in points { bounds = bounds.joined(Block.of_point(point)) }
   bounds
 }
 

@@ -1,4 +1,6 @@
 // A piece's surface in micrometers, where it lies in the sculpture.
+part surface_fits
+
 import ./check { Approved }
 import ./plan { Peg, Plan }
 import ./print_rules
@@ -151,10 +153,26 @@ fn Ruler.tile(self, side: Side) -> Tile {
   Tile { side, corners: [@measured(a), @measured(b), @measured(c), @measured(d)] }
 }
 
+fn Tile.bounds(self) -> Block {
+  claim every corner in @corners { print_rules.is_within(corner, result) }
+  claim every side: Direction {
+    any corner in @corners { print_rules.lies_on(corner, result, side) }
+  }
+
+  [a, b, c, d] = @corners
+  Block.of_point(a).joined(Block.of_point(b)).joined(Block.of_point(c)).joined(Block.of_point(d))
+}
+
 fn bounds_of(tiles: [Tile]) -> Block {
-  var bounds = Block { low: tiles[0].corners[0], high: tiles[0].corners[0] }
-  for each in tiles {
-    for corner in each.corners { bounds = bounds.joined(Block { low: corner, high: corner }) }
+  claim print_rules.holds_tiles(result, tiles)
+  claim every side: Direction { print_rules.reaches(tiles, result, side) }
+
+  var bounds = tiles[0].bounds()
+  for at, tile in tiles {
+    invariant print_rules.holds_tiles(bounds, tiles[..at])
+    invariant every side: Direction { print_rules.reaches(tiles, bounds, side) }
+
+    bounds = bounds.joined(tile.bounds())
   }
 
   bounds
@@ -167,10 +185,17 @@ pub data Surface { tiles: List<Tile>, bounds: Block }
 // The tiles aren't merged, so that they meet corner to corner and a slicer finds no cracks.
 pub fn of_piece(approved: Approved, index: Int) -> Surface {
   claim print_rules.is_whole_surface(result.tiles, approved.plan, index, approved.setup)
+  claim print_rules.has_printable_bounds(
+    result,
+    approved.plan.pieces[index].pose.orientation,
+    approved.setup.printer,
+  )
 
   pegs = approved.plan.pegs().filter(peg => peg.from == index)
   ruler = Ruler { plan: approved.plan, piece: index, pegs, setup: approved.setup }
   prove ruler.is_true()
   tiles = open_sides(approved.plan, index).map(side => ruler.tile(side))
-  Surface { bounds: bounds_of(tiles), tiles }
+  bounds = bounds_of(tiles)
+  proof fits_printer(approved, index, tiles, bounds)
+  Surface { bounds, tiles }
 }
