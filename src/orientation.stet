@@ -1,6 +1,7 @@
 // The ways to set a piece on the printer's bed, and how much support each one needs.
 import ./grid { Grid }
 import ./model { Cell }
+import ./print_rules
 import ./space { Block, Direction, Point, origin }
 
 // Each column is the side of the sculpture that faces that way in the printer. A further half turn
@@ -47,6 +48,8 @@ fn depth(corner: Point, bounds: Block, direction: Direction) -> Int {
 
 // Where a corner of a cube goes when a piece with these bounds is set at the printer's origin.
 pub fn Orientation.turned_corner(self, corner: Point, bounds: Block) -> Point {
+  claim print_rules.is_turned(result, corner, bounds, self)
+
   Point {
     x: depth(corner, bounds, @right),
     y: depth(corner, bounds, @back),

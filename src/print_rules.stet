@@ -132,3 +132,67 @@ pub spec fn has_printable_bounds(shape: Surface, way: Orientation, printer: Prin
     and (every side: Direction { reaches(shape.tiles, shape.bounds, side) })
     and rules.fits_turned(shape.bounds, way, printer.micrometers())
 }
+
+// How far the point is into the bounds, going one step that way.
+spec fn depth(point: Point, bounds: Block, step: Vector) -> Int {
+  step.x * (point.x - if step.x > 0 { bounds.low.x } else { bounds.high.x })
+    + step.y * (point.y - if step.y > 0 { bounds.low.y } else { bounds.high.y })
+    + step.z * (point.z - if step.z > 0 { bounds.low.z } else { bounds.high.z })
+}
+
+// `printed` is where the point goes when the bounds are set in the printer's corner, with the sides
+// that the plan names up and to the right. The third direction follows from those two by the
+// right-hand rule, so a mirror image doesn't pass.
+pub spec fn is_turned(printed: Point, point: Point, bounds: Block, way: Orientation) -> Bool {
+  opaque
+  (up, right) = (toward(way.up), toward(way.right))
+  printed.x == depth(point, bounds, right)
+    and printed.y == depth(point, bounds, cross(up, right))
+    and printed.z == depth(point, bounds, up)
+}
+
+// A file has its lengths in millimeters, as 32-bit floats.
+pub spec fn has_length(bytes: [u8], at: Int, micrometers: Int) -> Bool {
+  bytes.le32(at) == F32(F64(micrometers) / 1000.0).bits()
+}
+
+pub spec fn has_point(bytes: [u8], at: Int, point: Point) -> Bool {
+  has_length(bytes, at, point.x)
+    and has_length(bytes, at + 4, point.y)
+    and has_length(bytes, at + 8, point.z)
+}
+
+// A triangle takes 50 bytes, and its corners come after its normal.
+pub spec fn has_triangle(bytes: [u8], at: Int, a: Point, b: Point, c: Point) -> Bool {
+  has_point(bytes, at + 12, a) and has_point(bytes, at + 24, b) and has_point(bytes, at + 36, c)
+}
+
+// The two triangles make up the tile, and go around the same way as it does.
+pub spec fn spells_tile(bytes: [u8], tile: Tile, bounds: Block, way: Orientation) -> Bool {
+  opaque
+  any printed: [Point; 4] {
+    (every at in 0..4 { is_turned(printed[at], tile.corners[at], bounds, way) })
+      and has_triangle(bytes, 0, printed[0], printed[1], printed[2])
+      and has_triangle(bytes, 50, printed[0], printed[2], printed[3])
+  }
+}
+
+// After a title of 80 bytes, the file has the number of triangles, and then just those of the
+// tiles.
+pub spec fn spells_surface(bytes: [u8], shape: Surface, way: Orientation) -> Bool {
+  bytes.size == 84 + 100 * shape.tiles.size
+    and (bytes.le32(80) is some(count) and count == 2 * shape.tiles.size)
+    and every at, tile in shape.tiles {
+      spells_tile(bytes[84 + 100 * at..184 + 100 * at], tile, shape.bounds, way)
+    }
+}
+
+// All that's claimed of a piece's STL file.
+pub spec fn prints_piece(bytes: [u8], plan: Plan, piece: Int, setup: Setup) -> Bool {
+  0 <= piece < plan.pieces.size and any shape: Surface {
+    way = plan.pieces[piece].pose.orientation
+    is_whole_surface(shape.tiles, plan, piece, setup)
+      and has_printable_bounds(shape, way, setup.printer)
+      and spells_surface(bytes, shape, way)
+  }
+}

@@ -1,7 +1,9 @@
 // A piece's surface as a binary STL file, in millimeters, turned the way that it's to be printed.
 import ./check { Approved }
+import ./orientation { Orientation }
+import ./print_rules
 import ./space { Block, Point }
-import ./surface
+import ./surface { Surface, Tile }
 
 // The corners are in micrometers, and go counterclockwise as they're seen from outside.
 type Triangle = [Point; 3]
@@ -13,28 +15,95 @@ fn normal(triangle: Triangle) -> [Int; 3] {
   [(a.y * b.z - a.z * b.y).sign(), (a.z * b.x - a.x * b.z).sign(), (a.x * b.y - a.y * b.x).sign()]
 }
 
+fn put_length(edit bytes: List<u8>, micrometers: Int) {
+  bytes.put_le32(F32(F64(micrometers) / 1000.0).bits())
+}
+
+fn put_point(edit bytes: List<u8>, point: Point) {
+  claim bytes.size == old bytes.size + 12 and bytes[..old bytes.size] == old bytes
+  claim print_rules.has_point(bytes, old bytes.size, point)
+
+  put_length(edit bytes, point.x)
+  put_length(edit bytes, point.y)
+  put_length(edit bytes, point.z)
+}
+
 fn put_triangle(edit bytes: List<u8>, triangle: Triangle) {
+  claim bytes.size == old bytes.size + 50 and bytes[..old bytes.size] == old bytes
+  claim print_rules.has_triangle(bytes, old bytes.size, triangle[0], triangle[1], triangle[2])
+
   for part in normal(triangle) { bytes.put_le32(F32(part).bits()) }
-  for corner in triangle {
-    for part in [corner.x, corner.y, corner.z] { bytes.put_le32(F32(F64(part) / 1000.0).bits()) }
+  put_point(edit bytes, triangle[0])
+  put_point(edit bytes, triangle[1])
+  put_point(edit bytes, triangle[2])
+  bytes.put_le16(0)
+}
+
+proof fn spells_tile_as(
+  bytes: [u8],
+  tile: Tile,
+  bounds: Block,
+  way: Orientation,
+  printed: [Point; 4],
+) {
+  require every at in 0..4 {
+    print_rules.is_turned(printed[at], tile.corners[at], bounds, way)
   }
 
-  bytes.put_le16(0)
+  require print_rules.has_triangle(bytes, 0, printed[0], printed[1], printed[2])
+  require print_rules.has_triangle(bytes, 50, printed[0], printed[2], printed[3])
+  claim print_rules.spells_tile(bytes, tile, bounds, way)
+}
+
+fn put_tile(edit bytes: List<u8>, tile: Tile, bounds: Block, way: Orientation) {
+  claim bytes.size == old bytes.size + 100 and bytes[..old bytes.size] == old bytes
+  claim print_rules.spells_tile(bytes[old bytes.size..], tile, bounds, way)
+
+  [a, b, c, d] = tile.corners
+  printed = [
+    way.turned_corner(a, bounds),
+    way.turned_corner(b, bounds),
+    way.turned_corner(c, bounds),
+    way.turned_corner(d, bounds),
+  ]
+  put_triangle(edit bytes, [printed[0], printed[1], printed[2]])
+  put_triangle(edit bytes, [printed[0], printed[2], printed[3]])
+  spec added = bytes[old bytes.size..]
+  prove print_rules.has_triangle(added, 0, printed[0], printed[1], printed[2])
+  prove print_rules.has_triangle(added, 50, printed[0], printed[2], printed[3])
+  proof spells_tile_as(added, tile, bounds, way, printed)
 }
 
 const header_size = 80
 
-// Each tile is two triangles.
-pub fn file(approved: Approved, index: Int) -> List<u8> {
-  shape = surface.of_piece(approved, index)
-  way = approved.plan.pieces[index].pose.orientation
-  var bytes = "piece {index + 1}, in millimeters".pad_end(header_size).into_bytes()
+fn encode(title: Str, shape: Surface, way: Orientation) -> List<u8> {
+  require title.size <= header_size
+  claim print_rules.spells_surface(result, shape, way)
+
+  var bytes = concat([title])
+  bytes.grow_to(header_size, ' ')
   bytes.put_le32(u32(2 * shape.tiles.size))
-  for tile in shape.tiles {
-    corners = tile.corners.map(corner => way.turned_corner(corner, shape.bounds))
-    put_triangle(edit bytes, [corners[0], corners[1], corners[2]])
-    put_triangle(edit bytes, [corners[0], corners[2], corners[3]])
+  for done, tile in shape.tiles {
+    invariant bytes.size == 84 + 100 * done
+    invariant bytes.le32(80) is some(count) and count == 2 * shape.tiles.size
+    invariant every at in 0..done {
+      print_rules.spells_tile(
+        bytes[84 + 100 * at..184 + 100 * at],
+        shape.tiles[at],
+        shape.bounds,
+        way,
+      )
+    }
+
+    put_tile(edit bytes, tile, shape.bounds, way)
   }
 
   bytes
+}
+
+pub fn file(approved: Approved, index: Int) -> List<u8> {
+  claim print_rules.prints_piece(result, approved.plan, index, approved.setup)
+
+  way = approved.plan.pieces[index].pose.orientation
+  encode("piece {index + 1}, in millimeters", surface.of_piece(approved, index), way)
 }

@@ -1,6 +1,5 @@
 import ./helpers { neighbors, random_model, setup_of, solid }
 import ./model { Model }
-import ./orientation { Orientation }
 import ./planner
 import ./setup { Setup }
 import ./space { Axis }
