@@ -1,5 +1,8 @@
 // The rules that a plan has to keep, as they'd be said of any point in space. They never run.
 // check.stet has the code that tests a plan, which is proved to pass only plans that keep them.
+part gluing_proofs
+
+import ./grid { Grid }
 import ./model { Model }
 import ./orientation { Orientation }
 import ./plan { Joint, Peg, Plan, no_piece }
@@ -209,7 +212,8 @@ pub spec fn peg_holds(plan: Plan, model: Model, joint: Joint, peg: Peg, limits: 
 }
 
 pub spec fn joint_holds(plan: Plan, model: Model, joint: Joint, limits: Limits) -> Bool {
-  is_flat(plan, joint)
+  0 <= joint.first < joint.middle < joint.end <= plan.pieces.size
+    and is_flat(plan, joint)
     and parts_meet(plan, joint)
     and slides_shut(plan, joint)
     and every peg in joint.pegs { peg_holds(plan, model, joint, peg, limits) }
