@@ -47,11 +47,15 @@ pub spec fn goes_around(corners: [Point; 4], side: Side) -> Bool {
   }
 }
 
+pub spec fn is_beyond(cube: Point, side: Side) -> Bool {
+  between(side.cube, cube) == toward(side.direction)
+}
+
 // The side belongs to a cube of the piece, and the cube beyond it doesn't.
 pub spec fn is_open(side: Side, plan: Plan, piece: Int) -> Bool {
   opaque
   plan.owner(side.cube) == piece and every beyond: Point {
-    if between(side.cube, beyond) == toward(side.direction) { plan.owner(beyond) != piece }
+    if is_beyond(beyond, side) { plan.owner(beyond) != piece }
   }
 }
 

@@ -95,7 +95,7 @@ pub spec fn is_connected(plan: Plan, piece: Int) -> Bool {
 
 // Whether no side of the box between two cubes is longer than `distance`. In a straight line, any
 // other cube is at least that far away.
-spec fn is_near(a: Point, b: Point, distance: Int) -> Bool {
+pub spec fn is_near(a: Point, b: Point, distance: Int) -> Bool {
   (a.x - b.x).abs() <= distance and (a.y - b.y).abs() <= distance and (a.z - b.z).abs() <= distance
 }
 

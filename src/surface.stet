@@ -1,5 +1,5 @@
 // A piece's surface in micrometers, where it lies in the sculpture.
-part surface_fits
+part surface_proofs
 
 import ./check { Approved }
 import ./plan { Peg, Plan }

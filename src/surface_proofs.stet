@@ -1,5 +1,31 @@
-// Why a surface fits the printer: each of its corners is within the piece's bounds, and those fit.
+// What follows for a piece's surface from the rules that its plan keeps.
 part of surface
+
+// The clearance can't thin a wall or dent the sculpture. It only moves a corner of a side that's
+// hidden in the peg's own joint, against the wall of its hole.
+pub proof fn clearance_is_hidden(approved: Approved, peg: Peg, side: Side, corner: Point) {
+  require print_rules.carries(approved.plan, peg.from, peg),
+    print_rules.is_within(corner, peg.block)
+  require print_rules.is_open(side, approved.plan, peg.from), print_rules.is_on_side(corner, side)
+  claim every beyond: Point {
+    if print_rules.is_beyond(beyond, side) { approved.plan.owner(beyond) == peg.into }
+  }
+
+  (low, high) = (peg.block.low, peg.block.high)
+  prove peg.block.has(low)
+  hole = Point {
+    x: min(corner.x, high.x - 1),
+    y: min(corner.y, high.y - 1),
+    z: min(corner.z, high.z - 1),
+  }
+
+  prove peg.block.has(hole)
+  prove every beyond: Point {
+    if print_rules.is_beyond(beyond, side) {
+      rules.is_near(hole, beyond, 1) and approved.plan.owner(beyond) != peg.from
+    }
+  }
+}
 
 spec fn is_within_cubes(place: Point, cubes: Block, cube: Int) -> Bool {
   every axis: Axis {
@@ -56,6 +82,7 @@ proof fn tile_is_in_bounds(approved: Approved, index: Int, tile: Tile) {
   }
 }
 
+// Each corner is within the piece's bounds, and those fit.
 proof fn fits_printer(approved: Approved, index: Int, tiles: [Tile], bounds: Block) {
   require 0 <= index < approved.plan.pieces.size
   require print_rules.is_whole_surface(tiles, approved.plan, index, approved.setup)
