@@ -15,8 +15,7 @@ from pathlib import Path
 SIDES = dict(
     right=(1, 0, 0), left=(-1, 0, 0), back=(0, 1, 0), front=(0, -1, 0), top=(0, 0, 1), bottom=(0, 0, -1)
 )
-PIECE = r"^(\d+) +x ([\d.]+)-\S+ y ([\d.]+)-\S+ z ([\d.]+)-\S+ +(\w+) +(\w+) "
-STEP = r"Glue pieces? ([\d-]+) to pieces? ([\d-]+) from the \w+, at (\w) = ([\d.]+) mm: (\d+|no)"
+STEP = r"Glue pieces? ([\d-]+) to pieces? ([\d-]+) from the (\w+), at (\w) = ([\d.]+) mm: (\d+|no)"
 
 # `cubes` are where the piece is in the model. `pegs` has each peg's cubes and the way that it points.
 Piece = namedtuple("Piece", "name up right cubes pegs")
@@ -192,39 +191,77 @@ def check_joint(model, owners, low, high, axis, plane, options):
     return pegs
 
 
+def pose_cost(cubes, up):
+    """Returns the support and then the footprint, which is negated so that lower is better for both."""
+    axis = [abs(part) for part in up].index(1)
+    standing = {(cube[axis - 2], cube[axis - 1], cube[axis] * up[axis]) for cube in cubes}
+    bed, support = min(z for _, _, z in standing), 0
+    for x, y, z in standing:
+        if (x, y, z - 1) not in standing and standing.isdisjoint(neighbors((x, y, z - 1))[:4]):
+            support += len(list(itertools.takewhile(lambda h: (x, y, h) not in standing, range(z - 1, bed - 1, -1))))
+    return support, -sum(z == bed for _, _, z in standing)
+
+
+def read_piece(row, name, model, options):
+    """Puts a piece's layers back where its row of the plan says, and checks the rest of that row."""
+    _, place, up, right, size, _, _, support = row
+    place = [length / options.cube for length in numbers_in(place)]
+    printed = read_cubes(options.out / f"{name}.txt")
+    assert body_of(next(iter(printed)), printed.get) == printed.keys(), f"{name} isn't connected"
+    cubes = turned_back(printed, SIDES[up], SIDES[right], [int(low) for low in place[::2]])
+    assert [model.get(cube) for cube in cubes] == list(printed.values()), f"{name} isn't part of the model"
+    assert place == [end for each in zip(*cubes) for end in (min(each), max(each) + 1)], f"{name} is misplaced"
+    sides = [(max(each) + 1) * options.cube for each in zip(*printed)]
+    assert numbers_in(size) == sides, f"{name} has the wrong size"
+
+    def fits(side):
+        height = sum(abs(part) * length for part, length in zip(side, sides))
+        bed = sorted(length for part, length in zip(side, sides) if not part)
+        return height <= options.printer[2] and all(a <= b for a, b in zip(bed, sorted(options.printer[:2])))
+
+    costs = {side: pose_cost(printed, side) for side in SIDES.values() if fits(side)}
+    assert costs[SIDES["top"]] == min(costs.values()), f"{name} could be turned a better way"
+
+    # The estimate is rounded up to 0.01 cm3, by way of a float.
+    volume = costs[SIDES["top"]][0] * options.cube**3 / 1000
+    stated = 0 if support == "none" else Fraction(support.removesuffix(" cm3"))
+    assert volume <= stated <= volume + Fraction("0.01") and (stated > 0) == (volume > 0), f"{name} misstates its support"
+    return Piece(name, SIDES[up], SIDES[right], set(cubes), [])
+
+
 def verify(options):
     model, plan = read_cubes(options.model), (options.out / "plan.txt").read_text()
-    in_cubes = lambda length: int(Fraction(length) / options.cube)
     check_summary(plan, model, options)
 
-    owners, printed, pieces = {}, {}, re.findall(PIECE, plan, re.M)
-    for number, x, y, z, up, right in pieces:
-        name = "piece-" + number.zfill(len(str(len(pieces))))
-        cubes = read_cubes(options.out / f"{name}.txt")
-        assert body_of(next(iter(cubes)), cubes.get) == cubes.keys(), f"{name} isn't connected"
-        cubes = set(turned_back(cubes, SIDES[up], SIDES[right], [in_cubes(at) for at in (x, y, z)]))
-        printed[int(number)] = Piece(name, SIDES[up], SIDES[right], cubes, [])
-        for cube in cubes:
-            assert cube not in owners, f"{cube} is in two pieces"
-            owners[cube] = int(number)
+    rows = [re.split("  +", line) for line in re.findall(r"(?m)^\d+  .*", plan)]
+    owners, pieces, holes = {}, {}, Counter()
+    for number, row in enumerate(rows, 1):
+        assert row[0] == str(number), f"piece {number} is misnumbered"
+        pieces[number] = read_piece(row, "piece-" + row[0].zfill(len(str(len(rows)))), model, options)
+        assert owners.keys().isdisjoint(pieces[number].cubes), f"piece {number} overlaps another"
+        owners |= dict.fromkeys(pieces[number].cubes, number)
 
     assert owners.keys() == model.keys(), "the pieces aren't the model"
     for cube in (cube for cube, symbol in model.items() if symbol == "*"):
         assert all(owners.get(other) in (None, owners[cube]) for other in neighbors(cube)), f"{cube} is cut"
 
-    parts = {range(number, number + 1) for number in range(1, len(pieces) + 1)}
-    for *names, axis, plane, pegs in re.findall(STEP, plan):
+    parts = {range(number, number + 1) for number in pieces}
+    for *names, side, axis, plane, pegs in re.findall(STEP, plan):
         high, low = (range(int(name.split("-")[0]), int(name.split("-")[-1]) + 1) for name in names)
         assert {high, low} <= parts and low.stop == high.start, f"{names} aren't ready to glue"
         parts = parts - {high, low} | {range(low.start, high.stop)}
-        found = check_joint(model, owners, low, high, "xyz".index(axis), in_cubes(plane), options)
+        axis = "xyz".index(axis)
+        assert SIDES[side] == placed((0, 0, 0), axis, 1), f"{names} are glued from the wrong side"
+        found = check_joint(model, owners, low, high, axis, int(Fraction(plane) / options.cube), options)
         assert len(found) == (0 if pegs == "no" else int(pegs)), f"{names} have {len(found)} pegs"
         for peg in found:
             carrier = owners[min(peg)]
-            printed[carrier].pegs.append((peg, placed((0, 0, 0), "xyz".index(axis), 1 if carrier in low else -1)))
+            pieces[carrier].pegs.append((peg, placed((0, 0, 0), axis, 1 if carrier in low else -1)))
+            holes.update({owners[other] for cube in peg for other in neighbors(cube)} - {carrier})
     assert len(parts) == 1, "the gluing isn't finished"
 
-    for piece in printed.values():
+    for row, (number, piece) in zip(rows, pieces.items()):
+        assert row[5:7] == [str(len(piece.pegs)), str(holes[number])], f"{piece.name} miscounts its pegs or holes"
         boxes = planned_boxes(piece.cubes, piece.pegs, options)
         start = [min(box[axis][0] for box in boxes) for axis in range(3)]
         corners = read_stl(options.out / f"{piece.name}.stl", options.printer)
