@@ -10,6 +10,7 @@ fn with_tool(scene: fn()) {
     ("post", post),
     ("wire", "#\n\n#\n"),
     ("studded", "*###*###*\n#########\n##*###*##\n"),
+    ("hook", "#####\n....#\n#####\n"),
     ("typo", "#o\n"),
   ]
   scenarios.run(main, autostart: false, files: files, scene)
@@ -37,6 +38,21 @@ fn refused(exit_code: u8, message: Str) -> CommandResult {
 
 test "the plan is printed" with scenarios {
   with_tool(() => expect run_command(cut_post) == CommandResult { stdout: post_plan })
+}
+
+test "the defaults are those that README.md gives" with scenarios {
+  with_tool(() => {
+    expect run_command("wire --printer 9x9x9").stdout.starts_with("Model:   2 cubes of 1 mm\n")
+    expect run_command("wire --printer 9x9x9 --cube 0.001 --clearance 0").stdout
+      .contains("4 mm square and 6 mm deep, with walls of at least 2 mm\n")
+  })
+}
+
+test "--tries sets how hard it searches" with scenarios {
+  with_tool(() => {
+    expect run_command("hook --printer 3x2x1 --tries 0").stdout.contains("4 pieces")
+    expect run_command("hook --printer 3x2x1").stdout.contains("3 pieces")
+  })
 }
 
 test "the plan says if a joint has no peg, or there's no joint" with scenarios {
@@ -69,6 +85,12 @@ test "a bad model or a bad option exits with 2" with scenarios {
     )
     expect run_command("post --printer 9x9x9 --cube 10")
       == refused(2, "a single cube doesn't fit the printer")
+    expect run_command("post --printer 9x9x9 --clearance 2")
+      == refused(2, "--clearance leaves nothing of the peg")
+    for length in ["1.0004", "1000000.001"] {
+      expect run_command("post --printer 9x9x9 --wall {length}").exit_code == 2
+    }
+
     for options in ["", "--printer 9x9", "--printer 9x9x9 --wall 0", "--printer 9x9x9 --cube -1"] {
       expect run_command("post {options}").exit_code == 2
     }
@@ -94,6 +116,16 @@ test "a folder that has anything in it is left alone" with scenarios {
     expect run_command("{cut_post} --out work") == refused(2, "work: the folder isn't empty")
     expect read_file("work/plan.txt") == "mine" and read_file("work/piece-1.txt") is none
     expect run_command("{cut_post} --out post").exit_code == 2
+  })
+}
+
+test "a full disk exits with 3, and leaves no plan" with scenarios {
+  with_tool(() => {
+    scenarios.main_host().edit_disk(disk => { disk.free_bytes = 1000 })
+    ran = run_command("{cut_post} --out o")
+    expect ran.exit_code == 3 and ran.stdout == ""
+    expect ran.stderr.starts_with("sculpt-split: the output is incomplete: ")
+    expect read_file("o/plan.txt") is none
   })
 }
 

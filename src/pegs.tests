@@ -6,47 +6,64 @@ fn block(left: Int, right: Int, bottom: Int, top: Int) -> Block {
   Block { low: Point { x: left, y: 0, z: bottom }, high: Point { x: right, y: 3, z: top } }
 }
 
-// Piece 0 is a floor with a wall on its left. Piece 1 is a shelf, which slides onto the wall from
-// the right. Then piece 2 comes down onto the floor, where the shelf has passed. It's too tall for
-// a peg.
-fn floor_pegs(shelf_height: Int) -> List<Peg> {
+// Returns the pegs of the last joint. Each piece is a list of blocks.
+fn last_pegs(pieces: [List<Block>], take joints: List<Joint>) -> List<Peg> {
   whole = Block { low: origin, high: Point { x: 6, y: 3, z: 9 } }
-  blocks = [
-    (0, block(0, 6, 0, 2)),
-    (0, block(0, 1, 2, 6)),
-    (1, block(1, 2, shelf_height, 6)),
-    (2, block(3, 6, 2, 9)),
-  ]
   var cells = grid.blank(whole, Cell.empty), owners = grid.blank(whole, no_piece)
-  for (piece, cubes) in blocks {
-    cubes.each(cube => {
-      cells.set(cube, :plain)
-      owners.set(cube, i32(piece))
-    })
+  var drafts = List<Draft>()
+  for index, blocks in pieces {
+    var bounds = blocks[0]
+    for cubes in blocks {
+      bounds = bounds.joined(cubes)
+      cubes.each(cube => {
+        cells.set(cube, :plain)
+        owners.set(cube, i32(index))
+      })
+    }
+
+    pose = Pose { orientation: :upright, support: 0, footprint: 1 }
+    drafts.push(Draft { bounds, room: bounds, poses: [pose], peg_directions: [] })
   }
 
-  pose = Pose { orientation: :upright, support: 0, footprint: 1 }
-  var bench = Workbench {
-    model: cells,
-    owners,
-    drafts: [block(0, 6, 0, 6), blocks[2].1, blocks[3].1].map(bounds => Draft {
-      bounds,
-      room: bounds,
-      poses: [pose],
-      peg_directions: [],
-    }),
-    joints: [
-      Joint { axis: :x, plane: 1, first: 0, middle: 1, end: 2, pegs: [] },
-      Joint { axis: :z, plane: 2, first: 0, middle: 2, end: 3, pegs: [] },
-    ],
-    limits: small_pegs(7, 7, 7),
-  }
-
+  var bench = Workbench { model: cells, owners, drafts, joints, limits: small_pegs(7, 7, 7) }
   bench.add_pegs()
-  bench.joints[1].pegs
+  bench.joints[bench.joints.size - 1].pegs
+}
+
+// A floor has a wall at one end, and a shelf slides onto that wall over the floor. Then a post
+// comes down onto the floor, where the shelf has passed. The post is too tall for a peg.
+fn floor_pegs(is_wall_on_left: Bool, shelf_height: Int) -> List<Peg> {
+  floor = block(0, 6, 0, 2)
+  pieces: List<List<Block>> = if is_wall_on_left {
+    [[floor, block(0, 1, 2, 6)], [block(1, 2, shelf_height, 6)], [block(3, 6, 2, 9)]]
+  } else {
+    [[block(4, 5, shelf_height, 6)], [floor, block(5, 6, 2, 6)], [block(0, 3, 2, 9)]]
+  }
+
+  last_pegs(pieces, [
+    Joint {
+      axis: :x,
+      plane: if is_wall_on_left { 1 } else { 5 },
+      first: 0,
+      middle: 1,
+      end: 2,
+      pegs: [],
+    },
+    Joint { axis: :z, plane: 2, first: 0, middle: 2, end: 3, pegs: [] },
+  ])
 }
 
 test "a peg isn't put where an earlier piece has to slide past" {
-  expect floor_pegs(4).map(peg => peg.block.low) == [Point { x: 4, y: 1, z: 2 }]
-  expect floor_pegs(3).is_empty()
+  (is_wall_on_left, x) = each((true, 4), (false, 1))
+  expect floor_pegs(is_wall_on_left, 4).map(peg => peg.block.low) == [Point { x, y: 1, z: 2 }]
+  expect floor_pegs(is_wall_on_left, 3).is_empty()
+}
+
+test "a piece that's too thin for a hole gets the peg, whichever side it's on" {
+  (plane, direction) = each((2, Direction.top), (4, :bottom))
+  pegs = last_pegs(
+    [[block(0, 3, 0, plane)], [block(0, 3, plane, 6)]],
+    [Joint { axis: :z, plane, first: 0, middle: 1, end: 2, pegs: [] }],
+  )
+  expect pegs.map(peg => peg.direction) == [direction]
 }

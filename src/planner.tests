@@ -1,6 +1,6 @@
 import ./check
 import ./helpers { model_text, random_model, setup_of, solid }
-import ./setup { Setup }
+import ./setup { Length, PrinterSize, Setup }
 import ./space { Point }
 
 fn approved_plan(sculpture: Model, chosen: Setup) -> Plan {
@@ -91,4 +91,23 @@ test "a model with marks gets a plan that keeps the rules, or none" (
   chosen = setup_of(side, 6, 7)
   made = make_plan(sculpture, chosen.limits(), 1) catch search.NoPlan(_) { return }
   _ = check.approve(made, sculpture, chosen)
+}
+
+test "the longest lengths that are allowed don't overflow" {
+  huge: Length = 1_000_000
+  tiny: Length = 0.001
+  chosen = Setup {
+    printer: each(
+      PrinterSize { width: huge, depth: huge, height: huge },
+      PrinterSize { width: 0.003, depth: 0.003, height: 0.006 },
+      PrinterSize { width: 0.002, depth: huge, height: huge },
+    ),
+    cube: tiny,
+    peg_width: each(tiny, huge),
+    peg_length: each(tiny, huge),
+    wall: each(tiny, huge),
+    clearance: 0,
+  }
+
+  _ = approved_plan(solid(3, 3, 9), chosen)
 }
