@@ -69,7 +69,6 @@ fn put_tile(edit bytes: List<u8>, tile: Tile, bounds: Block, way: Orientation) {
   put_triangle(edit bytes, [printed[0], printed[1], printed[2]])
   put_triangle(edit bytes, [printed[0], printed[2], printed[3]])
   spec added = bytes[old bytes.size..]
-  prove print_rules.has_triangle(added, 0, printed[0], printed[1], printed[2])
   prove print_rules.has_triangle(added, 50, printed[0], printed[2], printed[3])
   proof spells_tile_as(added, tile, bounds, way, printed)
 }
@@ -86,6 +85,8 @@ fn encode(title: Str, shape: Surface, way: Orientation) -> List<u8> {
   for done, tile in shape.tiles {
     invariant bytes.size == 84 + 100 * done
     invariant bytes.le32(80) is some(count) and count == 2 * shape.tiles.size
+
+    // Adding a tile leaves the bytes of the earlier ones alone.
     invariant every at in 0..done {
       print_rules.spells_tile(
         bytes[84 + 100 * at..184 + 100 * at],

@@ -48,7 +48,6 @@ fn add_open_sides(edit sides: List<Side>, cube: Point, plan: Plan, index: Int) {
     }
 
     is_open = plan.owner(cube.moved(direction)) != index
-    prove is_open == print_rules.is_open(Side { cube, direction }, plan, index)
     if is_open { sides.push(Side { cube, direction }) }
   }
 }
@@ -76,11 +75,7 @@ fn open_sides(plan: Plan, index: Int) -> List<Side> {
 
   var sides = List<Side>()
   for z in low.z..high.z {
-    invariant is_listed_up_to(sides, plan, index, low.x, low.y, z)
-
     for y in low.y..high.y {
-      invariant is_listed_up_to(sides, plan, index, low.x, y, z)
-
       for x in low.x..high.x {
         invariant is_listed_up_to(sides, plan, index, x, y, z)
 

@@ -58,7 +58,6 @@ proof fn corner_is_in_bounds(approved: Approved, index: Int, place: Point, corne
     }
   } by {
     peg_is_in_bounds(approved, index, peg)
-    prove is_within_cubes(place, peg.block, approved.setup.cube.units)
   }
 }
 
@@ -71,7 +70,6 @@ proof fn tile_is_in_bounds(approved: Approved, index: Int, tile: Tile) {
   }
 
   bounds = approved.plan.pieces[index].bounds
-  prove bounds.has(tile.side.cube)
   prove every place: Point, corner: Point {
     if print_rules.is_on_side(corner, tile.side)
         and print_rules.is_measured(place, corner, approved.plan, index, approved.setup) {
@@ -97,11 +95,11 @@ proof fn fits_printer(approved: Approved, index: Int, tiles: [Tile], bounds: Blo
   prove every tile in tiles {
     every place in tile.corners { is_within_cubes(place, cubes, cube) }
   } by {
-    prove tiles.count(each => each.side == tile.side) > 0
     tile_is_in_bounds(approved, index, tile)
   }
 
   prove every axis: Axis { cubes.low.along(axis) * cube <= bounds.low.along(axis) } by {
+    // One of those corners lies on each side of the surface's bounds.
     prove print_rules.reaches(tiles, bounds, axis.forward().opposite())
   }
 
