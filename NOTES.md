@@ -10,9 +10,10 @@
 2. Each piece comes off the printer as one solid part.
 3. Each piece fits my printer with its pegs, the way that it's turned, and it's never mirrored.
 4. No cut crosses a surface that I marked.
-5. A peg hole never breaks through the outside, or leaves a wall thinner than my minimum.
-6. I can glue the pieces in the given order: every joint is flat and slides straight shut, and I end with one sculpture.
+5. A peg hole never breaks through the outside, or leaves a wall thinner than my minimum, and it's the size that the plan states.
+6. I can glue the pieces in the given order: the two parts of every joint touch, the joint is flat and slides straight shut, and I end with one sculpture.
 7. None of my files is ever overwritten or removed.
+8. Each STL file is the piece that was checked, with only the clearance taken off its pegs.
 
 ## Other rules
 - Cubes are joined only where they share a face. An edge or a corner doesn't hold them together.

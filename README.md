@@ -55,9 +55,27 @@ It isn't exhaustive. There may be a plan with fewer pieces, or one that it misse
 - Every cube of the model is in exactly one piece, and the pieces have no other cubes.
 - Each piece is connected, and fits the printer with its pegs, the way that it's turned.
 - A marked cube is in the same piece as every cube that it shares a face with.
-- Each hole has at least the minimum wall of its own piece, on every side but its mouth.
-- Each joint is flat apart from its pegs, and slides straight shut. Each step glues two parts that are ready, and the last leaves one.
+- Each hole is the size that the plan states, and has at least the minimum wall of its own piece, on every side but its mouth. The peg's piece covers the mouth and the wall around it. Neither the hole nor its wall takes in a marked cube.
+- The two parts of each joint touch on its plane. The joint is flat apart from its pegs, and slides straight shut. Each step glues two parts that are ready into one body, and the last leaves one part.
 
-**Proved.** Rounding to whole cubes never makes the printer larger or a wall thinner. None of the ways to turn a piece is a mirror image. The only way that the program writes a file is one that fails if its name is taken.
+**Proved of each STL file** (src/print_rules.stet), whatever the checked plan is:
 
-**Only tested.** Reading the model. That the search finds a plan, and that the check accepts a good one. That faces get pegs, and that the pieces, seams and support are few. Turning the checked plan into text, STL files and the picture, including the pegs' clearance. A separate script, test/verify.py, puts the written pieces back together and checks the rules again. The support is an estimate, and no piece has been tried on a real printer.
+- It has two triangles, facing outward, for each open side of the piece's cubes, and no others.
+- Its corners are exactly those of the cubes, except that the clearance comes off the sides and the tip of each peg. That only moves surfaces that are hidden in the peg's own joint, so it can't thin a wall or dent the sculpture.
+- It's turned the way that the checked plan says, and never mirrored. It rests on the bed, and is inside the printer.
+
+Those proofs count in micrometers. They follow each length into the file's bytes, but don't bound its rounding to the 32-bit float that STL uses, which keeps about seven digits.
+
+**Also proved.** Rounding to whole cubes never makes the printer larger or a wall thinner. A clearance that would leave nothing of a peg is refused. The only way that the program writes a file is one that fails if its name is taken.
+
+No proof says that the program finishes. A panic stops it, and then the folder has no `plan.txt`.
+
+**Only tested.**
+
+- Reading the model and the options. The proofs start from what was read.
+- That the search finds a plan, and that the check accepts a good one.
+- That faces get pegs, that each piece is turned for the least support, and that the pieces and seams are few.
+- That an STL file is watertight, has the right normals and is saved under its piece's number.
+- The plan's text, the pieces' layers and the picture.
+
+A separate script, test/verify.py, takes the model and the options, and judges an output folder by them. It puts the pieces back together as `plan.txt` says to, checks the rules again, and compares each STL file with its piece. The scripts in test/ run it on a statue and on 100 random models. The support is an estimate, and no piece has been tried on a real printer.
