@@ -22,6 +22,10 @@ test "every face between two pieces gets its pegs" {
   expect peg_counts(made) == [2, 2, 4, 2, 2, 4, 8]
 }
 
+test "a joint gets a peg in the room that was kept for another joint, and not used" {
+  expect peg_counts(approved_plan(solid(3, 9, 9), setup_of(4, 6, 4)))[2] == 1
+}
+
 test "the pegs go on the piece that can print them pointing up" {
   // A post stands on a plinth, or hangs from one. It tapers to its far end, so it's best printed on
   // its cut face, and only fits the printer upright.
