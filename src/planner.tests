@@ -1,7 +1,8 @@
 import ./check
 import ./helpers { model_text, random_model, setup_of, solid }
+import ./plan { Peg }
 import ./setup { Length, PrinterSize, Setup }
-import ./space { Point }
+import ./space { Direction, Point }
 
 fn approved_plan(sculpture: Model, chosen: Setup) -> Plan {
   check.approve(make_plan(sculpture, chosen.limits()), sculpture, chosen).plan
@@ -95,6 +96,63 @@ test "a model with marks gets a plan that keeps the rules, or none" (
   chosen = setup_of(side, 6, 7)
   made = make_plan(sculpture, chosen.limits(), 1) catch search.NoPlan(_) { return }
   _ = check.approve(made, sculpture, chosen)
+}
+
+// Whether the check would still pass the plan if that joint had this peg too.
+fn passes_with(made: Plan, step: Int, peg: Peg, sculpture: Model, chosen: Setup) -> Bool {
+  if not peg.block.all(cube => made.owner(cube) == peg.into) { return false }
+  bounds = made.pieces[peg.from].bounds.joined(peg.block)
+  way = orientation.Orientation.all.first_where(
+    each => each.fits(bounds.size(), chosen.limits().printer)
+  ) else return false
+  var pegged = copy made
+  peg.block.each(cube => pegged.owners.set(cube, i32(peg.from)))
+  pegged.pieces[peg.from].bounds = bounds
+  pegged.pieces[peg.from].pose.orientation = way
+  pegged.joints[step].pegs.push(peg)
+  _ = check.approve(pegged, sculpture, chosen) catch _ { return false }
+  true
+}
+
+// Every peg, one cube wide, that would stand on the joint's plane and point into the other part.
+fn conceivable_pegs(made: Plan, joint: Joint, length: Int) -> List<Peg> {
+  var found = List<Peg>()
+  up: Direction = joint.axis.forward()
+  made.owners.bounds.layer(joint.axis, joint.plane - 1).each(below => {
+    above = below.moved(up)
+    (low, high) = (made.owner(below), made.owner(above))
+    if not joint.is_low(low) or not joint.is_high(high) { return }
+    for (mouth, direction, from, into) in [
+      (above, up, low, high),
+      (below, up.opposite(), high, low),
+    ] {
+      block = Block.of_cube(mouth).extended(direction, length - 1)
+      found.push(Peg { block, direction, from, into })
+    }
+  })
+
+  found
+}
+
+type BlockSide = Int where 6 <= it <= 10
+type TightSide = Int where 3 <= it <= 7
+
+test "a face only goes short of pegs if the check would refuse another" (
+  size: [BlockSide; 3],
+  printer: [TightSide; 3],
+) {
+  (sculpture, chosen) =
+    (solid(size[0], size[1], size[2]), setup_of(printer[0], printer[1], printer[2]))
+  made = make_plan(sculpture, chosen.limits(), 0)
+  for step, joint in made.joints {
+    for peg in conceivable_pegs(made, joint, chosen.limits().peg_length) {
+      same_way = joint.pegs.count(each => (each.from, each.into) == (peg.from, peg.into))
+      other_way = joint.pegs.count(each => (each.into, each.from) == (peg.from, peg.into))
+      if same_way < 2 and other_way == 0 {
+        expect not passes_with(made, step, peg, sculpture, chosen)
+      }
+    }
+  }
 }
 
 test "the longest lengths that are allowed don't overflow" {
