@@ -121,20 +121,30 @@ fn Workbench.add_peg(edit self, step: Int, peg: Peg) {
   @joints[step].pegs.push(peg)
 }
 
-// A face gets two pegs if it can, far apart. A square peg can hold it in line alone.
-fn Workbench.peg_face(edit self, step: Int, face: Face) {
+// A face gets two pegs if it can, far apart. A square peg can hold it in line alone. Returns
+// whether it got any.
+fn Workbench.peg_face(edit self, step: Int, face: Face) -> Bool {
   forward = @joints[step].axis.forward()
   for direction in [forward, forward.opposite()].sorted_by(each => @extra_support(face, each)) {
     first = @find_peg(step, face, direction, face.cubes.last() else panic("a face has a cube"))
       else continue
     @add_peg(step, first)
     if @find_peg(step, face, direction, first.block.low) is some(second) { @add_peg(step, second) }
-    return
+    return true
   }
+
+  false
 }
 
 pub fn Workbench.add_pegs(edit self) {
+  var bare = List<(Int, Face)>()
   for step in 0..@joints.size {
-    for face in @faces(@joints[step]) { @peg_face(step, face) }
+    for face in @faces(@joints[step]) {
+      if not @peg_face(step, face) { bare.push((step, face)) }
+    }
   }
+
+  // Every face has had its turn, so the room that was kept and not used is free for any of them.
+  for edit draft in @drafts { draft.room = draft.bounds }
+  for (step, face) in bare { _ = @peg_face(step, face) }
 }
