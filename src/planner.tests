@@ -23,6 +23,16 @@ test "every face between two pieces gets its pegs" {
   expect peg_counts(made) == [2, 2, 4, 2, 2, 4, 8]
 }
 
+// A post that's 5 by 5, and has to be cut once. These cubes are left out of every layer.
+fn grooved_post(grooves: [(Int, Int)]) -> Text {
+  model_text(5, 5, 8, point => if grooves.has((point.x, point.y)) { "." } else { "#" })
+}
+
+test "a face gets two pegs, even if the first place that's found would leave no second" {
+  post = model.parse(grooved_post([(0, 0), (2, 4)]))
+  expect peg_counts(approved_plan(post, setup_of(5, 5, 6))) == [2]
+}
+
 test "a joint gets a peg in the room that was kept for another joint, and not used" {
   expect peg_counts(approved_plan(solid(3, 9, 9), setup_of(4, 6, 4)))[2] == 1
 }
