@@ -33,6 +33,21 @@ test "a face gets two pegs, even if the first place that's found would leave no 
   expect peg_counts(approved_plan(post, setup_of(5, 5, 6))) == [2]
 }
 
+test "a face gets as many pegs as it has room for, up to two" {
+  first = each(0..25)
+  grooves = [first, each(first..25)].map(at => (at % 5, at / 5))
+  post = model.parse(grooved_post(grooves)) catch _ { return }  // A corner may have come loose.
+  var places = List<Point>()
+  post.cells.bounds.layer(:z, 0).each(place => {
+    if Block.of_cube(place).grown(1).layer(:z, 0).all(cube => post.has(cube)) { places.push(place) }
+  })
+
+  // Two holes can share a wall.
+  has_pair = places.any(a => places.any(b => a.x - b.x >= 2 or a.y - b.y >= 2))
+  made = make_plan(post, setup_of(5, 5, 6).limits(), 0)
+  expect peg_counts(made) == [if has_pair { 2 } else { min(places.size, 1) }]
+}
+
 test "a joint gets a peg in the room that was kept for another joint, and not used" {
   expect peg_counts(approved_plan(solid(3, 9, 9), setup_of(4, 6, 4)))[2] == 1
 }
