@@ -20,7 +20,7 @@
 - The printer's size is rounded down to whole cubes. Holes and walls are rounded up, and the plan shows the sizes that were used.
 - A length has at most three decimals, and is at most 1,000,000 mm. The clearance may be 0, but has to leave some of the peg.
 - A peg is printed as part of its piece. Each face between two pieces gets two pegs, far apart, or one if there's only room for one. A face with no room gets none, and the plan only warns if a whole joint has none.
-- A face's pegs go on the side where they should add the least support, if they fit the printer there.
+- A face's pegs all go on one side: the one where they should add the least support, if at least one fits there. That side is kept even if the other has room for two.
 - A hole's mouth is covered all around by the other piece, and neither a hole nor its wall takes in a marked cube. A hollow inside the model counts as outside.
 - A piece is only turned by quarter turns. If two ways need the same support, it stands on the larger footprint.
 - A piece's STL file starts at 0 on each axis, so it rests on the bed even if it stands on its pegs.

@@ -91,10 +91,16 @@ fn Workbench.obstructs(self, peg: Peg, earlier: Joint) -> Bool {
   })
 }
 
-// Returns the possible peg that's furthest from `away`.
-fn Workbench.find_peg(self, step: Int, face: Face, direction: Direction, away: Point) -> Peg? {
+// Returns the possible peg whose place has the highest score.
+fn Workbench.find_peg(
+  self,
+  step: Int,
+  face: Face,
+  direction: Direction,
+  score: fn(Point) -> Int,
+) -> Peg? {
   (from, into) = (face.carrier(direction), face.carrier(direction.opposite()))
-  for cube in face.cubes.sorted_by(each => -each.squared_distance(away)) {
+  for cube in face.cubes.sorted_by(each => -score(each)) {
     hole = peg_site.hole_at(
       if direction.is_positive { cube } else { cube.moved(direction.opposite()) },
       direction,
@@ -112,6 +118,32 @@ fn Workbench.find_peg(self, step: Int, face: Face, direction: Direction, away: P
   none
 }
 
+// A face gets two pegs if it can, far apart. A square peg can hold it in line alone.
+fn Workbench.find_pegs(self, step: Int, face: Face, direction: Direction) -> List<Peg> {
+  corner = face.cubes.last() else panic("a face has a cube")
+  first = @find_peg(step, face, direction, cube => cube.squared_distance(corner)) else return []
+  second = @find_peg(step, face, direction, cube => cube.squared_distance(first.block.low))
+    else panic("a peg is possible")
+  if has_wall_between(first, second, @limits) { return [first, second] }
+
+  // On a small face, the first may be in the middle. If any two fit, those at the ends of an axis
+  // do.
+  (along, across) = direction.axis.others()
+  for axis in [along, across] {
+    (some(low), some(high)) = (
+      @find_peg(step, face, direction, cube => -cube.along(axis)),
+      @find_peg(step, face, direction, cube => cube.along(axis)),
+    ) else panic("a peg is possible")
+    if has_wall_between(low, high, @limits) { return [low, high] }
+  }
+
+  [first]
+}
+
+fn has_wall_between(a: Peg, b: Peg, limits: Limits) -> Bool {
+  a.block.grown(limits.wall).overlap(b.block) is none
+}
+
 fn Workbench.add_peg(edit self, step: Int, peg: Peg) {
   peg.block.each(point => @owners.set(point, i32(peg.from)))
   edit draft = @drafts[peg.from]
@@ -121,16 +153,13 @@ fn Workbench.add_peg(edit self, step: Int, peg: Peg) {
   @joints[step].pegs.push(peg)
 }
 
-// A face gets two pegs if it can, far apart. A square peg can hold it in line alone. Returns
-// whether it got any.
+// Returns whether the face got any pegs.
 fn Workbench.peg_face(edit self, step: Int, face: Face) -> Bool {
   forward = @joints[step].axis.forward()
   for direction in [forward, forward.opposite()].sorted_by(each => @extra_support(face, each)) {
-    first = @find_peg(step, face, direction, face.cubes.last() else panic("a face has a cube"))
-      else continue
-    @add_peg(step, first)
-    if @find_peg(step, face, direction, first.block.low) is some(second) { @add_peg(step, second) }
-    return true
+    found = @find_pegs(step, face, direction)
+    for peg in found { @add_peg(step, peg) }
+    if not found.is_empty() { return true }
   }
 
   false
