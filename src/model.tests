@@ -28,6 +28,10 @@ test "cubes that only meet at an edge aren't joined" {
   expect parse("#\n\n.\n\n#\n") fails ModelError.loose_cube(5, 1)
 }
 
+test "a stray cube under the sculpture is the one that's named" {
+  expect parse("#...\n\n..##\n\n..##\n") fails ModelError.loose_cube(1, 1)
+}
+
 test "damaged text is read or refused, and never panics" (position: u8, symbol: u8?) {
   var text = copy "; a step\n#*.\n##.\n\n#..\n#..\n".bytes
   index = Int(position) % text.size
