@@ -1,3 +1,5 @@
+import ./helpers { body_of, model_text }
+
 test "layers go up, and a layer's last row is its front" {
   model = parse("#*.\n#..\n\n...\n#..\n")
   expect model.cells.bounds.size() == Point { x: 3, y: 2, z: 2 }
@@ -30,6 +32,27 @@ test "cubes that only meet at an edge aren't joined" {
 
 test "a stray cube under the sculpture is the one that's named" {
   expect parse("#...\n\n..##\n\n..##\n") fails ModelError.loose_cube(1, 1)
+}
+
+test "the cube that's named as loose is outside the largest body" (filled: [Bool; 27]) {
+  var cubes = Set<Point>()
+  text = model_text(3, 3, 3, point => {
+    if not filled[point.x + 3 * point.y + 9 * point.z] { return "." }
+    cubes.add(point)
+    "#"
+  })
+
+  sizes = cubes.map(cube => body_of(cube, next => cubes.has(next)).size)
+  largest = sizes.max() else return
+  _ = parse(text) catch ModelError.loose_cube(line, column) {
+    named = Point { x: column - 1, y: 2 - (line - 1) % 4, z: (line - 1) / 4 }
+    is_tie = sizes.count(size => size == largest) > largest
+    expect cubes.has(named) and largest < cubes.size
+    expect is_tie or body_of(named, next => cubes.has(next)).size < largest
+    return
+  }
+
+  expect largest == cubes.size
 }
 
 test "damaged text is read or refused, and never panics" (position: u8, symbol: u8?) {
