@@ -28,7 +28,7 @@ pub fn ModelError.message(self) -> Text {
       "line {line}: this layer has {found.with_noun("row")}, but the first layer has {expected}"
     :no_cubes => "the model has no cubes"
     :loose_cube(line, column) =>
-      "line {line}, column {column}: this cube isn't joined to the model's first cube, face to face"
+      "line {line}, column {column}: this cube isn't joined to the model's main body, face to face"
   }
 }
 
@@ -88,17 +88,26 @@ fn measure(layers: [List<Row>]) -> Point {
   size
 }
 
-// Returns a cube that can't be reached from `start`.
-fn loose_cube(cells: Grid<Cell>, start: Point) -> Point? {
-  var reached = grid.blank(cells.bounds, false)
-  reached.set(start, true)
-  grid.flood(start, (_, next) => {
-    is_new = cells.at(next) != :empty and not reached.at(next)
-    if is_new { reached.set(next, true) }
-    is_new
+// Cubes that are joined face to face. `start` is one of them.
+type Body { start: Point, size: Int }
+
+fn find_bodies(cells: Grid<Cell>) -> List<Body> {
+  var reached = grid.blank(cells.bounds, false), bodies = List<Body>()
+  cells.bounds.each(start => {
+    if cells.at(start) == :empty or reached.at(start) { return }
+    var size = 1
+    reached.set(start, true)
+    grid.flood(start, (_, next) => {
+      if cells.at(next) == :empty or reached.at(next) { return false }
+      reached.set(next, true)
+      size += 1
+      true
+    })
+
+    bodies.push(Body { start, size })
   })
 
-  cells.bounds.first_where(point => cells.at(point) != :empty and not reached.at(point))
+  bodies
 }
 
 // The layers go from the bottom up. Each is drawn as it's seen from above, so its last row is the
@@ -106,23 +115,23 @@ fn loose_cube(cells: Grid<Cell>, start: Point) -> Point? {
 pub fn parse(text: Str) -> Model {
   layers = read_layers(text)
   size = measure(layers)
-  var cells = grid.blank(Block { low: origin, high: size }, Cell.empty), cube_count = 0
+  var cells = grid.blank(Block { low: origin, high: size }, Cell.empty)
   for z, rows in layers {
     for index, row in rows {
       for x, symbol in row.symbols.bytes {
         cell = cell_of(symbol) else panic("measure has checked the symbols")
         cells.set(Point { x, y: size.y - 1 - index, z }, cell)
-        if cell != :empty { cube_count += 1 }
       }
     }
   }
 
-  start = cells.bounds.first_where(point => cells.at(point) != :empty) else fail ModelError.no_cubes
-  if loose_cube(cells, start) is some(loose) {
+  bodies = find_bodies(cells)
+  largest = bodies.max_by(body => body.size) else fail ModelError.no_cubes
+  if bodies.first_where(body => body.start != largest.start)?.start is some(loose) {
     fail ModelError.loose_cube(layers[loose.z][size.y - 1 - loose.y].line, loose.x + 1)
   }
 
-  Model { cells, cube_count }
+  Model { cells, cube_count: largest.size }
 }
 
 // Writes cubes the way that `parse` reads them.
