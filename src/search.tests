@@ -90,3 +90,23 @@ test "a joint counts as bare if later cuts leave its faces too narrow for a peg"
   expect division is :split(first) and first.axis == :z
   expect division.cost().bare_joints == leaves(division).size - 1
 }
+
+// A post that's 7 by 7, with studs on both ends. One edge is marked, except on either side of the
+// planes between its slabs, so those are the only cuts that go through it.
+fn studded_post(slabs: [Int]) -> Model {
+  height = slabs.sum()
+  planes = List.filled_by(slabs.size - 1, index => 1 + slabs[..index + 1].sum())
+  model.parse(model_text(7, 7, height + 2, point => {
+    if point.z == 0 or point.z > height {
+      if point.x > 0 and (point.x + point.y) % 2 == 1 { "#" } else { "." }
+    } else if point.x + point.y > 0 or planes.has(point.z) or planes.has(point.z + 1) {
+      "#"
+    } else {
+      "*"
+    }
+  }))
+}
+
+test "a rough surface isn't picked off in crumbs, when the marks only allow uneven cuts" {
+  expect heights(studded_post([5, 6, 5]), small_pegs(9, 9, 10)) == [6, 6, 6]
+}
