@@ -110,3 +110,10 @@ fn studded_post(slabs: [Int]) -> Model {
 test "a rough surface isn't picked off in crumbs, when the marks only allow uneven cuts" {
   expect heights(studded_post([5, 6, 5]), small_pegs(9, 9, 10)) == [6, 6, 6]
 }
+
+type Slab = Int where 3 <= it <= 7
+type Slabs = List<Slab> where 2 <= it.size <= 5
+
+test "a post whose slabs each fit takes no more pieces than it has slabs" (slabs: Slabs) {
+  expect leaves(divide(studded_post(slabs), small_pegs(9, 9, 12), 0)).size <= slabs.size
+}
