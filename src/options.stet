@@ -59,17 +59,35 @@ fn product(counts: Point) -> Int { counts.x * counts.y * counts.z }
 // What a cut does toward fitting the printer, from the most to the least.
 pub type Progress =
   | divides  // Each half should need fewer pieces than the whole.
-  | trims    // Each half reaches an end where the part is too long, as one of several legs does.
+  | trims    // It would divide if it went all the way across, as a cut through one of four legs.
   | nibbles
 
-fn reaches_long_end(inner: Block, whole: Block, counts: Point) -> Bool {
-  Direction.all.any(
-    side => counts.along(side.axis) > 1 and inner.last_layer(side) == whole.last_layer(side)
-  )
+// Whether `half` is at an end of the part, and a cut that went all the way across where it stops
+// would divide the part.
+fn trims_end(half: Block, part: Part, counts: Point, peg_length: Int, limits: Limits) -> Bool {
+  Direction.all.any(side => {
+    axis = side.axis
+    if counts.along(axis) == 1 or half.last_layer(side) != part.cubes.bounds.last_layer(side) {
+      return false
+    }
+
+    (whole, taken) = (part.reach(limits).size(), half.size().along(axis))
+    [taken, whole.along(axis) - taken].all(length => {
+      product(rows(whole.placed(axis, length), limits.printer, peg_length)) < product(counts)
+    })
+  })
+}
+
+// How much a cut that only nibbles is worth. That grows with what it takes off, and with how much
+// it shortens the part where that's too long.
+fn bite(cut: Cut, whole: Block, counts: Point) -> Int {
+  length = max(cut.low.bounds.size().along(cut.axis), cut.high.bounds.size().along(cut.axis))
+  shortening = if counts.along(cut.axis) > 1 { whole.size().along(cut.axis) - length } else { 0 }
+  min(cut.low.volume, cut.high.volume) * (1 + shortening)
 }
 
 // `peg_room` is none if the face has no room for a peg. `pieces` is an estimate for both halves.
-data Rated { cut: Cut, peg_room: PegRoom?, pieces: Int, progress: Progress }
+data Rated { cut: Cut, peg_room: PegRoom?, pieces: Int, bite: Int, progress: Progress }
 
 fn rate(part: Part, cut: Cut, peg_direction: Direction?, limits: Limits) -> Rated {
   var low = with_pegs(cut.low.bounds, part.peg_rooms, limits)
@@ -89,15 +107,21 @@ fn rate(part: Part, cut: Cut, peg_direction: Direction?, limits: Limits) -> Rate
   high_pieces = product(rows(high.size(), limits.printer, peg_length))
   progress: Progress = if max(low_pieces, high_pieces) < product(counts) {
     :divides
-  } else if [cut.low, cut.high].all(
-    mass => reaches_long_end(mass.bounds, part.cubes.bounds, counts)
+  } else if [cut.low, cut.high].any(
+    mass => trims_end(mass.bounds, part, counts, peg_length, limits)
   ) {
     :trims
   } else {
     :nibbles
   }
 
-  Rated { cut, peg_room, pieces: low_pieces + high_pieces, progress }
+  Rated {
+    cut,
+    peg_room,
+    pieces: low_pieces + high_pieces,
+    bite: bite(cut, part.cubes.bounds, counts),
+    progress,
+  }
 }
 
 // A cut is rated once for each side that could carry its pegs.
@@ -122,13 +146,14 @@ fn exposure(cut: Cut) -> F64 {
 }
 
 // Lower is better. Progress comes first, or the search would shave off slivers to put off a cut
-// that it dislikes.
+// that it dislikes. Nibbles don't go by their pieces, since a crumb adds the fewest, but leaves
+// everything still to do.
 fn Rated.rank(self) -> (Int, Bool, Int, F64) {
   is_bare = @peg_room is none
   (
     Int(@progress),
     @progress == :divides and is_bare,
-    @pieces,
+    if @progress == :nibbles { -@bite } else { @pieces },
     exposure(@cut) * if is_bare { 1.5 } else { 1.0 },
   )
 }
