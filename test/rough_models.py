@@ -1,0 +1,35 @@
+#!/usr/bin/env python3
+"""Runs $PROGRAM on rough balls with scattered marks, which have thousands of useless cuts."""
+import itertools
+import math
+import os
+import random
+import subprocess
+import sys
+from pathlib import Path
+
+sys.dont_write_bytecode = True
+import verify
+
+SIDE = 70
+
+
+def rough_ball(rng, roughness, marked):
+    """`roughness` is in cubes, and `marked` is the share of the rough skin that has a mark."""
+    depth = lambda cube: SIDE / 2 - math.dist(cube, [(SIDE - 1) / 2] * 3)
+    cubes = {cube for cube in itertools.product(range(SIDE), repeat=3) if depth(cube) > roughness * rng.random()}
+    body = sorted(verify.body_of((SIDE // 2,) * 3, cubes.__contains__))
+    symbols = {cube: "*" if depth(cube) < roughness and rng.random() < marked else "#" for cube in body}
+    row = lambda y, z: "".join(symbols.get((x, y, z), ".") for x in range(SIDE)) + "\n"
+    return "\n".join("".join(row(y, z) for y in range(SIDE)) for z in range(SIDE))
+
+
+def split(model):
+    """Each run should take a few seconds at most."""
+    Path("ball.txt").write_text(model)
+    arguments = ["ball.txt", "--cube", "4", "--printer", "110x110x110", "--tries", "0"]
+    return subprocess.run([os.environ["PROGRAM"], *arguments], capture_output=True, text=True, timeout=60)
+
+
+run = split(rough_ball(random.Random(0), 6, 0.02))
+assert run.returncode == 1 and "found no flat cut" in run.stderr, run
