@@ -1,9 +1,14 @@
 #!/usr/bin/env python3
-"""Runs $PROGRAM on rough balls with scattered marks, which have thousands of useless cuts."""
+"""Runs $PROGRAM on rough balls with scattered marks, which have thousands of useless cuts.
+
+Each has to be split into a sensible number of pieces, or refused, in seconds. It takes the number
+of balls, for a longer run by hand. Each one's number is its seed.
+"""
 import itertools
 import math
 import os
 import random
+import re
 import subprocess
 import sys
 from pathlib import Path
@@ -33,3 +38,21 @@ def split(model):
 
 run = split(rough_ball(random.Random(0), 6, 0.02))
 assert run.returncode == 1 and "found no flat cut" in run.stderr, run
+
+count, planned = int(sys.argv[1]) if sys.argv[1:] else 10, 0
+for seed in range(count):
+    rng = random.Random(seed)
+    roughness, marked = rng.randint(2, 6), rng.choice([0, 0.004, 0.008, 0.016, 0.032])
+    print(seed, roughness, marked, flush=True)
+    run = split(rough_ball(rng, roughness, marked))
+    if marked and run.returncode == 1:
+        assert "found no flat cut" in run.stderr, run.stderr
+        continue
+
+    # Without marks, a solid block of this size takes 27.
+    assert run.returncode == 0, run.stderr
+    assert int(re.search(r"Plan: +([\d,]+)", run.stdout)[1].replace(",", "")) <= 4 * 27, run.stdout
+    planned += 1
+
+print(f"{planned} of {count} balls got a plan")
+assert planned >= count // 3
