@@ -59,11 +59,11 @@ fn product(counts: Point) -> Int { counts.x * counts.y * counts.z }
 // What a cut does toward fitting the printer, from the most to the least.
 pub type Progress =
   | divides  // Each half should need fewer pieces than the whole.
-  | trims    // It would divide if it went all the way across, as a cut through one of four legs.
+  | trims    // It takes a good length off a long end, as a cut through one of four legs does.
   | nibbles
 
-// Whether `half` is at an end of the part, and a cut that went all the way across where it stops
-// would divide the part.
+// Whether `half` is at a long end of the part, and a cut that went all the way across where it
+// stops would divide the part, or at least leave half of the printer's shortest side on each side.
 fn trims_end(half: Block, part: Part, counts: Point, peg_length: Int, limits: Limits) -> Bool {
   Direction.all.any(side => {
     axis = side.axis
@@ -72,7 +72,8 @@ fn trims_end(half: Block, part: Part, counts: Point, peg_length: Int, limits: Li
     }
 
     (whole, taken) = (part.reach(limits).size(), half.size().along(axis))
-    [taken, whole.along(axis) - taken].all(length => {
+    lengths = [taken, whole.along(axis) - taken]
+    lengths.all(length => 2 * length >= limits.printer.least()) or lengths.all(length => {
       product(rows(whole.placed(axis, length), limits.printer, peg_length)) < product(counts)
     })
   })
@@ -160,7 +161,7 @@ fn Rated.rank(self) -> (Int, Bool, Int, F64) {
 
 // Two cuts are alike if they go through the same limb, close together.
 fn is_alike(a: Cut, b: Cut, limits: Limits) -> Bool {
-  distance = min(limits.printer.x, min(limits.printer.y, limits.printer.z)) / 6
+  distance = limits.printer.least() / 6
   forward = a.axis.forward()
   nearby = a.face.cubes.bounds.extended(forward, distance).extended(forward.opposite(), distance)
   a.axis == b.axis and nearby.overlap(b.face.cubes.bounds) is not none

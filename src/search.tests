@@ -117,3 +117,20 @@ type Slabs = List<Slab> where 2 <= it.size <= 5
 test "a post whose slabs each fit takes no more pieces than it has slabs" (slabs: Slabs) {
   expect leaves(divide(studded_post(slabs), small_pegs(9, 9, 12), 0)).size <= slabs.size
 }
+
+test "limbs that each need uneven cuts are mostly cut one by one, and not split apart first" {
+  brush = model.parse(model_text(13, 13, 25, point => {
+    if point.z == 0 {
+      "#"
+    } else if point.x % 2 == 1 or point.y % 2 == 1 {
+      "."
+    } else if point.z is 1 | 7 | 8 | 16 | 17 {
+      "#"
+    } else {
+      "*"
+    }
+  }))
+
+  // The fewest possible is 99. Giving each of the 49 limbs its own bit of the base takes 147.
+  expect leaves(divide(brush, small_pegs(14, 14, 14), 0)).size <= 110
+}

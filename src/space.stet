@@ -67,6 +67,9 @@ pub fn Point.moved(self, direction: Direction, distance: Int = 1) -> Point {
   }
 }
 
+// The shortest side of a size.
+pub fn Point.least(self) -> Int { min(@x, min(@y, @z)) }
+
 pub fn Point.squared_distance(self, other: Point) -> Int {
   (@x - other.x).pow(2) + (@y - other.y).pow(2) + (@z - other.z).pow(2)
 }
