@@ -25,4 +25,5 @@
 - A piece is only turned by quarter turns. If two ways need the same support, it stands on the larger footprint.
 - A piece's STL file starts at 0 on each axis, so it rests on the bed even if it stands on its pegs.
 - A cube needs support if there's a gap under it and no cube beside that gap, so slopes of 45 degrees need none. Support runs down to the next cube or the bed.
+- The search gives up on a part after 40 cuts that only nibble at it, with none between them that divides it. The model is then refused, even though more cuts might have led to a plan.
 - The same model and options always give the same files.

@@ -32,6 +32,10 @@ pub type Tries = Int where 0 <= it <= 1000
 const usual_work = 1_000_000_000
 const most_usual_tries = 16
 
+// A nibble can open the way for a cut that divides. But a rough part has thousands that don't, so
+// the search gives up after this many with no such cut between them.
+const most_nibbles = 40
+
 fn Division.cost(self) -> Cost {
   match self {
     :whole(leaf) => leaf.cost
@@ -120,12 +124,19 @@ fn Search.split(self, option: Option, take halves: List<Division>) -> Division {
   })
 }
 
-fn Search.finish(self, option: Option) -> Division {
-  @split(option, parallel.map(option.halves, half => @first_pass(half)))
+// `nibbles` is how many the part has had since a cut last divided it.
+fn Search.finish(self, option: Option, nibbles: Int = 0) -> Division {
+  after = match option.progress {
+    :divides => 0
+    :trims => nibbles
+    :nibbles => nibbles + 1
+  }
+
+  @split(option, parallel.map(option.halves, half => @first_pass(half, after)))
 }
 
 // This never goes back on a cut, since making a part smaller puts no new mark in the way.
-fn Search.first_pass(self, part: Part) -> Division {
+fn Search.first_pass(self, part: Part, nibbles: Int = 0) -> Division {
   reach = part.reach(@limits)
   if fits_somehow(reach.size(), @limits.printer) { return @leaf(part, reach) }
 
@@ -137,7 +148,9 @@ fn Search.first_pass(self, part: Part) -> Division {
     return @leaf(part, bounds)
   }
 
-  @finish(best.first() else fail NoPlan.uncuttable(bounds))
+  option = best.first() else fail NoPlan.uncuttable(bounds)
+  if option.progress == :nibbles and nibbles == most_nibbles { fail NoPlan.uncuttable(bounds) }
+  @finish(option, nibbles)
 }
 
 // `first` is what the first pass made of the part. The result is never worse.
