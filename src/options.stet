@@ -72,8 +72,9 @@ fn trims_end(half: Block, part: Part, counts: Point, peg_length: Int, limits: Li
     }
 
     (whole, taken) = (part.reach(limits).size(), half.size().along(axis))
-    lengths = [taken, whole.along(axis) - taken]
-    lengths.all(length => 2 * length >= limits.printer.least()) or lengths.all(length => {
+    left = part.cubes.bounds.size().along(axis) - taken
+    if 2 * min(taken, left) >= limits.printer.least() { return true }
+    left > 0 and [taken, whole.along(axis) - taken].all(length => {
       product(rows(whole.placed(axis, length), limits.printer, peg_length)) < product(counts)
     })
   })

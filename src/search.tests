@@ -115,7 +115,8 @@ type Slab = Int where 3 <= it <= 7
 type Slabs = List<Slab> where 2 <= it.size <= 5
 
 test "a post whose slabs each fit takes no more pieces than it has slabs" (slabs: Slabs) {
-  expect leaves(divide(studded_post(slabs), small_pegs(9, 9, 12), 0)).size <= slabs.size
+  limits = Limits { ..small_pegs(each(7, 9), 9, 12), peg_length: each(2, 4) }
+  expect leaves(divide(studded_post(slabs), limits, 0)).size <= slabs.size
 }
 
 test "limbs that each need uneven cuts are mostly cut one by one, and not split apart first" {
