@@ -63,6 +63,29 @@ test "the plan says if a joint has no peg, or there's no joint" with scenarios {
   })
 }
 
+test "a face's pegs go on the only side that has room for two" with scenarios {
+  plan = """
+    Model:   250 cubes of 1 mm
+    Printer: 8x8x4 mm
+    Holes:   1 mm square and 1 mm deep, with walls of at least 1 mm
+    Plan:    3 pieces, 2 joints, 4 pegs
+
+    Piece  Place (mm)            Side up  To the right  Printed size  Pegs  Holes  Support
+    1      x 0-7, y 0-3, z 0-5   back     right         7 x 5 x 3 mm  2     0      none
+    2      x 0-8, y 2-5, z 0-5   front    right         8 x 5 x 3 mm  2     2      none
+    3      x 7-10, y 0-5, z 0-5  left     top           5 x 5 x 3 mm  0     2      none
+
+    1. Glue piece 2 to piece 1 from the back, at y = 2 mm: 2 pegs.
+    2. Glue piece 3 to pieces 1-2 from the right, at x = 7 mm: 2 pegs.
+
+    """
+  with_tool(() => {
+    write_file("block", model_text(10, 5, 5, _ => "#"))
+    expect run_command("block --printer 8x8x4 --peg-width 1 --peg-length 1 --wall 1")
+      == CommandResult { stdout: plan }
+  })
+}
+
 test "a model that can't be divided exits with 1, and says where the trouble is" with scenarios {
   with_tool(() => {
     expect run_command("post --printer 6x6x6") == refused(
