@@ -123,20 +123,42 @@ test "a model with marks gets a plan that keeps the rules, or none" (
   _ = check.approve(made, sculpture, chosen)
 }
 
-// Whether the check would still pass the plan if that joint had this peg too.
-fn passes_with(made: Plan, step: Int, peg: Peg, sculpture: Model, chosen: Setup) -> Bool {
-  if not peg.block.all(cube => made.owner(cube) == peg.into) { return false }
+// The plan with this peg added to that joint, if the check would still pass it.
+fn with_peg(made: Plan, step: Int, peg: Peg, sculpture: Model, chosen: Setup) -> Plan? {
+  if not peg.block.all(cube => made.owner(cube) == peg.into) { return none }
   bounds = made.pieces[peg.from].bounds.joined(peg.block)
-  way = orientation.Orientation.all.first_where(
+  way = try orientation.Orientation.all.first_where(
     each => each.fits(bounds.size(), chosen.limits().printer)
-  ) else return false
+  )
   var pegged = copy made
   peg.block.each(cube => pegged.owners.set(cube, i32(peg.from)))
   pegged.pieces[peg.from].bounds = bounds
   pegged.pieces[peg.from].pose.orientation = way
   pegged.joints[step].pegs.push(peg)
-  _ = check.approve(pegged, sculpture, chosen) catch _ { return false }
-  true
+  approved = check.approve(pegged, sculpture, chosen) catch _ { return none }
+  approved.plan
+}
+
+// The plan with these pegs taken off that joint, and their holes filled.
+fn without_pegs(made: Plan, step: Int, pegs: [Peg]) -> Plan {
+  var bare = copy made
+  bare.joints[step].pegs.retain(peg => not pegs.has(peg))
+  for peg in pegs {
+    peg.block.each(cube => bare.owners.set(cube, i32(peg.into)))
+    bare.pieces[peg.from].bounds = bounds_of(bare, peg.from)
+  }
+
+  bare
+}
+
+fn bounds_of(made: Plan, piece: Int) -> Block {
+  var bounds: Block? = none
+  made.owners.bounds.each(cube => {
+    if made.owner(cube) != piece { return }
+    bounds = Block.of_cube(cube).joined(bounds else Block.of_cube(cube))
+  })
+
+  bounds else panic("a piece has a cube")
 }
 
 // Every peg, one cube wide, that would stand on the joint's plane and point into the other part.
@@ -159,25 +181,67 @@ fn conceivable_pegs(made: Plan, joint: Joint, length: Int) -> List<Peg> {
   found
 }
 
+// Whether the check would pass the plan with that many of these pegs added to the joint.
+fn has_room(
+  made: Plan,
+  step: Int,
+  pegs: [Peg],
+  count: Int,
+  sculpture: Model,
+  chosen: Setup,
+) -> Bool {
+  for index, peg in pegs {
+    pegged = with_peg(made, step, peg, sculpture, chosen) else continue
+    if count == 1 or has_room(pegged, step, pegs[index + 1..], count - 1, sculpture, chosen) {
+      return true
+    }
+  }
+
+  false
+}
+
+// Takes each face's pegs off in turn, and tries to put one more than it had on each of its sides.
+fn expect_no_face_short(sculpture: Model, chosen: Setup) {
+  made = check.approve(make_plan(sculpture, chosen.limits(), 0), sculpture, chosen).plan
+  for step, joint in made.joints {
+    conceivable = conceivable_pegs(made, joint, chosen.limits().peg_length)
+    for (from, into) in Set.of(conceivable.map(peg => (peg.from, peg.into))) {
+      had = joint.pegs.filter(peg => [(from, into), (into, from)].has((peg.from, peg.into)))
+      expect had.size <= 2 and had.all(peg => peg.from == had[0].from)
+      if had.size == 2 { continue }
+      bare = without_pegs(made, step, had)
+      side = conceivable_pegs(bare, joint, chosen.limits().peg_length)
+        .filter(peg => (peg.from, peg.into) == (from, into))
+      expect not has_room(bare, step, side, had.size + 1, sculpture, chosen)
+    }
+  }
+}
+
 type BlockSide = Int where 6 <= it <= 10
 type TightSide = Int where 3 <= it <= 7
 
-test "a face only goes short of pegs if the check would refuse another" (
+test "no face of a block has fewer pegs, up to two, than the check would pass on either side" (
   size: [BlockSide; 3],
   printer: [TightSide; 3],
 ) {
-  (sculpture, chosen) =
-    (solid(size[0], size[1], size[2]), setup_of(printer[0], printer[1], printer[2]))
-  made = make_plan(sculpture, chosen.limits(), 0)
-  for step, joint in made.joints {
-    for peg in conceivable_pegs(made, joint, chosen.limits().peg_length) {
-      same_way = joint.pegs.count(each => (each.from, each.into) == (peg.from, peg.into))
-      other_way = joint.pegs.count(each => (each.into, each.from) == (peg.from, peg.into))
-      if same_way < 2 and other_way == 0 {
-        expect not passes_with(made, step, peg, sculpture, chosen)
-      }
-    }
-  }
+  expect_no_face_short(
+    solid(size[0], size[1], size[2]),
+    setup_of(printer[0], printer[1], printer[2], peg_length: each(1, 2)),
+  )
+}
+
+type PittedFill = Int where 90 <= it <= 99
+
+test "no face of a pitted block has fewer pegs, up to two, than the check would pass on either side" (
+  seed: u16,
+  filled: PittedFill,
+  printer: [TightSide; 3],
+  peg_length: Small,
+) {
+  expect_no_face_short(
+    random_model(seed, Point { x: 7, y: 8, z: 9 }, filled, 0),
+    setup_of(printer[0], printer[1], printer[2], peg_length: peg_length),
+  )
 }
 
 test "the longest lengths that are allowed don't overflow" {
