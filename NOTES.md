@@ -12,7 +12,8 @@ None.
 6. I can glue the pieces in the given order: the two parts of every joint touch, the joint is flat and slides straight shut, and I end with one sculpture.
 7. None of my files is ever overwritten or removed.
 8. Each STL file is the piece that was checked, with only the clearance taken off its pegs.
-9. The plan names every piece that has a sealed hollow, and no other.
+9. No face has fewer pegs, up to two, than either of its sides has room for. Room is judged in the finished plan, with every other face's pegs left in place.
+10. The plan names every piece that has a sealed hollow, and no other.
 
 ## Other rules
 - Cubes are joined only where they share a face. An edge or a corner doesn't hold them together.
@@ -22,8 +23,8 @@ None.
 - The search avoids a joint that has no room for a peg, where it can. Otherwise that joint is only glued, and the plan says so. A wall is never made thinner to fit a peg in.
 - The printer's size is rounded down to whole cubes. Holes and walls are rounded up, and the plan shows the sizes that were used.
 - A length has at most three decimals, and is at most 1,000,000 mm. The clearance may be 0, but has to leave some of the peg.
-- A peg is printed as part of its piece. Each face between two pieces gets two pegs, far apart, or one if there's only room for one on the side that's chosen. A face with no room gets none, and the plan only warns if a whole joint has none.
-- A face's pegs all go on one side: the one where they should add the least support, if at least one fits there.
+- A peg is printed as part of its piece. Each face between two pieces gets two pegs, far apart, or one if neither side has room for two. A face with no room gets none, and the plan only warns if a whole joint has none.
+- A face's pegs all go on one side. If just one side has room for two, that side gets them, even at the cost of support. Between sides that have room for equally many, they go where they should add the least support.
 - A hole's mouth is covered all around by the other piece, and neither a hole nor its wall takes in a marked cube. A hollow inside the model counts as outside.
 - A piece is only turned by quarter turns. If two ways need the same support, it stands on the larger footprint.
 - A piece's STL file starts at 0 on each axis, so it rests on the bed even if it stands on its pegs.

@@ -1,37 +1,56 @@
 // Puts pegs on the joining faces, once all of the cuts are known.
 import ./grid { Grid }
 import ./model { Cell }
-import ./orientation { Pose, fits_somehow, fitting }
+import ./orientation { Pose, fitting }
 import ./peg_site
-import ./plan { Joint, Peg }
+import ./plan { Joint, Peg, Piece }
 import ./setup { Limits }
 import ./space { Block, Direction, Point }
 
-// A piece that's still getting its pegs. `bounds` holds its cubes and its pegs so far. `room` also
-// holds those that the search left room for, and always fits the printer. `poses` are without pegs.
-pub data Draft { bounds: Block, room: Block, poses: List<Pose>, peg_directions: List<Direction> }
+// A piece that's still getting its pegs. `body` holds its cubes, and `room` also holds the pegs
+// that the search left room for. `poses` are without pegs.
+pub data Draft { body: Block, room: Block, poses: List<Pose>, pegs: List<Peg> = [] }
 
-// Roughly the least support that the piece would need. Pegs that point down lift it off the bed.
-fn Draft.support(self, limits: Limits) -> Int? {
-  size = @room.size()
+// Holds the piece's room and its pegs so far, and always fits the printer.
+fn Draft.bounds(self) -> Block {
+  var bounds = @room
+  for peg in @pegs { bounds = bounds.joined(peg.block) }
+  bounds
+}
+
+// Roughly the least support that the piece would need with these bounds and pegs, if it would fit.
+// Pegs that point down lift it off the bed.
+fn Draft.support(self, bounds: Block, peg_directions: [Direction], limits: Limits) -> Int? {
+  size = bounds.size()
   @poses
     .filter_map(pose => {
       up = pose.orientation.up
       _ = try fitting(up, size, limits.printer)
-      lifted = if @peg_directions.has(up.opposite()) {
+      lifted = if peg_directions.has(up.opposite()) {
         pose.footprint * limits.peg_length
       } else {
         0
       }
 
-      sideways = @peg_directions.count(direction => direction.axis != up.axis)
+      sideways = peg_directions.count(direction => direction.axis != up.axis)
       pose.support + lifted + sideways * limits.peg_width * limits.peg_length * size.along(up.axis)
     })
     .min()
 }
 
-// Where two pieces meet. `cubes` are those of the low piece.
-data Face { low: Int, high: Int, cubes: List<Point> }
+// Where two pieces meet, in the joint `step`. `cubes` are those of the low piece. `has_best_side`
+// is whether its pegs went on the side that needed less support, with neither side ruled out by the
+// printer.
+data Face {
+  step: Int,
+  low: Int,
+  high: Int,
+  cubes: List<Point>,
+  pegs: List<Peg> = [],
+  has_best_side: Bool = false,
+}
+
+fn Face.is_settled(self) -> Bool { @has_best_side and @pegs.size == 2 }
 
 // A plan that's getting its pegs.
 pub data Workbench {
@@ -42,13 +61,14 @@ pub data Workbench {
   limits: Limits,
 }
 
-fn Workbench.faces(self, joint: Joint) -> List<Face> {
-  var bounds = @drafts[joint.first].bounds, found = Map<(Int, Int), Face>()
-  for draft in @drafts[joint.first..joint.middle] { bounds = bounds.joined(draft.bounds) }
+fn Workbench.faces(self, step: Int) -> List<Face> {
+  joint = @joints[step]
+  var bounds = @drafts[joint.first].body, found = Map<(Int, Int), Face>()
+  for draft in @drafts[joint.first..joint.middle] { bounds = bounds.joined(draft.body) }
   bounds.layer(joint.axis, joint.plane - 1).each(point => {
     (low, high) = (Int(@owners.at(point)), Int(@owners.at(point.moved(joint.axis.forward()))))
     if joint.is_low(low) and joint.is_high(high) {
-      found.get_or_insert((low, high), Face { low, high, cubes: [] }).cubes.push(point)
+      found.get_or_insert((low, high), Face { step, low, high, cubes: [] }).cubes.push(point)
     }
   })
 
@@ -59,20 +79,17 @@ fn Face.carrier(self, direction: Direction) -> Int {
   if direction.is_positive { @low } else { @high }
 }
 
-// How much more support the face's carrier would need if its pegs pointed this way.
-fn Workbench.extra_support(self, face: Face, direction: Direction) -> Int {
+// How much more support the face's carrier would need if its pegs pointed this way. It's none if
+// the carrier wouldn't fit the printer.
+fn Workbench.extra_support(self, face: Face, direction: Direction) -> Int? {
   draft = @drafts[face.carrier(direction)]
   layer = face.cubes[0].along(direction.axis) + if direction.is_positive { 0 } else { 1 }
-  pegged = Draft {
-    ..draft,
-    room: draft.room.joined(
-      draft.bounds.layer(direction.axis, layer).extended(direction, @limits.peg_length)
-    ),
-    peg_directions: draft.peg_directions + [direction],
-  }
-
-  before = draft.support(@limits) else panic("a draft's room fits the printer")
-  after = pegged.support(@limits) else return Int.max_value()
+  bounds = draft.bounds()
+  pegged =
+    bounds.joined(bounds.layer(direction.axis, layer).extended(direction, @limits.peg_length))
+  directions = Direction.all.filter(each => draft.pegs.any(peg => peg.direction == each))
+  before = draft.support(bounds, directions, @limits) else panic("a draft fits the printer")
+  after = try draft.support(pegged, directions + [direction], @limits)
   after - before
 }
 
@@ -92,13 +109,7 @@ fn Workbench.obstructs(self, peg: Peg, earlier: Joint) -> Bool {
 }
 
 // Returns the possible peg whose place has the highest score.
-fn Workbench.find_peg(
-  self,
-  step: Int,
-  face: Face,
-  direction: Direction,
-  score: fn(Point) -> Int,
-) -> Peg? {
+fn Workbench.find_peg(self, face: Face, direction: Direction, score: fn(Point) -> Int) -> Peg? {
   (from, into) = (face.carrier(direction), face.carrier(direction.opposite()))
   for cube in face.cubes.sorted_by(each => -score(each)) {
     hole = peg_site.hole_at(
@@ -109,20 +120,17 @@ fn Workbench.find_peg(
       point => @owners.at(point) == into and @model.at(point) == :plain,
     ) else continue
     peg = Peg { block: hole, direction, from, into }
-    if fits_somehow(@drafts[from].room.joined(hole).size(), @limits.printer)
-        and not @joints[..step].any(earlier => @obstructs(peg, earlier)) {
-      return peg
-    }
+    if not @joints[..face.step].any(earlier => @obstructs(peg, earlier)) { return peg }
   }
 
   none
 }
 
 // A face gets two pegs if it can, far apart. A square peg can hold it in line alone.
-fn Workbench.find_pegs(self, step: Int, face: Face, direction: Direction) -> List<Peg> {
+fn Workbench.find_pegs(self, face: Face, direction: Direction) -> List<Peg> {
   corner = face.cubes.last() else panic("a face has a cube")
-  first = @find_peg(step, face, direction, cube => cube.squared_distance(corner)) else return []
-  second = @find_peg(step, face, direction, cube => cube.squared_distance(first.block.low))
+  first = @find_peg(face, direction, cube => cube.squared_distance(corner)) else return []
+  second = @find_peg(face, direction, cube => cube.squared_distance(first.block.low))
     else panic("a peg is possible")
   if has_wall_between(first, second, @limits) { return [first, second] }
 
@@ -131,8 +139,8 @@ fn Workbench.find_pegs(self, step: Int, face: Face, direction: Direction) -> Lis
   (along, across) = direction.axis.others()
   for axis in [along, across] {
     (some(low), some(high)) = (
-      @find_peg(step, face, direction, cube => -cube.along(axis)),
-      @find_peg(step, face, direction, cube => cube.along(axis)),
+      @find_peg(face, direction, cube => -cube.along(axis)),
+      @find_peg(face, direction, cube => cube.along(axis)),
     ) else panic("a peg is possible")
     if has_wall_between(low, high, @limits) { return [low, high] }
   }
@@ -146,34 +154,89 @@ fn has_wall_between(a: Peg, b: Peg, limits: Limits) -> Bool {
 
 fn Workbench.add_peg(edit self, step: Int, peg: Peg) {
   peg.block.each(point => @owners.set(point, i32(peg.from)))
-  edit draft = @drafts[peg.from]
-  draft.bounds = draft.bounds.joined(peg.block)
-  draft.room = draft.room.joined(peg.block)
-  draft.peg_directions.push_unique(peg.direction)
+  @drafts[peg.from].pegs.push(peg)
   @joints[step].pegs.push(peg)
 }
 
-// Returns whether the face got any pegs.
-fn Workbench.peg_face(edit self, step: Int, face: Face) -> Bool {
-  forward = @joints[step].axis.forward()
-  for direction in [forward, forward.opposite()].sorted_by(each => @extra_support(face, each)) {
-    found = @find_pegs(step, face, direction)
-    for peg in found { @add_peg(step, peg) }
-    if not found.is_empty() { return true }
-  }
-
-  false
+fn Workbench.remove_peg(edit self, step: Int, peg: Peg) {
+  peg.block.each(point => @owners.set(point, i32(peg.into)))
+  @drafts[peg.from].pegs.retain(each => each != peg)
+  @joints[step].pegs.retain(each => each != peg)
 }
 
+// A piece as it would be printed with its pegs and holes so far, once its kept room is released.
+pub fn Workbench.piece(self, index: Int) -> Piece {
+  bounds = @drafts[index].bounds()
+  var shape = grid.blank(bounds, Cell.empty)
+  bounds.each(point => {
+    if @owners.at(point) == index { shape.set(point, :plain) }
+  })
+
+  pose = orientation.best_pose(shape, @limits.printer) else panic("a draft fits the printer")
+  Piece { bounds, pose }
+}
+
+// The support that a bare face's two pieces would need with these pegs. It's exact, and slow.
+fn Workbench.support_with(edit self, face: Face, pegs: [Peg]) -> Int {
+  for peg in pegs { @add_peg(face.step, peg) }
+  support = @piece(face.low).pose.support + @piece(face.high).pose.support
+  for peg in pegs { @remove_peg(face.step, peg) }
+  support
+}
+
+// Tries the sides in order of support, and takes the first that has room for more pegs than the
+// face has. If it had to pass over its best side, as many will do there, so long as that really
+// saves support. Returns whether the pegs changed.
+fn Workbench.peg_face(edit self, edit face: Face) -> Bool {
+  had = copy face.pegs
+  for peg in had { @remove_peg(face.step, peg) }
+
+  forward = @joints[face.step].axis.forward()
+  sides = [forward, forward.opposite()]
+    .filter_map(direction => (try @extra_support(face, direction), direction))
+    .sorted_by(side => side.0)
+  for rank, (_, direction) in sides {
+    was_passed_over =
+      rank == 0 and not face.has_best_side and had.any(peg => peg.direction != direction)
+    if had.size == 2 and not was_passed_over { continue }
+    found = @find_pegs(face, direction)
+    saves_support = was_passed_over
+      and found.size == had.size
+      and @support_with(face, found) < @support_with(face, had)
+    if found.size > had.size or saves_support {
+      face.pegs = found
+      face.has_best_side = rank == 0 and sides.size == 2
+      break
+    }
+  }
+
+  for peg in face.pegs { @add_peg(face.step, peg) }
+  face.pegs != had
+}
+
+// A face that gets one peg at its first turn only looks to its other side for two later, so that
+// they can't cost another face its only peg.
 pub fn Workbench.add_pegs(edit self) {
-  var bare = List<(Int, Face)>()
+  var unsettled = List<Face>()
   for step in 0..@joints.size {
-    for face in @faces(@joints[step]) {
-      if not @peg_face(step, face) { bare.push((step, face)) }
+    var faces = @faces(step)
+    for edit face in faces {
+      _ = @peg_face(edit face)
+      if not face.is_settled() { unsettled.push(face) }
     }
   }
 
   // Every face has had its turn, so the room that was kept and not used is free for any of them.
-  for edit draft in @drafts { draft.room = draft.bounds }
-  for (step, face) in bare { _ = @peg_face(step, face) }
+  // Bare faces go first.
+  for edit draft in @drafts { draft.room = draft.body }
+  unsettled.sort_by(face => face.pegs.size)
+
+  // Pegs that move leave room for others. This ends, since each change adds a peg or saves support.
+  var has_changed = true
+  while has_changed {
+    has_changed = false
+    for edit face in unsettled {
+      if @peg_face(edit face) { has_changed = true }
+    }
+  }
 }

@@ -22,7 +22,7 @@ fn last_pegs(pieces: [List<Block>], take joints: List<Joint>) -> List<Peg> {
     }
 
     pose = Pose { orientation: :upright, support: 0, footprint: 1 }
-    drafts.push(Draft { bounds, room: bounds, poses: [pose], peg_directions: [] })
+    drafts.push(Draft { body: bounds, room: bounds, poses: [pose] })
   }
 
   var bench = Workbench { model: cells, owners, drafts, joints, limits: small_pegs(7, 7, 7) }

@@ -19,12 +19,7 @@ fn lay_out(edit bench: Workbench, division: Division) {
         if leaf.cubes.at(point) != :empty { bench.owners.set(point, i32(first)) }
       })
 
-      bench.drafts.push(Draft {
-        bounds: leaf.cubes.bounds,
-        room: leaf.room,
-        poses: leaf.poses,
-        peg_directions: [],
-      })
+      bench.drafts.push(Draft { body: leaf.cubes.bounds, room: leaf.room, poses: leaf.poses })
     }
     :split(split) => {
       lay_out(edit bench, split.halves[0])
@@ -42,16 +37,6 @@ fn lay_out(edit bench: Workbench, division: Division) {
   }
 }
 
-fn posed_piece(owners: Grid<i32>, index: Int, bounds: Block, limits: Limits) -> Piece {
-  var shape = grid.blank(bounds, Cell.empty)
-  bounds.each(point => {
-    if owners.at(point) == index { shape.set(point, :plain) }
-  })
-
-  pose = orientation.best_pose(shape, limits.printer) else panic("a draft's room fits the printer")
-  Piece { bounds, pose }
-}
-
 pub fn make_plan(model: Model, limits: Limits, tries: Tries? = none) -> Plan {
   division = search.divide(model, limits, tries)
   var bench = Workbench {
@@ -64,9 +49,6 @@ pub fn make_plan(model: Model, limits: Limits, tries: Tries? = none) -> Plan {
 
   lay_out(edit bench, division)
   bench.add_pegs()
-  pieces = parallel.map(List.filled_by(bench.drafts.size, index => index), index => {
-    posed_piece(bench.owners, index, bench.drafts[index].bounds, limits)
-  })
-
+  pieces = parallel.filled_by(bench.drafts.size, index => bench.piece(index))
   Plan { owners: take bench.owners, pieces, joints: take bench.joints }
 }

@@ -52,6 +52,22 @@ test "a joint gets a peg in the room that was kept for another joint, and not us
   expect peg_counts(approved_plan(solid(3, 9, 9), setup_of(4, 6, 4)))[2] == 1
 }
 
+test "pegs move to the side with less support, if only room that wasn't used kept them off it" {
+  made = make_plan(solid(8, 7, 9), setup_of(7, 5, 7).limits(), 0)
+  expect peg_counts(made) == [2, 2, 4]
+  expect made.pieces.all(piece => piece.pose.support == 0)
+}
+
+test "pegs don't move to a side that only looks better, and would need more support" {
+  made = make_plan(solid(12, 3, 9), setup_of(8, 5, 7, peg_length: 3).limits(), 0)
+  expect made.pieces.sum(piece => piece.pose.support) == 2
+}
+
+test "a face gets the room that another face's pegs leave when they move" {
+  made = make_plan(solid(3, 10, 10), setup_of(6, 7, 9, peg_length: 3).limits(), 0)
+  expect peg_counts(made) == [2, 2, 3]
+}
+
 test "the pegs go on the piece that can print them pointing up" {
   // A post stands on a plinth, or hangs from one. It tapers to its far end, so it's best printed on
   // its cut face, and only fits the printer upright.
