@@ -21,6 +21,16 @@ pub fn model_text(x: Int, y: Int, z: Int, symbol_at: fn(Point) -> Str) -> Text {
 
 pub fn solid(x: Int, y: Int, z: Int) -> Model { model.parse(model_text(x, y, z, _ => "#")) }
 
+// A marked block with studs on its top and underneath, on every other cube of every other row, up
+// to `studs` at each end. It can only be made shorter by cutting each one's tip off.
+pub fn studded_block(x: Int, y: Int, z: Int, studs: Int) -> Text {
+  model_text(x, y, z + 4, point => {
+    if 2 <= point.z < z + 2 { return "*" }
+    number = point.y / 2 * x.ceil_div(2) + point.x / 2
+    if point.x % 2 == 0 and point.y % 2 == 0 and number < studs { "#" } else { "." }
+  })
+}
+
 // A peg and its wall take up 3 by 3 cubes, and go 3 deep.
 pub fn small_pegs(x: Int, y: Int, z: Int) -> Limits {
   Limits { printer: Point { x, y, z }, peg_width: 1, peg_length: 2, wall: 1 }

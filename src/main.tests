@@ -2,7 +2,7 @@
 import server/scenarios {
   CommandResult, check_concurrent, read_file, read_file_bytes, run_command, write_file,
 }
-import ./helpers { model_text }
+import ./helpers { model_text, studded_block }
 
 fn with_tool(scene: fn()) {
   post = model_text(3, 3, 18, point => if point.z < 6 { "*" } else { "#" })
@@ -95,6 +95,16 @@ test "a model that can't be divided exits with 1, and says where the trouble is"
     expect run_command("studded --printer 3x3x3") == refused(
       1,
       "found no flat cut that spares the marks and can be glued, in a part of 9 x 3 x 1 mm. It's at x 0-9, y 0-3, z 0-1 mm",
+    )
+  })
+}
+
+test "a refusal says so if the search only gave up" with scenarios {
+  with_tool(() => {
+    write_file("studs", studded_block(13, 11, 14, 42))
+    expect run_command("studs --printer 16x16x16 --tries 0") == refused(
+      1,
+      "gave up on a part of 13 x 11 x 18 mm, after 40 small cuts that didn't divide it. It's at x 0-13, y 0-11, z 0-18 mm",
     )
   })
 }
