@@ -1,4 +1,4 @@
-import ./helpers { model_text, random_model, small_pegs, solid }
+import ./helpers { model_text, random_model, small_pegs, solid, studded_block }
 import ./space { Point }
 
 fn leaves(division: Division) -> List<Leaf> {
@@ -48,6 +48,34 @@ test "a marked area that's too large is named" {
 test "marks that each fit, but leave no plane free between them, are reported" {
   staggered = model.parse("*###*###*\n#########\n##*###*##\n")
   expect divide(staggered, small_pegs(3, 3, 3)) fails NoPlan.uncuttable(_)
+}
+
+// The parts that are too large and have no cut, when the best cut is made for as long as it takes.
+fn dead_ends(part: Part, limits: Limits) -> List<Block> {
+  if fits_somehow(part.cubes.bounds.size(), limits.printer) { return [] }
+  best = part.options(1, limits)
+  option = best.first() else return [part.cubes.bounds]
+  option.halves.flat_map(half => dead_ends(half, limits))
+}
+
+type Studs = Int where 1 <= it <= 60
+type Marked = Int where 1 <= it <= 30
+
+test "a part is only said to have no cut if it has none" (studs: Studs, seed: u16, marked: Marked) {
+  sculpture = if each(true, false) {
+    model.parse(studded_block(61, 3, 1, studs))
+  } else {
+    random_model(seed, Point { x: 5, y: 6, z: 7 }, 60, marked)
+  }
+
+  limits = small_pegs(61, 3, 3)
+  _ = divide(sculpture, limits, 0) catch reason {
+    if reason is :uncuttable(bounds) {
+      expect dead_ends(Part.new(sculpture.shape()), limits).has(bounds)
+    }
+
+    return
+  }
 }
 
 type Fill = Int where 40 <= it <= 100
