@@ -32,5 +32,5 @@ None.
 - A cube needs support if there's a gap under it and no cube beside that gap, so slopes of 45 degrees need none. Support runs down to the next cube or the bed.
 - A sealed hollow is a group of gaps, joined face to face, with no such path of gaps to the outside of the piece as it's printed. So a hollow that a cut opens isn't one, nor is a peg hole, and an edge or a corner opens nothing.
 - The plan ends with a line for each piece that has sealed hollows, whether or not they need support. It gives their number and the smallest box that holds them all. The warning changes no cut, turn, support figure or exit code.
-- The search gives up on a part after 40 cuts that only nibble at it, with none between them that divides it. The model is then refused, even though more cuts might have led to a plan.
+- The search gives up on a part after 40 cuts that only nibble at it, with none between them that divides it. The model is then refused, even though more cuts might have led to a plan, and the message says that the search gave up. It only says that there's no flat cut if the part has none.
 - The same model and options always give the same files.

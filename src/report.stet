@@ -2,7 +2,7 @@
 import unicode
 import ./check { Approved }
 import ./plan { Joint, Plan }
-import ./search { NoPlan }
+import ./search { NoPlan, most_nibbles }
 import ./setup { Setup }
 import ./space { Axis, Block }
 
@@ -88,5 +88,6 @@ pub fn refusal(reason: NoPlan, setup: Setup) -> Text {
   match reason {
     :marked_area(bounds) => "a marked area needs a piece of {setup.size_text(bounds.size())}, which doesn't fit the printer. It's at {place(setup, bounds)} mm"
     :uncuttable(bounds) => "found no flat cut that spares the marks and can be glued, in a part of {setup.size_text(bounds.size())}. It's at {place(setup, bounds)} mm"
+    :gave_up(bounds) => "gave up on a part of {setup.size_text(bounds.size())}, after {most_nibbles} small cuts that didn't divide it. It's at {place(setup, bounds)} mm"
   }
 }

@@ -23,7 +23,7 @@ pub data Split { axis: Axis, plane: Int, halves: List<Division>, cost: Cost, wor
 pub type Division = whole(Leaf) | split(Split)
 
 // Each holds the bounds of what's too large for the printer.
-pub type NoPlan = marked_area(Block) | uncuttable(Block)
+pub type NoPlan = marked_area(Block) | uncuttable(Block) | gave_up(Block)
 
 // How many other cuts the second pass tries in place of each cut.
 pub type Tries = Int where 0 <= it <= 1000
@@ -34,7 +34,7 @@ const most_usual_tries = 16
 
 // A nibble can open the way for a cut that divides. But a rough part has thousands that don't, so
 // the search gives up after this many with no such cut between them.
-const most_nibbles = 40
+pub const most_nibbles = 40
 
 fn Division.cost(self) -> Cost {
   match self {
@@ -149,7 +149,7 @@ fn Search.first_pass(self, part: Part, nibbles: Int = 0) -> Division {
   }
 
   option = best.first() else fail NoPlan.uncuttable(bounds)
-  if option.progress == :nibbles and nibbles == most_nibbles { fail NoPlan.uncuttable(bounds) }
+  if option.progress == :nibbles and nibbles == most_nibbles { fail NoPlan.gave_up(bounds) }
   @finish(option, nibbles)
 }
 

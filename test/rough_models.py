@@ -37,7 +37,7 @@ def split(model):
 
 
 run = split(rough_ball(random.Random(0), 6, 0.02))
-assert run.returncode == 1 and "found no flat cut" in run.stderr, run
+assert run.returncode == 1 and "gave up on a part" in run.stderr, run
 
 count, planned = int(sys.argv[1]) if sys.argv[1:] else 10, 0
 for seed in range(count):
@@ -46,7 +46,7 @@ for seed in range(count):
     print(seed, roughness, marked, flush=True)
     run = split(rough_ball(rng, roughness, marked))
     if marked and run.returncode == 1:
-        assert "found no flat cut" in run.stderr, run.stderr
+        assert "gave up on a part" in run.stderr, run.stderr
         continue
 
     # Without marks, a solid block of this size takes 27.
