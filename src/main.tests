@@ -86,6 +86,29 @@ test "a face's pegs go on the only side that has room for two" with scenarios {
   })
 }
 
+test "between sides that both have room for two pegs, the support decides" with scenarios {
+  plan = """
+    Model:   459 cubes of 10 mm
+    Printer: 80x80x80 mm
+    Holes:   10 mm square and 10 mm deep, with walls of at least 10 mm
+    Plan:    2 pieces, 1 joint, 2 pegs
+
+    Piece  Place (mm)                Side up  To the right  Printed size     Pegs  Holes  Support
+    1      x 0-70, y 0-70, z 0-60    bottom   right         70 x 70 x 60 mm  0     2      none
+    2      x 0-70, y 0-70, z 50-110  bottom   right         70 x 70 x 60 mm  2     0      none
+
+    1. Glue piece 2 to piece 1 from the top, at z = 60 mm: 2 pegs.
+
+    """
+  with_tool(() => {
+    write_file("foot", model_text(7, 7, 11, point => {
+      if point.z >= 2 or (2 <= point.x <= 4 and 2 <= point.y <= 4) { "#" } else { "." }
+    }))
+
+    expect run_command("foot --printer 80x80x80 --cube 10") == CommandResult { stdout: plan }
+  })
+}
+
 test "a model that can't be divided exits with 1, and says where the trouble is" with scenarios {
   with_tool(() => {
     expect run_command("post --printer 6x6x6") == refused(
@@ -96,6 +119,48 @@ test "a model that can't be divided exits with 1, and says where the trouble is"
       1,
       "found no flat cut that spares the marks and can be glued, in a part of 9 x 3 x 1 mm. It's at x 0-9, y 0-3, z 0-1 mm",
     )
+  })
+}
+
+test "studs are cut off one by one, if nothing else would make a model fit" with scenarios {
+  plan = """
+    Model:   84 cubes of 1 mm
+    Printer: 6x6x6 mm
+    Holes:   4 mm square and 6 mm deep, with walls of at least 2 mm
+    Plan:    13 pieces, 12 joints, 0 pegs
+
+    Piece  Place (mm)           Side up  To the right  Printed size  Pegs  Holes  Support
+    1      x 0-1, y 0-1, z 0-1  top      right         1 x 1 x 1 mm  0     0      none
+    2      x 2-3, y 0-1, z 0-1  top      right         1 x 1 x 1 mm  0     0      none
+    3      x 4-5, y 0-1, z 0-1  top      right         1 x 1 x 1 mm  0     0      none
+    4      x 0-1, y 2-3, z 0-1  top      right         1 x 1 x 1 mm  0     0      none
+    5      x 2-3, y 2-3, z 0-1  top      right         1 x 1 x 1 mm  0     0      none
+    6      x 4-5, y 2-3, z 0-1  top      right         1 x 1 x 1 mm  0     0      none
+    7      x 0-5, y 0-3, z 1-7  back     right         5 x 6 x 3 mm  0     0      none
+    8      x 4-5, y 2-3, z 7-8  top      right         1 x 1 x 1 mm  0     0      none
+    9      x 2-3, y 2-3, z 7-8  top      right         1 x 1 x 1 mm  0     0      none
+    10     x 0-1, y 2-3, z 7-8  top      right         1 x 1 x 1 mm  0     0      none
+    11     x 4-5, y 0-1, z 7-8  top      right         1 x 1 x 1 mm  0     0      none
+    12     x 2-3, y 0-1, z 7-8  top      right         1 x 1 x 1 mm  0     0      none
+    13     x 0-1, y 0-1, z 7-8  top      right         1 x 1 x 1 mm  0     0      none
+
+    1. Glue piece 8 to piece 7 from the top, at z = 7 mm: no room for a peg, so line it up by eye.
+    2. Glue piece 9 to pieces 7-8 from the top, at z = 7 mm: no room for a peg, so line it up by eye.
+    3. Glue piece 10 to pieces 7-9 from the top, at z = 7 mm: no room for a peg, so line it up by eye.
+    4. Glue piece 11 to pieces 7-10 from the top, at z = 7 mm: no room for a peg, so line it up by eye.
+    5. Glue piece 12 to pieces 7-11 from the top, at z = 7 mm: no room for a peg, so line it up by eye.
+    6. Glue piece 13 to pieces 7-12 from the top, at z = 7 mm: no room for a peg, so line it up by eye.
+    7. Glue pieces 7-13 to piece 6 from the top, at z = 1 mm: no room for a peg, so line it up by eye.
+    8. Glue pieces 6-13 to piece 5 from the top, at z = 1 mm: no room for a peg, so line it up by eye.
+    9. Glue pieces 5-13 to piece 4 from the top, at z = 1 mm: no room for a peg, so line it up by eye.
+    10. Glue pieces 4-13 to piece 3 from the top, at z = 1 mm: no room for a peg, so line it up by eye.
+    11. Glue pieces 3-13 to piece 2 from the top, at z = 1 mm: no room for a peg, so line it up by eye.
+    12. Glue pieces 2-13 to piece 1 from the top, at z = 1 mm: no room for a peg, so line it up by eye.
+
+    """
+  with_tool(() => {
+    write_file("studs", studded_block(5, 3, 4, 6))
+    expect run_command("studs --printer 6x6x6 --tries 0") == CommandResult { stdout: plan }
   })
 }
 

@@ -50,6 +50,12 @@ test "marks that each fit, but leave no plane free between them, are reported" {
   expect divide(staggered, small_pegs(3, 3, 3)) fails NoPlan.uncuttable(_)
 }
 
+test "the search makes 40 small cuts in a row, and gives up at the next" {
+  limits = Limits { ..small_pegs(16, 16, 16), peg_width: 4, peg_length: 6, wall: 2 }
+  expect leaves(divide(model.parse(studded_block(15, 9, 14, 40)), limits, 0)).size == 81
+  expect divide(model.parse(studded_block(13, 11, 14, 41)), limits, 0) fails NoPlan.gave_up(_)
+}
+
 // The parts that are too large and have no cut, when the best cut is made for as long as it takes.
 fn dead_ends(part: Part, limits: Limits) -> List<Block> {
   if fits_somehow(part.cubes.bounds.size(), limits.printer) { return [] }
