@@ -15,7 +15,11 @@ It prints the plan, which begins and ends like this:
     ...
     6. Glue piece 7 to pieces 1-6 from the right, at x = 164 mm: 2 pegs.
 
-Places are measured from the model's left, front, bottom corner, and include pegs. "Side up" and "To the right" name the sides of the sculpture that face those ways in the printer. The folder gets:
+Places are measured from the model's left, front, bottom corner, and include pegs. "Side up" and "To the right" name the sides of the sculpture that face those ways in the printer. If a piece has a sealed hollow, which no cut or opening leads into, the plan ends with a warning:
+
+    Piece 2 has 1 sealed hollow, within x 1-2, y 1-2, z 9-11 mm: support or resin can't be taken out.
+
+The folder gets:
 
 - `piece-N.stl`, in millimeters, already turned for printing
 - `piece-N.txt`, the same piece as layers of cubes
@@ -75,6 +79,7 @@ No proof says that the program finishes. A panic stops it, and then the folder h
 - Reading the model and the options. The proofs start from what was read.
 - That the search finds a plan, and that the check accepts a good one.
 - That faces get the pegs that they have room for, that each piece is turned for the least support, and that the pieces and seams are few.
+- That the plan names every piece that has a sealed hollow, and no other.
 - That an STL file has no cracks, has the right normals and is saved under its piece's number. Where two cubes meet only along an edge, four triangles share it, and a slicer may warn of that.
 - The plan's text, the pieces' layers and the picture.
 

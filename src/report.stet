@@ -1,6 +1,8 @@
 // The plan in words.
+import parallel
 import unicode
 import ./check { Approved }
+import ./hollows
 import ./plan { Joint, Plan }
 import ./search { NoPlan, most_nibbles }
 import ./setup { Setup }
@@ -73,6 +75,23 @@ fn gluing_step(joint: Joint, setup: Setup) -> Text {
   "Glue {high} to {low} from the {joint.axis.forward().name}, at {joint.axis.name} = {setup.span(joint.plane)} mm: {pegs}."
 }
 
+// A line for each piece that has sealed hollows.
+fn hollow_warnings(plan: Plan, setup: Setup) -> Text {
+  found = parallel.filled_by(plan.pieces.size, index => {
+    hollows.sealed(plan.pieces[index].bounds, point => plan.owner(point) == index)
+  })
+
+  var out = ""
+  for index, each in found {
+    sealed = each else continue
+    out.add(
+      "Piece {index + 1} has {sealed.count.with_noun("sealed hollow")}, within {place(setup, sealed.bounds)} mm: support or resin can't be taken out.\n"
+    )
+  }
+
+  out
+}
+
 pub fn text(approved: Approved) -> Text {
   (plan, setup) = (approved.plan, approved.setup)
   var out = "{summary(approved)}\n{piece_table(plan, setup)}\n"
@@ -81,6 +100,8 @@ pub fn text(approved: Approved) -> Text {
   }
 
   for index, joint in plan.joints { out.add("{index + 1}. {gluing_step(joint, setup)}\n") }
+  warnings = hollow_warnings(plan, setup)
+  if not warnings.is_empty() { out.add("\n{warnings}") }
   out
 }
 
