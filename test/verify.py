@@ -229,6 +229,21 @@ def read_piece(row, name, model, options):
     return Piece(name, SIDES[up], SIDES[right], set(cubes), [])
 
 
+def hollow_warning(number, cubes, options):
+    """Returns the line that a piece should have in the plan, or "" if the air can reach all its gaps."""
+    around = [range(min(each) - 1, max(each) + 2) for each in zip(*cubes)]
+    gaps = set(itertools.product(*around)) - cubes
+    gaps -= body_of(min(gaps), gaps.__contains__)
+    millimeters = lambda position: f"{float(position * options.cube):.3f}".rstrip("0").rstrip(".")
+    spans = [f"{axis} {millimeters(min(each))}-{millimeters(max(each) + 1)}" for axis, each in zip("xyz", zip(*gaps))]
+    count = 0
+    while gaps:
+        gaps -= body_of(min(gaps), gaps.__contains__)
+        count += 1
+    hollows = f"{count:,} sealed hollow{'s' * (count > 1)}, within {', '.join(spans)} mm"
+    return f"Piece {number} has {hollows}: support or resin can't be taken out.\n" if count else ""
+
+
 def verify(options):
     model, plan = read_cubes(options.model), (options.out / "plan.txt").read_text()
     check_summary(plan, model, options)
@@ -259,6 +274,9 @@ def verify(options):
             pieces[carrier].pegs.append((peg, placed((0, 0, 0), axis, 1 if carrier in low else -1)))
             holes.update({owners[other] for cube in peg for other in neighbors(cube)} - {carrier})
     assert len(parts) == 1, "the gluing isn't finished"
+
+    warnings = "".join(hollow_warning(number, piece.cubes, options) for number, piece in pieces.items())
+    assert plan.split("\n\n")[3:] == ([warnings] if warnings else []), "the plan misstates the sealed hollows"
 
     for row, (number, piece) in zip(rows, pieces.items()):
         assert row[5:7] == [str(len(piece.pegs)), str(holes[number])], f"{piece.name} miscounts its pegs or holes"
