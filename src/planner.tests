@@ -177,10 +177,11 @@ fn bounds_of(made: Plan, piece: Int) -> Block {
   bounds else panic("a piece has a cube")
 }
 
-// Every peg, one cube wide, that would stand on the joint's plane and point into the other part.
-fn conceivable_pegs(made: Plan, joint: Joint, length: Int) -> List<Peg> {
+// Every peg that would stand on the joint's plane and point into the other part.
+fn conceivable_pegs(made: Plan, joint: Joint, limits: Limits) -> List<Peg> {
   var found = List<Peg>()
   up: Direction = joint.axis.forward()
+  (along, across) = joint.axis.others()
   made.owners.bounds.layer(joint.axis, joint.plane - 1).each(below => {
     above = below.moved(up)
     (low, high) = (made.owner(below), made.owner(above))
@@ -189,7 +190,10 @@ fn conceivable_pegs(made: Plan, joint: Joint, length: Int) -> List<Peg> {
       (above, up, low, high),
       (below, up.opposite(), high, low),
     ] {
-      block = Block.of_cube(mouth).extended(direction, length - 1)
+      block = Block.of_cube(mouth)
+        .extended(direction, limits.peg_length - 1)
+        .extended(along.forward(), limits.peg_width - 1)
+        .extended(across.forward(), limits.peg_width - 1)
       found.push(Peg { block, direction, from, into })
     }
   })
@@ -220,13 +224,13 @@ fn has_room(
 fn expect_no_face_short(sculpture: Model, chosen: Setup) {
   made = check.approve(make_plan(sculpture, chosen.limits(), 0), sculpture, chosen).plan
   for step, joint in made.joints {
-    conceivable = conceivable_pegs(made, joint, chosen.limits().peg_length)
+    conceivable = conceivable_pegs(made, joint, chosen.limits())
     for (from, into) in Set.of(conceivable.map(peg => (peg.from, peg.into))) {
       had = joint.pegs.filter(peg => [(from, into), (into, from)].has((peg.from, peg.into)))
       expect had.size <= 2 and had.all(peg => peg.from == had[0].from)
       if had.size == 2 { continue }
       bare = without_pegs(made, step, had)
-      side = conceivable_pegs(bare, joint, chosen.limits().peg_length)
+      side = conceivable_pegs(bare, joint, chosen.limits())
         .filter(peg => (peg.from, peg.into) == (from, into))
       expect not has_room(bare, step, side, had.size + 1, sculpture, chosen)
     }
@@ -240,6 +244,7 @@ test "no face of a block has fewer pegs, up to two, than the check would pass on
   size: [BlockSide; 3],
   printer: [TightSide; 3],
 ) {
+  set_time_limit(120s)
   expect_no_face_short(
     solid(size[0], size[1], size[2]),
     setup_of(printer[0], printer[1], printer[2], peg_length: each(1, 2)),
@@ -254,10 +259,25 @@ test "no face of a pitted block has fewer pegs, up to two, than the check would 
   printer: [TightSide; 3],
   peg_length: Small,
 ) {
+  set_time_limit(120s)
   expect_no_face_short(
     random_model(seed, Point { x: 7, y: 8, z: 9 }, filled, 0),
     setup_of(printer[0], printer[1], printer[2], peg_length: peg_length),
   )
+}
+
+type RoomySide = Int where 6 <= it <= 10
+
+test "no face goes short of pegs when they're wide, the walls are thick or there are marks" (
+  seed: u16,
+  printer: [RoomySide; 3],
+  pegs: [Small; 3],
+) {
+  set_time_limit(120s)
+  expect_no_face_short(
+    random_model(seed, Point { x: 8, y: 9, z: 11 }, 99, 1),
+    setup_of(printer[0], printer[1], printer[2], pegs[0], pegs[1], pegs[2]),
+  ) catch search.NoPlan(_) {}
 }
 
 test "the longest lengths that are allowed don't overflow" {
