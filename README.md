@@ -51,7 +51,7 @@ A model is a text file of layers, from the bottom up, with a blank line between 
 ## The search
 It cuts the model in two until every part fits. A cut is flat and square to an axis, and can take off one limb without cutting the rest of its plane. It prefers pegs on every joint, then fewer pieces, and then short seams in creases and little support.
 
-It isn't exhaustive. There may be a plan with fewer pieces, or one that it misses, such as cutting a marked ring at two different heights. It also gives up on a part if dozens of small cuts bring it no nearer to fitting. On four cores, the statue at 400 cubes tall takes about 10 seconds, and a solid block of 64 million cubes takes under a minute and 600 MB.
+It isn't exhaustive. There may be a plan with fewer pieces, or one that it misses, such as cutting a marked ring at two different heights. It also gives up on a part after 40 small cuts that don't divide it, and says so. On four cores, the statue at 400 cubes tall takes about 10 seconds, and a solid block of 64 million cubes takes under a minute and 600 MB.
 
 ## What's proved, and what isn't
 **Checked on every run.** The search itself isn't proved. Its plan goes through a check before anything is written, and the program stops if that fails. The check is proved to pass only plans in which, counting in whole cubes (src/rules.stet):
@@ -77,8 +77,9 @@ No proof says that the program finishes. A panic stops it, and then the folder h
 **Only tested.**
 
 - Reading the model and the options. The proofs start from what was read.
-- That the search finds a plan, and that the check accepts a good one.
-- That faces get the pegs that they have room for, that each piece is turned for the least support, and that the pieces and seams are few.
+- That the search finds a plan, that a refusal gives the right reason, and that the check accepts a good plan.
+- That no face has fewer pegs, up to two, than either of its sides has room for. The tests take each face's pegs off a finished plan, and ask the check whether more would pass.
+- That pegs go on the side with less support, if both have room for as many, that each piece is turned for the least support, and that the pieces and seams are few.
 - That the plan names every piece that has a sealed hollow, and no other.
 - That an STL file has no cracks, has the right normals and is saved under its piece's number. Where two cubes meet only along an edge, four triangles share it, and a slicer may warn of that.
 - The plan's text, the pieces' layers and the picture.
