@@ -7,19 +7,27 @@ None.
 1. Every cube of my model is in exactly one piece, and the pieces have nothing else in them.
 2. Each piece comes off the printer as one solid part.
 3. Each piece fits my printer with its pegs, the way that it's turned, and it's never mirrored.
-4. No cut crosses a surface that I marked.
+4. No cut crosses a surface that I protected, by a star or by a box.
 5. A peg hole never breaks through the outside, or leaves a wall thinner than my minimum, and it's the size that the plan states.
 6. I can glue the pieces in the given order: the two parts of every joint touch, the joint is flat and slides straight shut, and I end with one sculpture.
 7. None of my files is ever overwritten or removed.
 8. Each STL file is the piece that was checked, with only the clearance taken off its pegs.
 9. No face has fewer pegs, up to two, than either of its sides has room for. Room is judged in the finished plan, with every other face's pegs left in place.
 10. The plan names every piece that has a sealed hollow, and no other.
+11. Wherever I ask for a seam, the cubes on its two sides are in different pieces, except where a peg crosses it.
 
 ## Other rules
 - Cubes are joined only where they share a face. An edge or a corner doesn't hold them together.
 - A model that's several loose bodies is refused, and the message names a cube outside the largest.
 - A marked cube stays in one piece with every cube that it shares a face with. So a seam keeps one cube away from a marked area, and may not run along its edge.
 - A joint lies on one plane, so a marked ring whose only free places are at different heights is refused.
+- A place in `--seam` or `--protect` has at most three decimals, and no minus sign. It isn't held to a length's limit of 1,000,000 mm. A seam's plane and ranges may come in any order.
+- A box marks the surface of a hollow inside the model too. A box whose surface is all marked already is fine.
+- Every box is marked, and all bad input is refused, before any seam is cut. Of several seams that can't be cut, the first is named. If its own pairs touch a mark, that's the reason given.
+- A seam that frees several parts is a gluing step for each, in an order in which they slide.
+- If a narrowed seam could run on around a ring in several ways, it takes the one that cuts the least area, of those that spare the marks and slide. It never cuts another limb just to get it out of the way, so a seam under an overhang may be refused.
+- Only a step that parts some of a seam's pairs says "(your seam)". A cut that the search makes on the same plane doesn't.
+- A part that my seams leave is cut again if it only fits without their pegs, and the other side can't carry them instead.
 - The search avoids a joint that has no room for a peg, where it can. Otherwise that joint is only glued, and the plan says so. A wall is never made thinner to fit a peg in.
 - The printer's size is rounded down to whole cubes. Holes and walls are rounded up, and the plan shows the sizes that were used.
 - A length has at most three decimals, and is at most 1,000,000 mm. The clearance may be 0, but has to leave some of the peg.
