@@ -5,10 +5,12 @@ import system
 import ./check { Approved }
 import ./model
 import ./output
+import ./places
 import ./planner
 import ./report
 import ./search { Tries }
 import ./setup { Gap, Length, PrinterSize, Setup }
+import ./space { Block }
 
 // No file is ever replaced or removed: the only way to write one fails if its name is taken.
 claim never uses files except [files.read, io.make_folders, io.lock, io.save_new]
@@ -26,6 +28,7 @@ data Options {
   wall: Length = 2,  // the thinnest wall that a hole may leave
   clearance: Gap = 0.15,  // the gap between a peg and each side of its hole
   tries: Tries?,  // how many other cuts to try in place of each one (up to 16 by default)
+  protect: List<Text>,  // a box whose surface no seam may touch, as in x=80-176,z=264-360
 }
 
 Options is cli.Cli {
@@ -35,7 +38,8 @@ Options is cli.Cli {
   cube as "--cube MM",
   peg_width as "--peg-width MM",
   peg_length as "--peg-length MM",
-  wall as "--wall MM"
+  wall as "--wall MM",
+  protect as "--protect BOX"
 }
 
 fn Options.setup(self) -> Setup {
@@ -54,6 +58,12 @@ type Failure = no_plan(Text) | bad_input(Text) | write_failed(Text)
 fn read_model(file: cli.File) -> model.Model {
   text = io.read_text(file.path()) catch e { fail Failure.bad_input("{e}") }
   model.parse(text) catch e { fail Failure.bad_input("{file.text()}: {e.message()}") }
+}
+
+fn read_box(typed: Str, chosen: Setup, sculpture: model.Model) -> Block {
+  places.read_box(typed, chosen.cube, sculpture) catch e {
+    fail Failure.bad_input("--protect {typed}: {e.message}")
+  }
 }
 
 fn find_plan(take sculpture: model.Model, chosen: Setup, tries: Tries?) -> Approved {
@@ -92,7 +102,9 @@ fn run(options: Options) {
   chosen = options.setup()
   if chosen.problem() is some(problem) { fail Failure.bad_input("{problem.message}") }
   if options.out is some(folder) { require_empty(folder) }
-  approved = find_plan(read_model(options.model), chosen, options.tries)
+  var sculpture = read_model(options.model)
+  for typed in options.protect { sculpture.protect(read_box(typed, chosen, sculpture)) }
+  approved = find_plan(sculpture, chosen, options.tries)
   if options.out is some(folder) {
     save(approved, folder) catch io.Error(e) {
       fail Failure.write_failed("the output is incomplete: {e}")

@@ -1,6 +1,7 @@
 // The sculpture, and the text that it's read from.
 import ./grid { Grid }
-import ./space { Block, Point, origin }
+import ./rules
+import ./space { Block, Direction, Point, origin }
 
 pub table Cell | symbol: u8 {
   empty        | '.'
@@ -33,6 +34,51 @@ pub fn ModelError.message(self) -> Text {
 }
 
 pub fn Model.has(self, point: Point) -> Bool { @cells.at(point) != :empty }
+
+// Whether there's a cube here that has a side with no cube against it.
+pub fn Model.is_on_surface(self, point: Point) -> Bool {
+  claim result == rules.is_on_surface(self, point)
+
+  @has(point) and Direction.all.any(side => not @has(point.moved(side)))
+}
+
+// The surface that's inside is marked, and everything else is as it was.
+spec fn is_protected(after: Model, before: Model, is_inside: fn(Point) -> Bool) -> Bool {
+  every point: Point {
+    if is_inside(point) and rules.is_on_surface(before, point) {
+      after.cells.at(point) == :marked
+    } else {
+      after.cells.at(point) == before.cells.at(point)
+    }
+  }
+}
+
+// Marks the surface within a box.
+pub fn Model.protect(edit self, box: Block) {
+  claim is_protected(self, old self, point => box.has(point))
+
+  for z in box.low.z..box.high.z {
+    invariant is_protected(self, old self, point => box.has(point) and point.z < z)
+
+    for y in box.low.y..box.high.y {
+      invariant is_protected(
+        self,
+        old self,
+        point => box.has(point) and (point.z, point.y) < (z, y),
+      )
+
+      for x in box.low.x..box.high.x {
+        invariant is_protected(
+          self,
+          old self,
+          point => box.has(point) and (point.z, point.y, point.x) < (z, y, x),
+        )
+
+        if @is_on_surface(Point { x, y, z }) { @cells.set(Point { x, y, z }, :marked) }
+      }
+    }
+  }
+}
 
 // The cubes without the empty rows and layers around them.
 pub fn Model.shape(self) -> Grid<Cell> {

@@ -67,3 +67,20 @@ test "layers are written as they're read" {
   text = "#*.\n#..\n\n...\n#..\n"
   expect layers_text(parse(text).cells) == text.bytes
 }
+
+test "a box marks the surface in it, a hollow's too, and leaves buried cubes and typed marks" {
+  hollow = Point { x: 2, y: 2, z: 2 }
+  var model = parse(model_text(5, 5, 5, point => {
+    if point == hollow { "." } else if point == origin { "*" } else { "#" }
+  }))
+
+  model.protect(Block { low: Point { x: 1, y: 0, z: 2 }, high: Point { x: 5, y: 5, z: 3 } })
+  plain = "#####\n".repeat(4)
+  expect layers_text(model.cells).utf8_lossy().split_text("\n\n").list() == [
+    "{plain}*####",
+    "{plain}#####",
+    "#****\n##*#*\n#*.**\n##*#*\n#****",
+    "{plain}#####",
+    "{plain}#####\n",
+  ]
+}

@@ -60,6 +60,11 @@ pub spec fn touches(a: Point, b: Point) -> Bool {
   (a.x - b.x).abs() + (a.y - b.y).abs() + (a.z - b.z).abs() == 1
 }
 
+// Whether there's a cube here that has a side with no cube against it.
+pub spec fn is_on_surface(model: Model, point: Point) -> Bool {
+  model.has(point) and any next: Point { touches(point, next) and not model.has(next) }
+}
+
 pub spec fn spares_marks(plan: Plan, model: Model) -> Bool {
   every point: Point, next: Point {
     if model.cells.at(point) == :marked and touches(point, next) and model.has(next) {

@@ -1,0 +1,68 @@
+// The places that the artist types in millimeters, and the cubes that they come to.
+import ./model { Model }
+import ./setup { Length, Millimeters }
+import ./space { Axis, Block, Point }
+
+pub table Mistake | message: Str {
+  bad_box         | "needs one to three ranges in mm, with at most three decimals, such as x=80-176,z=264-360"
+  repeated_axis   | "an axis is named twice"
+  not_rising      | "a range has to rise"
+  no_surface      | "the box has none of the model's surface in it"
+}
+
+type Place = Millimeters where it >= 0
+
+// As in x=80-176.
+data Range { axis: Axis, low: Place, high: Place }
+
+fn read_place(text: Str) -> Place? { Place.of(try Millimeters.read(text)) }
+
+fn read_range(text: Str) -> Range? {
+  (name, some(ends)) = text.cut('=') else return none
+  [low, high] = ends.split('-').list() else return none
+  Range { axis: try Axis.from_name(name), low: try read_place(low), high: try read_place(high) }
+}
+
+fn require_sound(ranges: [Range]) {
+  if Set.of(ranges.map(range => range.axis)).size < ranges.size { fail Mistake.repeated_axis }
+  if ranges.any(range => range.low >= range.high) { fail Mistake.not_rising }
+}
+
+// A cube that only touches the range doesn't overlap it.
+spec fn overlaps(point: Point, range: Range, cube: Length) -> Bool {
+  point.along(range.axis) * cube.units < range.high.units
+    and range.low.units < (point.along(range.axis) + 1) * cube.units
+}
+
+fn narrowed(block: Block, range: Range, cube: Length) -> Block {
+  claim every point: Point {
+    result.has(point) == (block.has(point) and overlaps(point, range, cube))
+  }
+
+  (axis, low, high) =
+    (range.axis, range.low.units / cube.units, range.high.units.ceil_div(cube.units))
+  Block {
+    low: block.low.placed(axis, max(block.low.along(axis), low)),
+    high: block.high.placed(axis, min(block.high.along(axis), high)),
+  }
+}
+
+fn cubes_within(bounds: Block, ranges: [Range], cube: Length) -> Block {
+  claim every point: Point {
+    result.has(point)
+      == (bounds.has(point) and every range in ranges { overlaps(point, range, cube) })
+  }
+
+  var block = bounds
+  for range in ranges { block = narrowed(block, range, cube) }
+  block
+}
+
+// Reads a box such as x=80-176,z=264-360, and returns the cubes that it takes in.
+pub fn read_box(typed: Str, cube: Length, model: Model) -> Block {
+  ranges = typed.split(',').map(term => read_range(term) else fail Mistake.bad_box)
+  require_sound(ranges)
+  box = cubes_within(model.cells.bounds, ranges, cube)
+  if box.all(point => not model.is_on_surface(point)) { fail Mistake.no_surface }
+  box
+}
