@@ -1,0 +1,98 @@
+// A shape as the lumps that it would fall into if all of a seam's plane were cut, and the links
+// that join them across it.
+import graph { UnionFind }
+import ./grid { Grid }
+import ./model { Cell }
+import ./slices { Face, Slices }
+import ./space { Block, Point }
+
+// All of the pairs of cubes that join two lumps, which can only be cut together. `is_asked` is
+// whether the seam has any of them, and `mark` is one of their cubes that's marked.
+pub data Link { low: Int, high: Int, face: Face, is_asked: Bool = false, mark: Point? = none }
+
+// `links` are indexes. `unders` are the lumps that are lower down in one of this lump's columns of
+// cubes, and `overs` are those that are higher up.
+pub data Lump {
+  bounds: Block,
+  links: List<Int> = [],
+  unders: Set<Int> = Set(),
+  overs: Set<Int> = Set(),
+}
+
+// `of_region` has the lump that each of the slices' regions is in.
+pub data Web { lumps: List<Lump> = [], of_region: List<Int> = [], links: List<Link> = [] }
+
+fn Web.add_lumps(edit self, stack: Slices, plane: Int) {
+  var sets = UnionFind.new()
+  for index, contacts in stack.contacts {
+    if stack.first_plane + index == plane { continue }
+    for contact in contacts { _ = sets.union(contact.low, contact.high) }
+  }
+
+  // A set's root is its first region.
+  for region, root in sets.labels(stack.regions.size) {
+    bounds = stack.regions[region].bounds
+    if root == region { @lumps.push(Lump { bounds }) }
+    lump = if root == region { @lumps.size - 1 } else { @of_region[root] }
+    @lumps[lump].bounds = @lumps[lump].bounds.joined(bounds)
+    @of_region.push(lump)
+  }
+}
+
+fn Web.add_links(edit self, stack: Slices, plane: Int) {
+  var found = Map<(Int, Int), Link>()
+  for contact in stack.contacts[plane - stack.first_plane] {
+    (low, high) = (@of_region[contact.low], @of_region[contact.high])
+    face = found.get((low, high)).map(link => link.face.joined(contact.face)) else contact.face
+    found[(low, high)] = Link { low, high, face }
+  }
+
+  @links = found.values()
+  for index, link in @links {
+    for lump in [link.low, link.high] { @lumps[lump].links.push(index) }
+  }
+}
+
+// Goes up every column of cubes, and notes what it finds where it enters another lump.
+fn Web.scan_columns(edit self, shape: Grid<Cell>, stack: Slices, asked: Block) {
+  (along, _) = stack.axis.others()
+  var latest = grid.blank(shape.bounds.layer(stack.axis, 0), -1)
+  var passed = Map<Point, List<Int>>()
+  link_between = Map.of_pairs(List.filled_by(@links.size, index => {
+    ((@links[index].low, @links[index].high), index)
+  }))
+
+  for run in stack.runs {
+    lump = @of_region[run.region]
+    run.stretch(along, run.start, run.end).each(cube => {
+      column = cube.placed(stack.axis, 0)
+      previous = latest.at(column)
+      if previous == lump { return }
+      latest.set(column, lump)
+      edit unders = passed.get_or_insert(column, [])
+      for under in unders {
+        @lumps[lump].unders.add(under)
+        @lumps[under].overs.add(lump)
+      }
+
+      _ = unders.push_unique(lump)
+
+      // Cubes of two lumps only touch across the plane.
+      below = cube.moved(stack.axis.forward().opposite())
+      if shape.at(below) == :empty { return }
+      edit link = @links[link_between.get((previous, lump)) else panic("they have a contact")]
+      link.is_asked = link.is_asked or asked.has(below)
+      link.mark = link.mark else [below, cube].first_where(each => shape.at(each) == :marked)
+    })
+  }
+}
+
+// `asked` is where the seam's pairs have their low cubes, so it ends at the seam's plane.
+pub fn Web.new(shape: Grid<Cell>, stack: Slices, asked: Block) -> Web {
+  plane = asked.high.along(stack.axis)
+  var web = Web {}
+  web.add_lumps(stack, plane)
+  web.add_links(stack, plane)
+  web.scan_columns(shape, stack, asked)
+  web
+}
