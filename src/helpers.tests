@@ -1,6 +1,7 @@
 // Models and limits for the tests of several modules.
 import random
 import ./model { Model }
+import ./places { Seam }
 import ./setup { Length, Limits, Millimeters, PrinterSize, Setup }
 import ./space { Block, Point }
 
@@ -99,4 +100,9 @@ pub fn setup_of(
     wall: mm(wall),
     clearance: 0,
   }
+}
+
+// Reads seams that have spaces between them, for cubes of 1 mm.
+pub fn seams_of(typed: Str, sculpture: Model) -> List<Seam> {
+  typed.words().map(word => places.read_seam(word, 1, sculpture))
 }

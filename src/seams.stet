@@ -1,0 +1,87 @@
+// Cuts the model at the artist's seams, before the search makes any cut of its own.
+import graph { UnionFind }
+import ./grid { Grid }
+import ./lumps { Web }
+import ./model { Cell }
+import ./places { Seam }
+import ./run_on { Obstacle }
+import ./setup { Limits }
+import ./slices { Face, Slices }
+import ./space { Axis, Block }
+
+// `bounds` holds both of the `halves`, which are the low one and the high one.
+pub data SeamCut { axis: Axis, plane: Int, face: Face, bounds: Block, halves: List<Seamed> }
+
+pub type Seamed = whole(Grid<Cell>) | cut(SeamCut)
+
+pub data BlockedSeam { typed: Text, obstacle: Obstacle }
+
+fn Seamed.bounds(self) -> Block {
+  match self {
+    :whole(cubes) => cubes.bounds
+    :cut(cut) => cut.bounds
+  }
+}
+
+// The cubes of each set of lumps, by its root.
+fn gather(shape: Grid<Cell>, stack: Slices, web: Web, roots: [Int]) -> Map<Int, Seamed> {
+  var bounds = Map<Int, Block>()
+  for index, lump in web.lumps {
+    edit block = bounds.get_or_insert(roots[index], lump.bounds)
+    block = block.joined(lump.bounds)
+  }
+
+  var parts = Map.of_pairs(bounds.map((root, block) => (root, grid.blank(block, Cell.empty))))
+  (along, _) = stack.axis.others()
+  for run in stack.runs {
+    edit cubes = parts.get(roots[web.of_region[run.region]]) else panic("every root has a part")
+    run.stretch(along, run.start, run.end).each(point => cubes.set(point, shape.at(point)))
+  }
+
+  var found = Map<Int, Seamed>()
+  for root, cubes in take parts { found[root] = :whole(cubes) }
+  found
+}
+
+// Makes all of the cuts at once, and then puts the parts together again from the last cut back.
+fn cut_part(shape: Grid<Cell>, seam: Seam, limits: Limits) -> Seamed {
+  stack = slices.slice(shape, seam.axis, limits)
+  web = Web(shape, stack, seam.lows)
+  cuts = run_on.find(web) catch obstacle { fail BlockedSeam { typed: seam.typed, obstacle } }
+  parted = Set.of(cuts.flat_map(cut => cut))
+  var sets = UnionFind.new()
+  for index, link in web.links {
+    if not parted.has(index) { _ = sets.union(link.low, link.high) }
+  }
+
+  var parts = gather(shape, stack, web, sets.labels(web.lumps.size))
+  for cut in reverse cuts {
+    link = web.links[cut[0]]
+    var face = link.face
+    for index in cut[1..] { face = face.joined(web.links[index].face) }
+    halves = [link.low, link.high].map(lump => {
+      parts.swap_remove(sets.find(lump)) else panic("a cut has two halves")
+    })
+
+    _ = sets.union(link.low, link.high)
+    bounds = halves[0].bounds().joined(halves[1].bounds())
+    parts[sets.find(link.low)] =
+      :cut(SeamCut { axis: seam.axis, plane: seam.plane(), face, bounds, halves })
+  }
+
+  parts.swap_remove(sets.find(0)) else panic("the parts end as one")
+}
+
+fn Seamed.add(edit self, seam: Seam, limits: Limits) {
+  match edit self {
+    :whole(cubes) => if seam.has_pair_in(cubes) { self = cut_part(cubes, seam, limits) }
+    :cut(cut) => for edit half in cut.halves { half.add(seam, limits) }
+  }
+}
+
+// Each seam has its turn in every part before the next, so a failure names the first that's stuck.
+pub fn cut(take shape: Grid<Cell>, seams: [Seam], limits: Limits) -> Seamed {
+  var seamed = Seamed.whole(shape)
+  for seam in seams { seamed.add(seam, limits) }
+  seamed
+}
