@@ -5,7 +5,7 @@ import system
 import ./check { Approved }
 import ./model
 import ./output
-import ./places
+import ./places { Seam }
 import ./planner
 import ./report
 import ./search { Tries }
@@ -28,6 +28,7 @@ data Options {
   wall: Length = 2,  // the thinnest wall that a hole may leave
   clearance: Gap = 0.15,  // the gap between a peg and each side of its hole
   tries: Tries?,  // how many other cuts to try in place of each one (up to 16 by default)
+  seam: List<Text>,  // a plane to cut, as in z=196, or some of one, as in z=196,x=80-176
   protect: List<Text>,  // a box whose surface no seam may touch, as in x=80-176,z=264-360
 }
 
@@ -39,6 +40,7 @@ Options is cli.Cli {
   peg_width as "--peg-width MM",
   peg_length as "--peg-length MM",
   wall as "--wall MM",
+  seam as "--seam PLANE",
   protect as "--protect BOX"
 }
 
@@ -66,8 +68,14 @@ fn read_box(typed: Str, chosen: Setup, sculpture: model.Model) -> Block {
   }
 }
 
-fn find_plan(take sculpture: model.Model, chosen: Setup, tries: Tries?) -> Approved {
-  plan = planner.make_plan(sculpture, chosen.limits(), tries) catch reason {
+fn read_seam(typed: Str, chosen: Setup, sculpture: model.Model) -> Seam {
+  places.read_seam(typed, chosen.cube, sculpture) catch e {
+    fail Failure.bad_input("--seam {typed}: {e.message}")
+  }
+}
+
+fn find_plan(take sculpture: model.Model, seams: [Seam], chosen: Setup, tries: Tries?) -> Approved {
+  plan = planner.make_plan(sculpture, chosen.limits(), tries, seams) catch reason {
     fail Failure.no_plan(report.refusal(reason, chosen))
   }
 
@@ -104,7 +112,8 @@ fn run(options: Options) {
   if options.out is some(folder) { require_empty(folder) }
   var sculpture = read_model(options.model)
   for typed in options.protect { sculpture.protect(read_box(typed, chosen, sculpture)) }
-  approved = find_plan(sculpture, chosen, options.tries)
+  seams = options.seam.map(typed => read_seam(typed, chosen, sculpture))
+  approved = find_plan(sculpture, seams, chosen, options.tries)
   if options.out is some(folder) {
     save(approved, folder) catch io.Error(e) {
       fail Failure.write_failed("the output is incomplete: {e}")

@@ -27,8 +27,17 @@ pub fn socket(hole: Block, direction: Direction, wall: Int) -> Block {
 }
 
 // Gluing two parts together, on the plane where `axis` reaches `plane`. The part on the low side
-// has the pieces `first..middle`, and the one on the high side has `middle..end`.
-pub data Joint { axis: Axis, plane: Int, first: Int, middle: Int, end: Int, pegs: List<Peg> }
+// has the pieces `first..middle`, and the one on the high side has `middle..end`. `is_seam` is
+// whether the artist asked for it.
+pub data Joint {
+  axis: Axis,
+  plane: Int,
+  is_seam: Bool = false,
+  first: Int,
+  middle: Int,
+  end: Int,
+  pegs: List<Peg>,
+}
 
 pub fn Joint.is_low(self, piece: Int) -> Bool { @first <= piece < @middle }
 

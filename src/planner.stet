@@ -4,6 +4,7 @@ import ./grid { Grid }
 import ./model { Cell, Model }
 import ./orientation
 import ./pegs { Draft, Workbench }
+import ./places { Seam }
 import ./plan { Joint, Piece, Plan, no_piece }
 import ./search { Division, Tries }
 import ./setup { Limits }
@@ -28,6 +29,7 @@ fn lay_out(edit bench: Workbench, division: Division) {
       bench.joints.push(Joint {
         axis: split.axis,
         plane: split.plane,
+        is_seam: split.is_seam,
         first,
         middle,
         end: bench.drafts.size,
@@ -37,8 +39,8 @@ fn lay_out(edit bench: Workbench, division: Division) {
   }
 }
 
-pub fn make_plan(model: Model, limits: Limits, tries: Tries? = none) -> Plan {
-  division = search.divide(model, limits, tries)
+pub fn make_plan(model: Model, limits: Limits, tries: Tries? = none, seams: [Seam] = []) -> Plan {
+  division = search.divide(model, limits, tries, seams)
   var bench = Workbench {
     model: model.cells,
     owners: grid.blank(model.cells.bounds, no_piece),

@@ -4,6 +4,7 @@ import unicode
 import ./check { Approved }
 import ./hollows
 import ./plan { Joint, Plan }
+import ./run_on { Obstacle }
 import ./search { NoPlan, most_nibbles }
 import ./setup { Setup }
 import ./space { Axis, Block }
@@ -72,7 +73,8 @@ fn gluing_step(joint: Joint, setup: Setup) -> Text {
     joint.pegs.size.with_noun("peg")
   }
 
-  "Glue {high} to {low} from the {joint.axis.forward().name}, at {joint.axis.name} = {setup.span(joint.plane)} mm: {pegs}."
+  whose = if joint.is_seam { " (your seam)" } else { "" }
+  "Glue {high} to {low} from the {joint.axis.forward().name}, at {joint.axis.name} = {setup.span(joint.plane)} mm{whose}: {pegs}."
 }
 
 // A line for each piece that has sealed hollows.
@@ -105,10 +107,18 @@ pub fn text(approved: Approved) -> Text {
   out
 }
 
+fn obstacle_text(obstacle: Obstacle, setup: Setup) -> Text {
+  match obstacle {
+    :mark(cube) => "it would touch the mark at {place(setup, Block.of_cube(cube))} mm"
+    :no_slide => "its parts wouldn't slide together"
+  }
+}
+
 pub fn refusal(reason: NoPlan, setup: Setup) -> Text {
   match reason {
     :marked_area(bounds) => "a marked area needs a piece of {setup.size_text(bounds.size())}, which doesn't fit the printer. It's at {place(setup, bounds)} mm"
     :uncuttable(bounds) => "found no flat cut that spares the marks and can be glued, in a part of {setup.size_text(bounds.size())}. It's at {place(setup, bounds)} mm"
     :gave_up(bounds) => "gave up on a part of {setup.size_text(bounds.size())}, after {most_nibbles} small cuts that didn't divide it. It's at {place(setup, bounds)} mm"
+    :blocked_seam(seam) => "can't cut the seam {seam.typed}: {obstacle_text(seam.obstacle, setup)}"
   }
 }

@@ -2,7 +2,7 @@
 //
 // A first pass takes the most promising cut each time. A second goes over its cuts from the top,
 // and at each one tries a few others, finishing each try as the first pass would. It keeps the
-// best.
+// best. The artist's seams are cut before all that, and never moved.
 import parallel
 import ./cost { Cost }
 import ./grid { Grid }
@@ -10,6 +10,8 @@ import ./model { Cell, Model }
 import ./options { Option, Part }
 import ./orientation { Pose, fits_somehow, poses }
 import ./peg_site
+import ./places { Seam }
+import ./seams { BlockedSeam, SeamCut, Seamed }
 import ./setup { Limits }
 import ./space { Axis, Block, Direction }
 
@@ -18,12 +20,23 @@ import ./space { Axis, Block, Direction }
 pub data Leaf { cubes: Grid<Cell>, room: Block, poses: List<Pose>, cost: Cost }
 
 // `work` is what the first pass takes to find all of its cuts.
-pub data Split { axis: Axis, plane: Int, halves: List<Division>, cost: Cost, work: Int }
+pub data Split {
+  axis: Axis,
+  plane: Int,
+  is_seam: Bool = false,
+  halves: List<Division>,
+  cost: Cost,
+  work: Int,
+}
 
 pub type Division = whole(Leaf) | split(Split)
 
-// Each holds the bounds of what's too large for the printer.
-pub type NoPlan = marked_area(Block) | uncuttable(Block) | gave_up(Block)
+// Each block is the bounds of what's too large for the printer.
+pub type NoPlan =
+  | marked_area(Block)
+  | uncuttable(Block)
+  | gave_up(Block)
+  | blocked_seam(BlockedSeam)
 
 // How many other cuts the second pass tries in place of each cut.
 pub type Tries = Int where 0 <= it <= 1000
@@ -100,21 +113,18 @@ fn Search.takes_peg(
 }
 
 // A face that had room for a peg may have lost it to the later cuts, so this asks the pieces.
-fn Search.is_bare(self, option: Option, halves: [Division]) -> Bool {
-  (low, high) = (option.halves[0].cubes.bounds, option.halves[1].cubes.bounds)
-  forward = option.axis.forward()
-  not option.has_peg_room
-    or not (@takes_peg(halves[0], halves[1], low.layer(option.axis, option.plane - 1), forward)
-      or @takes_peg(
-        halves[1],
-        halves[0],
-        high.layer(option.axis, option.plane),
-        forward.opposite(),
-      ))
+// `layer` holds the cubes on the face's low side.
+fn Search.is_bare(self, halves: [Division], layer: Block, axis: Axis) -> Bool {
+  forward = axis.forward()
+  next_layer = layer.layer(axis, layer.high.along(axis))
+  not @takes_peg(halves[0], halves[1], layer, forward)
+    and not @takes_peg(halves[1], halves[0], next_layer, forward.opposite())
 }
 
 fn Search.split(self, option: Option, take halves: List<Division>) -> Division {
-  joint = Cost { bare_joints: Int(@is_bare(option, halves)), seam: cost.seam_of(option, @model) }
+  layer = option.halves[0].cubes.bounds.layer(option.axis, option.plane - 1)
+  is_bare = not option.has_peg_room or @is_bare(halves, layer, option.axis)
+  joint = Cost { bare_joints: Int(is_bare), seam: cost.seam_of(option, @model) }
   :split(Split {
     axis: option.axis,
     plane: option.plane,
@@ -175,6 +185,40 @@ fn Search.second_pass(self, part: Part, take first: Division, tries: Tries) -> D
   if best.cost().is_below(refined.cost(), @limits) { best } else { refined }
 }
 
+// How much the seam shows isn't counted, since no choice changes it.
+fn Search.seam_split(self, cut: SeamCut, take halves: List<Division>) -> Division {
+  joint = Cost { bare_joints: Int(@is_bare(halves, cut.face.cubes.bounds, cut.axis)) }
+  :split(Split {
+    axis: cut.axis,
+    plane: cut.plane,
+    is_seam: true,
+    cost: joint.plus(halves[0].cost()).plus(halves[1].cost()),
+    work: cut.bounds.volume() + halves.sum(half => half.work()),
+    halves,
+  })
+}
+
+// The first pass, on each of the parts that the seams leave.
+fn Search.first_pass_within(self, seamed: Seamed) -> Division {
+  match seamed {
+    :whole(cubes) => @first_pass(Part.new(cubes))
+    :cut(cut) => @seam_split(cut, parallel.map(cut.halves, half => @first_pass_within(half)))
+  }
+}
+
+fn Search.second_pass_within(self, seamed: Seamed, take first: Division, tries: Tries) -> Division {
+  cut = match seamed {
+    :whole(cubes) => return @second_pass(Part.new(cubes), first, tries)
+    :cut(found) => found
+  }
+
+  :split(split) = first else panic("a cut gives a split")
+  halves =
+    parallel.map([0, 1], side => @second_pass_within(cut.halves[side], split.halves[side], tries))
+  refined = @seam_split(cut, halves)
+  if first.cost().is_below(refined.cost(), @limits) { first } else { refined }
+}
+
 // Finds marked cubes that, with their neighbors, have to be in one piece that's too large.
 fn oversize_marked_area(model: Model, limits: Limits) -> Block? {
   cells = model.cells
@@ -198,12 +242,12 @@ fn oversize_marked_area(model: Model, limits: Limits) -> Block? {
 }
 
 // With no number of tries, it takes as many as the model's size leaves time for.
-pub fn divide(model: Model, limits: Limits, tries: Tries? = none) -> Division {
+pub fn divide(model: Model, limits: Limits, tries: Tries? = none, asked: [Seam] = []) -> Division {
+  seamed = seams.cut(model.shape(), asked, limits) catch e { fail NoPlan.blocked_seam(e) }
   if oversize_marked_area(model, limits) is some(bounds) { fail NoPlan.marked_area(bounds) }
   search = Search { model, limits }
-  whole = Part.new(model.shape())
-  first = search.first_pass(whole)
+  first = search.first_pass_within(seamed)
   if first is :whole(_) { return first }
   count = tries else min(usual_work / first.work_per_try(), most_usual_tries)
-  if count == 0 { first } else { search.second_pass(whole, first, count) }
+  if count == 0 { first } else { search.second_pass_within(seamed, first, count) }
 }
