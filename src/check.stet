@@ -1,6 +1,7 @@
 // Tests a finished plan against the rules, trusting nothing about the search that made it.
 import ./grid { Grid }
 import ./model { Model }
+import ./places { Seam }
 import ./plan { Joint, Peg, Plan, joined_bounds, no_piece, socket }
 import ./rules
 import ./setup { Limits, Setup }
@@ -44,6 +45,20 @@ fn spares_marks(plan: Plan, model: Model) -> Bool {
     model.cells.at(point) != :marked or Direction.all.all(direction => {
       next = point.moved(direction)
       not model.has(next) or plan.owner(next) == plan.owner(point)
+    })
+  })
+}
+
+fn parts_seam(plan: Plan, model: Model, seam: Seam) -> Bool {
+  claim if result { rules.parts_seam(plan, model, seam) }
+
+  seam.lows.all(low => {
+    high = low.moved(seam.axis.forward())
+    if not model.has(low) or plan.owner(low) != plan.owner(high) { return true }
+    plan.joints.any(joint => {
+      joint.axis == seam.axis
+        and joint.plane == high.along(seam.axis)
+        and joint.pegs.any(peg => peg.block.has(low) or peg.block.has(high))
     })
   })
 }
@@ -246,6 +261,7 @@ pub table Rule | description: Str {
   connected    | "each piece is connected"
   fits_printer | "each piece fits the printer"
   spares_marks | "no cut crosses a marked surface"
+  parts_seams  | "each seam that was asked for is cut"
   peg_crosses  | "each peg crosses its joint"
   hole_size    | "each hole is the size that the plan states"
   walls        | "each hole has its wall"
@@ -307,15 +323,24 @@ fn broken_rule(plan: Plan, model: Model, limits: Limits) -> Rule? {
 }
 
 // Only this module can make one, and the output is made from nothing else.
-pub type Approved { pub readonly plan: Plan, pub readonly model: Model, pub readonly setup: Setup }
+pub type Approved {
+  pub readonly plan: Plan,
+  pub readonly model: Model,
+  pub readonly setup: Setup,
+  pub readonly seams: List<Seam>,
+}
   claim rules.all_hold(@plan, @model, @setup.limits())
+  claim every seam in @seams { rules.parts_seam(@plan, @model, seam) }
   claim @setup.leaves_peg()
 
 // Fails with the first rule that the plan breaks.
-pub fn approve(take plan: Plan, take model: Model, setup: Setup) -> Approved {
+pub fn approve(take plan: Plan, take model: Model, setup: Setup, seams: [Seam] = []) -> Approved {
   require setup.problem() is none
-  claim if succeeds { result.model == old model and result.setup == setup }
+  claim if succeeds {
+    result.model == old model and result.setup == setup and result.seams == seams
+  }
 
   if broken_rule(plan, model, setup.limits()) is some(rule) { fail rule }
-  Approved { plan, model, setup }
+  if not seams.all(seam => parts_seam(plan, model, seam)) { fail Rule.parts_seams }
+  Approved { plan, model, setup, seams }
 }

@@ -1,6 +1,6 @@
 // The proofs show that the check passes no bad plan. These tests show that it passes good ones, and
 // that the rules mean what they should.
-import ./helpers { model_text }
+import ./helpers { model_text, seams_of, setup_of }
 import ./orientation { Pose }
 import ./plan { Piece }
 import ./space { Block }
@@ -160,6 +160,24 @@ test "a hole's mouth has to be covered as far as its wall goes" {
 test "a hole's wall can't take in a marked cube, even at a corner" {
   expect judge_with("*", Point { x: each(1, 3), y: each(1, 2, 3), z: 4 }) == :avoids_marks
   expect judge_with("*", each(Point { x: 0, y: 2, z: 4 }, Point { x: 2, y: 2, z: 5 })) is none
+}
+
+fn approve_seams(plan: Plan, text: Str, typed: Str) {
+  sculpture = model.parse(text)
+  _ = approve(plan, sculpture, setup_of(6, 6, 6, peg_length: 1), seams_of(typed, sculpture))
+}
+
+test "every pair of every seam has to be parted" {
+  (fork, one_prong) = ("####\n#...\n####", ["0011", "0...", "0000"])
+  plan = drawn_plan(one_prong, [plain_joint(:x, 2, 0, 1, 2)])
+  approve_seams(plan, fork, "x=2,y=1-3")
+  expect approve_seams(plan, fork, each("x=2", "x=3,y=1-3", "x=2,y=1-3 y=1")) fails Rule.parts_seams
+}
+
+test "a peg may cross a seam" {
+  block = model_text(5, 5, 6, _ => "#")
+  approve_seams(pegged_plan([(2, 2)], 1), block, "z=3")
+  expect approve_seams(pegged_plan([(2, 2)], 1), block, "z=2,x=2-3,y=2-3") fails Rule.parts_seams
 }
 
 test "a hole that isn't listed is found" {

@@ -79,7 +79,7 @@ fn find_plan(take sculpture: model.Model, seams: [Seam], chosen: Setup, tries: T
     fail Failure.no_plan(report.refusal(reason, chosen))
   }
 
-  check.approve(plan, sculpture, chosen) catch rule {
+  check.approve(plan, sculpture, chosen, seams) catch rule {
     panic("the search made a plan that breaks the rule that {rule.description}")
   }
 }

@@ -1,8 +1,8 @@
 import ./check
-import ./helpers { model_text, random_model, setup_of, solid }
+import ./helpers { model_text, random_model, seams_of, setup_of, solid }
 import ./plan { Peg }
 import ./setup { Length, PrinterSize, Setup }
-import ./space { Direction, Point }
+import ./space { Axis, Direction, Point }
 
 fn approved_plan(sculpture: Model, chosen: Setup) -> Plan {
   check.approve(make_plan(sculpture, chosen.limits()), sculpture, chosen).plan
@@ -137,6 +137,44 @@ test "a model with marks gets a plan that keeps the rules, or none" (
   chosen = setup_of(side, 6, 7)
   made = make_plan(sculpture, chosen.limits(), 1) catch search.NoPlan(_) { return }
   _ = check.approve(made, sculpture, chosen)
+}
+
+type Place = Int where 1 <= it <= 6
+data Wish { axis: Axis, plane: Place, start: Place? }
+
+// The seams that have a pair. A wish with a start is narrowed to two rows of cubes.
+fn seams_for(wishes: [Wish], sculpture: Model) -> List<Seam> {
+  wishes.filter_map(wish => {
+    range = wish.start.map(start => ",{wish.axis.others().0.name}={start}-{start + 2}") else ""
+    some(places.read_seam("{wish.axis.name}={wish.plane}{range}", 1, sculpture)) catch _ { none }
+  })
+}
+
+test "any seams get a plan that keeps the rules, or are refused" (
+  seed: u16,
+  filled: Fill,
+  side: Side,
+  wishes: [Wish; 3],
+) {
+  sculpture = random_model(seed, Point { x: 7, y: 7, z: 7 }, filled, 0)
+  (chosen, seams) = (setup_of(side, 6, 7, peg_length: 1), seams_for(wishes, sculpture))
+  made = make_plan(sculpture, chosen.limits(), 1, seams) catch reason {
+    expect filled < 100 and reason is :blocked_seam(blocked) and blocked.obstacle == :no_slide
+    return
+  }
+
+  _ = check.approve(made, sculpture, chosen, seams)
+
+  // A step is called a seam just if it parts one of a seam's pairs.
+  for joint in made.joints {
+    expect joint.is_seam == seams.any(seam => {
+      (seam.axis, seam.plane()) == (joint.axis, joint.plane) and not seam.lows.all(low => {
+        high = low.moved(seam.axis.forward())
+        not (joint.is_low(made.owner(low)) and joint.is_high(made.owner(high)))
+          and not joint.pegs.any(peg => peg.block.has(low) or peg.block.has(high))
+      })
+    })
+  }
 }
 
 // The plan with this peg added to that joint, if the check would still pass it.

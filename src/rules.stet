@@ -5,6 +5,7 @@ part gluing_proofs
 import ./grid { Grid }
 import ./model { Model }
 import ./orientation { Orientation }
+import ./places { Seam }
 import ./plan { Joint, Peg, Plan, no_piece }
 import ./setup { Limits }
 import ./space { Axis, Block, Point }
@@ -69,6 +70,27 @@ pub spec fn spares_marks(plan: Plan, model: Model) -> Bool {
   every point: Point, next: Point {
     if model.cells.at(point) == :marked and touches(point, next) and model.has(next) {
       plan.owner(next) == plan.owner(point)
+    }
+  }
+}
+
+// Whether a peg that stands on the plane between two cubes has one of them.
+spec fn peg_crosses_at(plan: Plan, axis: Axis, low: Point, high: Point) -> Bool {
+  any joint in plan.joints {
+    joint.axis == axis
+      and joint.plane == high.along(axis)
+      and any peg in joint.pegs { peg.block.has(low) or peg.block.has(high) }
+  }
+}
+
+// The cubes on the seam's two sides are in different pieces, except where a peg crosses it.
+pub spec fn parts_seam(plan: Plan, model: Model, seam: Seam) -> Bool {
+  every low: Point {
+    if seam.lows.has(low) {
+      high = low.moved(seam.axis.forward())
+      not (model.has(low) and model.has(high))
+        or plan.owner(low) != plan.owner(high)
+        or peg_crosses_at(plan, seam.axis, low, high)
     }
   }
 }
