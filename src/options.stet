@@ -5,16 +5,37 @@ import ./grid { Grid }
 import ./model { Cell }
 import ./orientation { Orientation }
 import ./setup { Limits }
-import ./slices
+import ./slices { Face }
 import ./space { Axis, Block, Direction, Point }
 
 // Pegs may stand on the part's cubes in `face`, and point this way.
-data PegRoom { face: Block, direction: Direction }
+pub data PegRoom { face: Block, direction: Direction }
+
+// The room for each side of a face that could carry its pegs.
+pub fn possible_rooms(face: Face, axis: Axis) -> List<PegRoom> {
+  (low, forward) = (face.cubes.bounds, axis.forward())
+  var rooms = List<PegRoom>()
+  if face.takes_forward_peg { rooms.push(PegRoom { face: low, direction: forward }) }
+  if face.takes_backward_peg {
+    high = low.layer(axis, low.high.along(axis))
+    rooms.push(PegRoom { face: high, direction: forward.opposite() })
+  }
+
+  rooms
+}
 
 // Some of the model that's connected, and may still need cutting.
 pub type Part { pub readonly cubes: Grid<Cell>, peg_rooms: List<PegRoom> }
 
-pub fn Part.new(take cubes: Grid<Cell>) -> Part { Part { cubes, peg_rooms: [] } }
+// Keeps the rooms that are on these cubes.
+pub fn Part.new(take cubes: Grid<Cell>, peg_rooms: [PegRoom] = []) -> Part {
+  kept = peg_rooms.filter(room => {
+    face = room.face.overlap(cubes.bounds) else return false
+    not face.all(point => cubes.at(point) == :empty)
+  })
+
+  Part { cubes, peg_rooms: kept }
+}
 
 fn with_pegs(bounds: Block, peg_rooms: [PegRoom], limits: Limits) -> Block {
   var reach = bounds
@@ -56,6 +77,40 @@ fn rows(size: Point, printer: Point, peg_length: Int) -> Point {
 
 fn product(counts: Point) -> Int { counts.x * counts.y * counts.z }
 
+// Chooses a side for the pegs of each face that these parts were cut at, so that they should need
+// the fewest pieces. It goes from low to high, and a tie goes to the low side, whose other end is
+// settled by then.
+pub fn choose_rooms(choices: [List<PegRoom>], parts: [Block], limits: Limits) -> List<PegRoom> {
+  var reaches = copy parts, chosen = List<PegRoom>()
+  rising = choices
+    .filter(rooms => not rooms.is_empty())
+    .sorted_by(rooms => rooms[0].face.low.along(rooms[0].direction.axis))
+  for rooms in rising {
+    best = rooms.min_by(room => {
+      var extra = 0
+      for index, bounds in parts {
+        if room.face.overlap(bounds) is none { continue }
+        reach = reaches[index].joined(with_pegs(bounds, [room], limits))
+        extra += pieces_for(reach, limits) - pieces_for(reaches[index], limits)
+      }
+
+      extra
+    }) else panic("there's a room")
+
+    for index, edit reach in reaches {
+      reach = reach.joined(with_pegs(parts[index], [best], limits))
+    }
+
+    chosen.push(best)
+  }
+
+  chosen
+}
+
+fn pieces_for(block: Block, limits: Limits) -> Int {
+  product(rows(block.size(), limits.printer, limits.peg_length))
+}
+
 // What a cut does toward fitting the printer, from the most to the least.
 pub type Progress =
   | divides  // Each half should need fewer pieces than the whole.
@@ -91,16 +146,13 @@ fn bite(cut: Cut, whole: Block, counts: Point) -> Int {
 // `peg_room` is none if the face has no room for a peg. `pieces` is an estimate for both halves.
 data Rated { cut: Cut, peg_room: PegRoom?, pieces: Int, bite: Int, progress: Progress }
 
-fn rate(part: Part, cut: Cut, peg_direction: Direction?, limits: Limits) -> Rated {
+fn rate(part: Part, cut: Cut, peg_room: PegRoom?, limits: Limits) -> Rated {
   var low = with_pegs(cut.low.bounds, part.peg_rooms, limits)
   var high = with_pegs(cut.high.bounds, part.peg_rooms, limits)
-  var peg_room: PegRoom? = none, peg_length = 0
-  if peg_direction is some(direction) {
-    layer = if direction.is_positive { cut.plane - 1 } else { cut.plane }
-    face = cut.face.cubes.bounds.layer(cut.axis, layer)
-    edit carrier = if direction.is_positive { low } else { high }
-    carrier = carrier.joined(face.extended(direction, limits.peg_length))
-    peg_room = PegRoom { face, direction }
+  var peg_length = 0
+  if peg_room is some(room) {
+    edit carrier = if room.direction.is_positive { low } else { high }
+    carrier = carrier.joined(room.face.extended(room.direction, limits.peg_length))
     peg_length = limits.peg_length
   }
 
@@ -128,14 +180,9 @@ fn rate(part: Part, cut: Cut, peg_direction: Direction?, limits: Limits) -> Rate
 
 // A cut is rated once for each side that could carry its pegs.
 fn ratings(part: Part, cut: Cut, limits: Limits) -> List<Rated> {
-  var found = List<Rated>()
-  if cut.face.takes_forward_peg { found.push(rate(part, cut, cut.axis.forward(), limits)) }
-  if cut.face.takes_backward_peg {
-    found.push(rate(part, cut, cut.axis.forward().opposite(), limits))
-  }
-
-  if found.is_empty() { found.push(rate(part, cut, none, limits)) }
-  found
+  rooms = possible_rooms(cut.face, cut.axis)
+  if rooms.is_empty() { return [rate(part, cut, none, limits)] }
+  rooms.map(room => rate(part, cut, room, limits))
 }
 
 // A guess at how much a cut's seam would show, for the size of what it takes off. It's least for a
@@ -179,15 +226,6 @@ pub data Option {
   work: Int,
 }
 
-fn half(take cubes: Grid<Cell>, peg_rooms: [PegRoom]) -> Part {
-  kept = peg_rooms.filter(room => {
-    face = room.face.overlap(cubes.bounds) else return false
-    not face.all(point => cubes.at(point) == :empty)
-  })
-
-  Part { cubes, peg_rooms: kept }
-}
-
 // This was measured on thin and porous models, which have many contacts for their size.
 const work_per_contact = 150
 
@@ -211,7 +249,7 @@ pub fn Part.options(self, count: Int, limits: Limits) -> List<Option> {
       plane: each.cut.plane,
       has_peg_room: each.peg_room is not none,
       progress: each.progress,
-      halves: [half(low, peg_rooms), half(high, peg_rooms)],
+      halves: [Part(low, peg_rooms), Part(high, peg_rooms)],
       work,
     })
   }

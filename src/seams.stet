@@ -3,6 +3,7 @@ import graph { UnionFind }
 import ./grid { Grid }
 import ./lumps { Web }
 import ./model { Cell }
+import ./options { PegRoom }
 import ./places { Seam }
 import ./run_on { Obstacle }
 import ./setup { Limits }
@@ -21,6 +22,21 @@ fn Seamed.bounds(self) -> Block {
     :whole(cubes) => cubes.bounds
     :cut(cut) => cut.bounds
   }
+}
+
+pub fn SeamCut.possible_rooms(self) -> List<PegRoom> { options.possible_rooms(@face, @axis) }
+
+fn Seamed.survey(self, edit choices: List<List<PegRoom>>, edit parts: List<Block>) {
+  :cut(cut) = self else return parts.push(@bounds())
+  choices.push(cut.possible_rooms())
+  for half in cut.halves { half.survey(edit choices, edit parts) }
+}
+
+// The most promising room for the pegs of each cut that can have any.
+pub fn Seamed.peg_rooms(self, limits: Limits) -> List<PegRoom> {
+  var choices = List<List<PegRoom>>(), parts = List<Block>()
+  @survey(edit choices, edit parts)
+  options.choose_rooms(choices, parts, limits)
 }
 
 // The cubes of each set of lumps, by its root.

@@ -7,7 +7,7 @@ import parallel
 import ./cost { Cost }
 import ./grid { Grid }
 import ./model { Cell, Model }
-import ./options { Option, Part }
+import ./options { Option, Part, PegRoom }
 import ./orientation { Pose, fits_somehow, poses }
 import ./peg_site
 import ./places { Seam }
@@ -198,25 +198,43 @@ fn Search.seam_split(self, cut: SeamCut, take halves: List<Division>) -> Divisio
   })
 }
 
-// The first pass, on each of the parts that the seams leave.
-fn Search.first_pass_within(self, seamed: Seamed) -> Division {
+// The first pass, on each of the parts that the seams leave. `rooms` are for the seams' pegs.
+fn Search.first_pass_within(self, seamed: Seamed, rooms: [PegRoom]) -> Division {
   match seamed {
-    :whole(cubes) => @first_pass(Part.new(cubes))
-    :cut(cut) => @seam_split(cut, parallel.map(cut.halves, half => @first_pass_within(half)))
+    :whole(cubes) => @first_pass(Part(cubes, rooms))
+    :cut(cut) => @seam_split(cut, parallel.map(cut.halves, half => @first_pass_within(half, rooms)))
   }
 }
 
-fn Search.second_pass_within(self, seamed: Seamed, take first: Division, tries: Tries) -> Division {
+// A seam can't move, so the only other thing to try there is its pegs on the other side.
+fn Search.second_pass_within(
+  self,
+  seamed: Seamed,
+  rooms: [PegRoom],
+  take first: Division,
+  tries: Tries,
+) -> Division {
   cut = match seamed {
-    :whole(cubes) => return @second_pass(Part.new(cubes), first, tries)
+    :whole(cubes) => return @second_pass(Part(cubes, rooms), first, tries)
     :cut(found) => found
   }
 
-  :split(split) = first else panic("a cut gives a split")
-  halves =
-    parallel.map([0, 1], side => @second_pass_within(cut.halves[side], split.halves[side], tries))
+  var best = first, chosen = copy rooms
+  if cut.possible_rooms() is [low, high] {
+    swapped = rooms.map(room => if room == low { high } else if room == high { low } else { room })
+    other = some(@first_pass_within(seamed, swapped)) catch _ { none }
+    if other is some(division) and division.cost().is_below(best.cost(), @limits) {
+      (best, chosen) = (division, swapped)
+    }
+  }
+
+  :split(split) = best else panic("a cut gives a split")
+  halves = parallel.map(
+    [0, 1],
+    side => @second_pass_within(cut.halves[side], chosen, split.halves[side], tries),
+  )
   refined = @seam_split(cut, halves)
-  if first.cost().is_below(refined.cost(), @limits) { first } else { refined }
+  if best.cost().is_below(refined.cost(), @limits) { best } else { refined }
 }
 
 // Finds marked cubes that, with their neighbors, have to be in one piece that's too large.
@@ -246,8 +264,9 @@ pub fn divide(model: Model, limits: Limits, tries: Tries? = none, asked: [Seam] 
   seamed = seams.cut(model.shape(), asked, limits) catch e { fail NoPlan.blocked_seam(e) }
   if oversize_marked_area(model, limits) is some(bounds) { fail NoPlan.marked_area(bounds) }
   search = Search { model, limits }
-  first = search.first_pass_within(seamed)
+  rooms = seamed.peg_rooms(limits)
+  first = search.first_pass_within(seamed, rooms)
   if first is :whole(_) { return first }
   count = tries else min(usual_work / first.work_per_try(), most_usual_tries)
-  if count == 0 { first } else { search.second_pass_within(seamed, first, count) }
+  if count == 0 { first } else { search.second_pass_within(seamed, rooms, first, count) }
 }

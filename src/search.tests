@@ -1,4 +1,4 @@
-import ./helpers { model_text, random_model, small_pegs, solid, studded_block }
+import ./helpers { model_text, random_model, seams_of, small_pegs, solid, studded_block }
 import ./space { Point }
 
 fn leaves(division: Division) -> List<Leaf> {
@@ -168,4 +168,31 @@ test "limbs that each need uneven cuts are mostly cut one by one, and not split 
 
   // The fewest possible is 99. Giving each of the 49 limbs its own bit of the base takes 147.
   expect leaves(divide(brush, small_pegs(14, 14, 14), 0)).size <= 110
+}
+
+// The heights of the pieces from the bottom up, and the number of bare joints.
+fn with_seams(sculpture: Model, typed: Str, limits: Limits, tries: Tries?) -> (List<Int>, Int) {
+  division = divide(sculpture, limits, tries, seams_of(typed, sculpture))
+  (leaves(division).map(found => found.cubes.bounds.size().z), division.cost().bare_joints)
+}
+
+test "a part is cut again to make room for a seam's pegs, but not if the other side has room" {
+  (limits, tries) = (small_pegs(3, 3, 10), each(some(0), none))
+  expect with_seams(solid(3, 3, 18), "z=10", limits, tries) == ([10, 8], 0)
+  expect with_seams(solid(3, 3, 18), "z=8", limits, tries) == ([8, 10], 0)
+  (heights, bare_joints) = with_seams(solid(3, 3, 20), "z=10", limits, tries)
+  expect heights.size == 3 and bare_joints == 0
+}
+
+test "a row of seams that only just leaves room for pegs adds no piece, in any order" {
+  planes = each([10, 18, 26], [8, 18, 26], [8, 16, 26], [8, 16, 24])
+  order = each([0, 1, 2], [2, 1, 0], [1, 0, 2], [1, 2, 0], [2, 0, 1], [0, 2, 1])
+  typed = order.map(index => "z={planes[index]}").join(" ")
+  (heights, bare_joints) = with_seams(solid(3, 3, 34), typed, small_pegs(3, 3, 10), 0)
+  expect heights.size == 4 and bare_joints == 0
+}
+
+test "the room for a seam's pegs moves to the other side, if the marks keep the first whole" {
+  (heights, bare_joints) = with_seams(marked_post(20, 0, 7), "z=10", small_pegs(3, 3, 10), none)
+  expect heights.size == 3 and heights[0] == 10 and bare_joints == 0
 }
