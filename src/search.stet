@@ -66,7 +66,14 @@ fn Division.work_per_try(self) -> Int {
   split.work + split.halves.sum(half => half.work_per_try())
 }
 
-data Search { model: read Model, limits: Limits }
+// `seam_rooms` are where the pegs of the artist's seams are meant to stand. With `guards_seams`,
+// a cut that leaves no room for a seam's holes counts as a bare joint.
+data Search {
+  model: read Model,
+  limits: Limits,
+  seam_rooms: List<PegRoom>,
+  guards_seams: Bool = false,
+}
 
 fn Search.leaf(self, part: Part, room: Block) -> Division {
   found = poses(part.cubes, @limits.printer)
@@ -121,10 +128,38 @@ fn Search.is_bare(self, halves: [Division], layer: Block, axis: Axis) -> Bool {
     and not @takes_peg(halves[1], halves[0], next_layer, forward.opposite())
 }
 
+// Whether these parts, taken as one, could hold the hole for a peg that stands in the room.
+fn Search.holds_hole(self, parts: [Part], room: PegRoom) -> Bool {
+  parts.any(part => {
+    corners =
+      room.face.overlap(part.cubes.bounds.extended(room.direction.opposite(), 1)) else return false
+    not corners.all(corner => {
+      peg_site.hole_at(
+        corner,
+        room.direction,
+        @limits,
+        point => @model.cells.at(point) == :plain,
+        point => parts.any(each => each.cubes.at(point) == :plain),
+      ) is none
+    })
+  })
+}
+
+// The seams that had room for a hole before this cut, and have none after it.
+fn Search.spoiled_seams(self, option: Option) -> Int {
+  @seam_rooms.count(room => {
+    not @holds_hole(option.halves[..1], room)
+      and not @holds_hole(option.halves[1..], room)
+      and @holds_hole(option.halves, room)
+  })
+}
+
 fn Search.split(self, option: Option, take halves: List<Division>) -> Division {
   layer = option.halves[0].cubes.bounds.layer(option.axis, option.plane - 1)
   is_bare = not option.has_peg_room or @is_bare(halves, layer, option.axis)
-  joint = Cost { bare_joints: Int(is_bare), seam: cost.seam_of(option, @model) }
+  spoiled = if @guards_seams { @spoiled_seams(option) } else { 0 }
+  joint = Cost { bare_joints: Int(is_bare) + spoiled, seam: cost.seam_of(option, @model) }
+
   :split(Split {
     axis: option.axis,
     plane: option.plane,
@@ -198,31 +233,27 @@ fn Search.seam_split(self, cut: SeamCut, take halves: List<Division>) -> Divisio
   })
 }
 
-// The first pass, on each of the parts that the seams leave. `rooms` are for the seams' pegs.
-fn Search.first_pass_within(self, seamed: Seamed, rooms: [PegRoom]) -> Division {
+// The first pass, on each of the parts that the seams leave.
+fn Search.first_pass_within(self, seamed: Seamed) -> Division {
   match seamed {
-    :whole(cubes) => @first_pass(Part(cubes, rooms))
-    :cut(cut) => @seam_split(cut, parallel.map(cut.halves, half => @first_pass_within(half, rooms)))
+    :whole(cubes) => @first_pass(Part(cubes, @seam_rooms))
+    :cut(cut) => @seam_split(cut, parallel.map(cut.halves, half => @first_pass_within(half)))
   }
 }
 
 // A seam can't move, so the only other thing to try there is its pegs on the other side.
-fn Search.second_pass_within(
-  self,
-  seamed: Seamed,
-  rooms: [PegRoom],
-  take first: Division,
-  tries: Tries,
-) -> Division {
+fn Search.second_pass_within(self, seamed: Seamed, take first: Division, tries: Tries) -> Division {
   cut = match seamed {
-    :whole(cubes) => return @second_pass(Part(cubes, rooms), first, tries)
+    :whole(cubes) => return @second_pass(Part(cubes, @seam_rooms), first, tries)
     :cut(found) => found
   }
 
-  var best = first, chosen = copy rooms
+  var best = first, chosen = copy self
   if cut.possible_rooms() is [low, high] {
-    swapped = rooms.map(room => if room == low { high } else if room == high { low } else { room })
-    other = some(@first_pass_within(seamed, swapped)) catch _ { none }
+    seam_rooms =
+      @seam_rooms.map(room => if room == low { high } else if room == high { low } else { room })
+    swapped = Search { ..self, seam_rooms }
+    other = some(swapped.first_pass_within(seamed)) catch _ { none }
     if other is some(division) and division.cost().is_below(best.cost(), @limits) {
       (best, chosen) = (division, swapped)
     }
@@ -231,7 +262,7 @@ fn Search.second_pass_within(
   :split(split) = best else panic("a cut gives a split")
   halves = parallel.map(
     [0, 1],
-    side => @second_pass_within(cut.halves[side], chosen, split.halves[side], tries),
+    side => chosen.second_pass_within(cut.halves[side], split.halves[side], tries),
   )
   refined = @seam_split(cut, halves)
   if best.cost().is_below(refined.cost(), @limits) { best } else { refined }
@@ -263,10 +294,17 @@ fn oversize_marked_area(model: Model, limits: Limits) -> Block? {
 pub fn divide(model: Model, limits: Limits, tries: Tries? = none, asked: [Seam] = []) -> Division {
   seamed = seams.cut(model.shape(), asked, limits) catch e { fail NoPlan.blocked_seam(e) }
   if oversize_marked_area(model, limits) is some(bounds) { fail NoPlan.marked_area(bounds) }
-  search = Search { model, limits }
-  rooms = seamed.peg_rooms(limits)
-  first = search.first_pass_within(seamed, rooms)
+  search = Search { model, limits, seam_rooms: seamed.peg_rooms(limits) }
+  first = search.first_pass_within(seamed)
   if first is :whole(_) { return first }
   count = tries else min(usual_work / first.work_per_try(), most_usual_tries)
-  if count == 0 { first } else { search.second_pass_within(seamed, rooms, first, count) }
+  if count == 0 { return first }
+  best = search.second_pass_within(seamed, first, count)
+  if search.seam_rooms.is_empty() or best.cost().bare_joints == 0 { return best }
+
+  // A seam can't move away from a cut that leaves it bare, so the cut has to. This is only a second
+  // try, since it also blames a cut for a seam that has its pegs elsewhere.
+  careful = Search { ..search, guards_seams: true }
+  other = careful.second_pass_within(seamed, careful.first_pass_within(seamed), count)
+  if other.cost().is_below(best.cost(), limits) { other } else { best }
 }

@@ -196,3 +196,14 @@ test "the room for a seam's pegs moves to the other side, if the marks keep the 
   (heights, bare_joints) = with_seams(marked_post(20, 0, 7), "z=10", small_pegs(3, 3, 10), none)
   expect heights.size == 3 and heights[0] == 10 and bare_joints == 0
 }
+
+test "the search passes up a crease, if a cut there would leave no room for a seam's holes" {
+  // The seam is halfway up a plinth that's 4 tall, and a post stands on the plinth.
+  post = model.parse(model_text(9, 9, 22, point => {
+    if point.z < 4 or (2 <= point.x <= 6 and 2 <= point.y <= 6) { "#" } else { "." }
+  }))
+
+  limits = small_pegs(18, 18, 18)
+  (heights, bare_joints) = with_seams(post, "z=2", limits, none)
+  expect heights.size == 3 and bare_joints == 0
+}
