@@ -6,6 +6,7 @@ It takes the number of models, for a longer run by hand. Each one's number is it
 import itertools
 import os
 import random
+import re
 import shutil
 import subprocess
 import sys
@@ -42,17 +43,59 @@ def random_options(rng):
     return ["--printer", printer, *(f"--{name}={millimeters(each)}" for name, each in lengths.items())]
 
 
-def has_pegged_plan(seed):
+def random_steering(rng, options):
+    """Seams and boxes that each have something in them, at places that are seldom on a boundary."""
+    model, size = verify.read_cubes(options.model), verify.micrometers(options.cube)
+    cubes = sorted(model)
+    millimeters = lambda length: f"{max(length, 0) / 1000:.3f}"
+
+    def ranges(cube, axes):
+        reach = lambda: rng.choice([0, rng.randrange(2 * size)])
+        ends = lambda at: f"{millimeters(at * size - reach())}-{millimeters((at + 1) * size + reach())}"
+        return [f"{'xyz'[axis]}={ends(cube[axis])}" for axis in axes]
+
+    arguments = []
+    for _ in range(rng.randint(1, 3)):
+        axis, *others = rng.sample(range(3), 3)
+        high = rng.choice([cube for cube in cubes if verify.placed(cube, axis, cube[axis] - 1) in model])
+        plane = millimeters(high[axis] * size + rng.choice([0, size // 2, rng.randrange(-size // 3, size // 3)]))
+        arguments += ["--seam", ",".join([f"{'xyz'[axis]}={plane}", *ranges(high, others[: rng.randint(0, 2)])])]
+    if rng.random() < 0.5:
+        open_cube = rng.choice([cube for cube in cubes if not all(map(model.get, verify.neighbors(cube)))])
+        arguments += ["--protect", ",".join(ranges(open_cube, rng.sample(range(3), 3)))]
+    return arguments
+
+
+def check_seam_refusal(message, arguments):
+    """The seam has to be one that was typed, and a mark that's named has to be next to its plane."""
+    reasons = r"its parts wouldn't slide together|it would touch the mark at (.*) mm"
+    typed, place = re.fullmatch(rf"sculpt-split: can't cut the seam (\S+): (?:{reasons})\n", message).groups()
+    assert typed in arguments, message
+    if place:
+        options = verify.read_options(arguments)
+        model, seam = verify.read_model(options), verify.read_places(typed)
+        mark = tuple(int(low / options.cube) for low in verify.numbers_in(place)[::2])
+        plane = {axis: ends for axis, ends in seam.items() if len(ends) == 1}
+        assert model[mark] == "*" and any(mark in pair for pair in verify.seam_pairs(model, plane, options)), message
+
+
+def has_pegged_plan(seed, is_steered):
     rng = random.Random(seed)
     model = random_model(rng)
     Path("model.txt").write_text(model)
     shutil.rmtree("pieces", ignore_errors=True)
     arguments = ["model.txt", "--out", "pieces", *random_options(rng)]
+    if is_steered:
+        arguments += random_steering(rng, verify.read_options(arguments))
     print(seed, *arguments, flush=True)
     run = subprocess.run([os.environ["PROGRAM"], *arguments], capture_output=True, text=True)
 
-    # Only marks can leave a model without a plan.
-    if run.returncode == 1 and "*" in model:
+    is_seam_refused = "can't cut the seam" in run.stderr
+    if is_seam_refused:
+        check_seam_refusal(run.stderr, arguments)
+
+    # Otherwise, only marks can leave a model without a plan.
+    if run.returncode == 1 and (is_seam_refused or "*" in model or "--protect" in arguments):
         assert not Path("pieces").exists(), "a refused model has a folder"
         return False
 
@@ -62,6 +105,10 @@ def has_pegged_plan(seed):
 
 
 count = int(sys.argv[1]) if sys.argv[1:] else 100
-pegged = sum(map(has_pegged_plan, range(count)))
+pegged = sum(has_pegged_plan(seed, is_steered=False) for seed in range(count))
 print(f"{pegged} of {count} models got a plan with pegs")
 assert pegged >= count // 2
+
+pegged = sum(has_pegged_plan(seed, is_steered=True) for seed in range(count))
+print(f"{pegged} of {count} models with seams got a plan with pegs")
+assert pegged >= count // 4

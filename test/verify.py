@@ -15,10 +15,15 @@ from pathlib import Path
 SIDES = dict(
     right=(1, 0, 0), left=(-1, 0, 0), back=(0, 1, 0), front=(0, -1, 0), top=(0, 0, 1), bottom=(0, 0, -1)
 )
-STEP = r"Glue pieces? ([\d-]+) to pieces? ([\d-]+) from the (\w+), at (\w) = ([\d.]+) mm: (\d+|no)"
+STEP = r"Glue pieces? ([\d-]+) to pieces? ([\d-]+) from the (\w+), at (\w) = ([\d.]+) mm( \(your seam\))?: (\d+|no)"
 
 # `cubes` are where the piece is in the model. `pegs` has each peg's cubes and the way that it points.
 Piece = namedtuple("Piece", "name up right cubes pegs")
+
+
+def read_places(text):
+    """Returns a plane's one place, or a range's two, for each axis that's named."""
+    return {"xyz".index(term[0]): numbers_in(term) for term in text.split(",")}
 
 
 def read_options(arguments=None):
@@ -28,6 +33,8 @@ def read_options(arguments=None):
     parser.add_argument("--out", type=Path, required=True)
     parser.add_argument("--printer", type=lambda text: [Fraction(side) for side in text.split("x")], required=True)
     parser.add_argument("--tries")
+    for name in ["seam", "protect"]:
+        parser.add_argument(f"--{name}", type=read_places, action="append", default=[])
     for name, default in {"cube": "1", "peg-width": "4", "peg-length": "6", "wall": "2", "clearance": "0.15"}.items():
         parser.add_argument(f"--{name}", type=Fraction, default=default)
     return parser.parse_args(arguments)
@@ -67,6 +74,31 @@ def body_of(start, belongs):
         body.update(found)
         waiting += found
     return body
+
+
+def cubes_within(model, places, options):
+    """The cubes that overlap every range. It's not enough to touch one."""
+    cubes = list(model)
+    for axis, ends in places.items():
+        if len(ends) == 2:
+            overlaps = lambda at: at * options.cube < ends[1] and ends[0] < (at + 1) * options.cube
+            rows = set(filter(overlaps, {cube[axis] for cube in cubes}))
+            cubes = [cube for cube in cubes if cube[axis] in rows]
+    return cubes
+
+
+def read_model(options):
+    """Returns the model with the boxes' stars in it."""
+    model = read_cubes(options.model)
+    boxed = [cube for box in options.protect for cube in cubes_within(model, box, options)]
+    return model | {cube: "*" for cube in boxed if any(other not in model for other in neighbors(cube))}
+
+
+def seam_pairs(model, seam, options):
+    axis, place = next((axis, ends[0]) for axis, ends in seam.items() if len(ends) == 1)
+    plane = math.ceil(place / options.cube - Fraction(1, 2))
+    lows = [cube for cube in cubes_within(model, seam, options) if cube[axis] == plane - 1]
+    return {(low, placed(low, axis, plane)) for low in lows if placed(low, axis, plane) in model}
 
 
 def cross(a, b):
@@ -245,7 +277,7 @@ def hollow_warning(number, cubes, options):
 
 
 def verify(options):
-    model, plan = read_cubes(options.model), (options.out / "plan.txt").read_text()
+    model, plan = read_model(options), (options.out / "plan.txt").read_text()
     check_summary(plan, model, options)
 
     rows = [re.split("  +", line) for line in re.findall(r"(?m)^\d+  .*", plan)]
@@ -261,19 +293,27 @@ def verify(options):
         assert all(owners.get(other) in (None, owners[cube]) for other in neighbors(cube)), f"{cube} is cut"
 
     parts = {range(number, number + 1) for number in pieces}
-    for *names, side, axis, plane, pegs in re.findall(STEP, plan):
+    unparted = {pair for seam in options.seam for pair in seam_pairs(model, seam, options)}
+    for *names, side, axis, plane, yours, pegs in re.findall(STEP, plan):
         high, low = (range(int(name.split("-")[0]), int(name.split("-")[-1]) + 1) for name in names)
         assert {high, low} <= parts and low.stop == high.start, f"{names} aren't ready to glue"
         parts = parts - {high, low} | {range(low.start, high.stop)}
         axis = "xyz".index(axis)
         assert SIDES[side] == placed((0, 0, 0), axis, 1), f"{names} are glued from the wrong side"
-        found = check_joint(model, owners, low, high, axis, int(Fraction(plane) / options.cube), options)
+        plane = int(Fraction(plane) / options.cube)
+        found = check_joint(model, owners, low, high, axis, plane, options)
         assert len(found) == (0 if pegs == "no" else int(pegs)), f"{names} have {len(found)} pegs"
+        on_plane = [(a, b) for a, b in unparted if a[axis] < plane <= b[axis]]
+        parted = {(a, b) for a, b in on_plane if owners[a] in low and owners[b] in high}
+        parted |= {pair for pair in on_plane if any(not peg.isdisjoint(pair) for peg in found)}
+        assert bool(yours) == bool(parted), f"{names} are wrongly called a seam, or not called one"
+        unparted -= parted
         for peg in found:
             carrier = owners[min(peg)]
             pieces[carrier].pegs.append((peg, placed((0, 0, 0), axis, 1 if carrier in low else -1)))
             holes.update({owners[other] for cube in peg for other in neighbors(cube)} - {carrier})
     assert len(parts) == 1, "the gluing isn't finished"
+    assert not unparted, f"a seam isn't cut at {min(unparted)}"
 
     warnings = "".join(hollow_warning(number, piece.cubes, options) for number, piece in pieces.items())
     assert plan.split("\n\n")[3:] == ([warnings] if warnings else []), "the plan misstates the sealed hollows"
