@@ -259,8 +259,8 @@ fn has_room(
 }
 
 // Takes each face's pegs off in turn, and tries to put one more than it had on each of its sides.
-fn expect_no_face_short(sculpture: Model, chosen: Setup) {
-  made = check.approve(make_plan(sculpture, chosen.limits(), 0), sculpture, chosen).plan
+fn expect_no_face_short(sculpture: Model, chosen: Setup, seams: [Seam] = []) {
+  made = check.approve(make_plan(sculpture, chosen.limits(), 0, seams), sculpture, chosen).plan
   for step, joint in made.joints {
     conceivable = conceivable_pegs(made, joint, chosen.limits())
     for (from, into) in Set.of(conceivable.map(peg => (peg.from, peg.into))) {
@@ -316,6 +316,16 @@ test "no face goes short of pegs when they're wide, the walls are thick or there
     random_model(seed, Point { x: 8, y: 9, z: 11 }, 99, 1),
     setup_of(printer[0], printer[1], printer[2], pegs[0], pegs[1], pegs[2]),
   ) catch search.NoPlan(_) {}
+}
+
+test "no face of a seam goes short of pegs" (printer: [RoomySide; 3], wishes: [Wish; 2]) {
+  set_time_limit(120s)
+  block = solid(7, 8, 9)
+  expect_no_face_short(
+    block,
+    setup_of(printer[0], printer[1], printer[2]),
+    seams_for(wishes, block),
+  )
 }
 
 test "the longest lengths that are allowed don't overflow" {
