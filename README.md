@@ -34,9 +34,30 @@ The folder gets:
 | `--peg-width`, `--peg-length` | 4, 6 | the side and the depth of a square hole |
 | `--wall` | 2 | the thinnest wall that a hole may leave |
 | `--clearance` | 0.15 | how much comes off each side and the tip of a peg |
+| `--seam z=196,x=80-176` | none | a plane to cut, and any ranges that narrow it; may be repeated |
+| `--protect x=80-176,z=264-360` | none | a box whose surface no seam may touch; may be repeated |
 | `--tries` | up to 16, fewer for a large model | how many other cuts to try in place of each one |
 
-It exits with 1 if it finds no plan, and says which area is the trouble. It exits with 2 for a bad model or option, and 3 if it couldn't write its output.
+It exits with 1 if it finds no plan, and says which area or seam is the trouble. It exits with 2 for a bad model or option, and 3 if it couldn't write its output.
+
+## Choosing the seams
+This hides a seam on top of the statue's plinth, puts one through its waist, and keeps all cuts off its chest:
+
+    tmp/main tmp/statue.txt --cube 4 --printer 120x120x120 \
+      --seam z=24 --seam z=196,x=80-120 --protect x=60-140,y=0-56,z=220-300
+
+The plan then ends like this:
+
+    7. Glue pieces 6-9 to pieces 3-5 from the top, at z = 196 mm (your seam): 2 pegs.
+    8. Glue pieces 3-9 to pieces 1-2 from the top, at z = 24 mm (your seam): 6 pegs.
+
+Places are in mm, measured like the table's. A range takes in every cube that it overlaps, but not one that it only touches.
+
+**`--seam`** parts every pair of cubes that face each other across its plane, which moves to the nearest boundary between cubes, or the lower if it's halfway. Ranges on the other axes narrow it to the pairs within them. The cut then runs on as far as it must to free a part, through the rest of that limb or the other side of a ring, and spares other limbs. Your seams are cut first, in the order given, even if the model fits whole. The search then splits whatever is still too large. If a seam would touch a mark, or its parts wouldn't slide together, the program says so, writes nothing and exits with 1.
+
+**`--protect`** takes one to three ranges, and an axis that's left out has no limit. It marks each cube in the box that has a side with no cube against it, just as if you had typed a `*` there. Buried cubes stay plain, so they can still take holes.
+
+A seam with no pair of cubes, or a box with no surface in it, is a bad option.
 
 ## The model
 A model is a text file of layers, from the bottom up, with a blank line between them. Each layer is drawn as it's seen from above, so its last row is the front, and all layers are the same size. `#` is a cube, `*` is a cube that no seam may touch, and `.` is a gap. A line that begins with `;` is a comment.
@@ -51,7 +72,7 @@ A model is a text file of layers, from the bottom up, with a blank line between 
 ## The search
 It cuts the model in two until every part fits. A cut is flat and square to an axis, and can take off one limb without cutting the rest of its plane. It prefers pegs on every joint, then fewer pieces, and then short seams in creases and little support.
 
-It isn't exhaustive. There may be a plan with fewer pieces, or one that it misses, such as cutting a marked ring at two different heights. It also gives up on a part after 40 small cuts that don't divide it, and says so. On four cores, the statue at 400 cubes tall takes about 10 seconds, and a solid block of 64 million cubes takes under a minute and 600 MB.
+It isn't exhaustive. There may be a plan with fewer pieces, or one that it misses, such as cutting a marked ring at two different heights. It also gives up on a part after 40 small cuts that don't divide it, and says so. Where a seam's plane crosses a whole mesh of rings, it doesn't try every way to run on, so it may cut more than it had to, or miss a way that works. On four cores, the statue at 400 cubes tall takes about 10 seconds, and a solid block of 64 million cubes takes under a minute and 600 MB.
 
 ## What's proved, and what isn't
 **Checked on every run.** The search itself isn't proved. Its plan goes through a check before anything is written, and the program stops if that fails. The check is proved to pass only plans in which, counting in whole cubes (src/rules.stet):
@@ -59,6 +80,7 @@ It isn't exhaustive. There may be a plan with fewer pieces, or one that it misse
 - Every cube of the model is in exactly one piece, and the pieces have no other cubes.
 - Each piece is connected, and fits the printer with its pegs, the way that it's turned.
 - A marked cube is in the same piece as every cube that it shares a face with.
+- The cubes on the two sides of each seam that you asked for are in different pieces, except where a peg crosses it.
 - Each hole is the size that the plan states, and has at least the minimum wall of its own piece, on every side but its mouth. The peg's piece covers the mouth and the wall around it. Neither the hole nor its wall takes in a marked cube.
 - The two parts of each joint touch on its plane. The joint is flat apart from its pegs, and slides straight shut. Each step glues two parts that are ready into one body, and the last leaves one part.
 
@@ -70,13 +92,14 @@ It isn't exhaustive. There may be a plan with fewer pieces, or one that it misse
 
 Those proofs count in micrometers. They follow each length into the file's bytes, but don't bound its rounding to the 32-bit float that STL uses, which keeps about seven digits.
 
-**Also proved.** Rounding to whole cubes never makes the printer larger or a wall thinner. A clearance that would leave nothing of a peg is refused. The only way that the program writes a file is one that fails if its name is taken.
+**Also proved.** Rounding to whole cubes never makes the printer larger or a wall thinner. A range takes in just the cubes that it overlaps, and a seam's plane rounds to the nearest boundary. Protecting a box marks all of the surface in it, and changes no other cube. A clearance that would leave nothing of a peg is refused. The only way that the program writes a file is one that fails if its name is taken.
 
 No proof says that the program finishes. A panic stops it, and then the folder has no `plan.txt`.
 
 **Only tested.**
 
-- Reading the model and the options. The proofs start from what was read.
+- Reading the model and the options. The proofs start from what was read, so that each `--seam` and `--protect` reaches them as you typed it is only tested.
+- That seams are cut in order, run on as little as they can and have room left for their pegs, and that just their steps say "(your seam)". How far they run on, and whether they're refused, is compared with a slow model.
 - That the search finds a plan, that a refusal gives the right reason, and that the check accepts a good plan.
 - That no face has fewer pegs, up to two, than either of its sides has room for. The tests take each face's pegs off a finished plan, and ask the check whether more would pass.
 - That pegs go on the side with less support, if both have room for as many, that each piece is turned for the least support, and that the pieces and seams are few.
@@ -84,4 +107,4 @@ No proof says that the program finishes. A panic stops it, and then the folder h
 - That an STL file has no cracks, has the right normals and is saved under its piece's number. Where two cubes meet only along an edge, four triangles share it, and a slicer may warn of that.
 - The plan's text, the pieces' layers and the picture.
 
-A separate script, test/verify.py, takes the model and the options, and judges an output folder by them. It puts the pieces back together as `plan.txt` says to, checks the rules again, and compares each STL file with its piece. The scripts in test/ run it on a statue and on 100 random models. Another checks that rough, marked models are split sensibly or refused in seconds. The support is an estimate, and no piece has been tried on a real printer.
+A separate script, test/verify.py, takes the model and the options, and judges an output folder by them. It puts the pieces back together as `plan.txt` says to, checks the rules again, and compares each STL file with its piece. The scripts in test/ run it on a statue and on 100 random models, with and without seams and boxes. Another checks that rough, marked models are split sensibly or refused in seconds. The support is an estimate, and no piece has been tried on a real printer.

@@ -105,7 +105,7 @@ fn Attempt.cuts_through(self, link: Link, edit work_left: Int) -> Cuts {
   found
 }
 
-// This takes a second or two. It takes a mesh of rings to use it up, and the best so far then does.
+// This is about a second's work. Only a mesh of rings needs more, and then the best so far will do.
 const most_work = 5_000_000
 
 // The cuts that run on through the least area, if there are any.
