@@ -25,7 +25,7 @@ None.
 - A box marks the surface of a hollow inside the model too. A box whose surface is all marked already is fine.
 - Every box is marked, and all bad input is refused, before any seam is cut. Of several seams that can't be cut, the first is named. If its own pairs touch a mark, that's the reason given.
 - A seam that frees several parts is a gluing step for each, in an order in which they slide.
-- If a narrowed seam could run on around a ring in several ways, it takes the one that cuts the least area, of those that spare the marks and slide. In a mesh of rings, it takes the best that it finds in about a second. It never cuts another limb just to get it out of the way, so a seam under an overhang may be refused.
+- If a narrowed seam could run on around a ring in several ways, it takes the one that cuts the least area, of those that spare the marks and slide. In a mesh of rings, it takes the best that a fixed amount of searching finds. It never cuts another limb just to get it out of the way, so a seam under an overhang may be refused.
 - Only a step that parts some of a seam's pairs says "(your seam)". A cut that the search makes on the same plane doesn't.
 - Room for a seam's pegs is kept on the side where it should cost the fewest pieces. A part that my seams leave may be cut again if it only fits without those pegs.
 - The search avoids a joint that has no room for a peg, where it can. Otherwise that joint is only glued, and the plan says so. A wall is never made thinner to fit a peg in.

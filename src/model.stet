@@ -58,6 +58,7 @@ pub fn Model.protect(edit self, box: Block) {
   claim is_protected(self, old self, point => box.has(point))
 
   for z in box.low.z..box.high.z {
+    // Each loop has marked all of the box's surface that comes before its position.
     invariant is_protected(self, old self, point => box.has(point) and point.z < z)
 
     for y in box.low.y..box.high.y {
