@@ -1,7 +1,7 @@
 # Notes
 
 ## Open questions about the spec
-None.
+- What should `--up` do if the piece wouldn't fit the printer with that side up, however it's turned on the bed? The ticket says that the piece gets the side, but rule 3 says that it fits, and the cuts may not change. For now it's refused with exit code 1, like a seam that can't be cut. Nothing is written, and the message names the sides that would fit.
 
 ## Rules that must always hold
 1. Every cube of my model is in exactly one piece, and the pieces have nothing else in them.
@@ -15,6 +15,8 @@ None.
 9. No face has fewer pegs, up to two, than either of its sides has room for. Room is judged in the finished plan, with every other face's pegs left in place.
 10. The plan names every piece that has a sealed hollow, and no other.
 11. Wherever I ask for a seam, the cubes on its two sides are in different pieces, except where a peg crosses it.
+12. Each piece's files are turned the way that its row says.
+13. `--up` never changes a piece's shape, so it still joins the pieces that I printed without it.
 
 ## Other rules
 - Cubes are joined only where they share a face. An edge or a corner doesn't hold them together.
@@ -23,7 +25,7 @@ None.
 - A joint lies on one plane, so a marked ring whose only free places are at different heights is refused.
 - A place in `--seam` or `--protect` has at most three decimals, and no minus sign. It isn't held to a length's limit of 1,000,000 mm. A seam's plane and ranges may come in any order.
 - A box marks the surface of a hollow inside the model too. A box whose surface is all marked already is fine.
-- Every box is marked, and all bad input is refused, before any seam is cut. Of several seams that can't be cut, the first is named. If its own pairs touch a mark, that's the reason given.
+- Every box is marked, and all bad input is refused, before any seam is cut, except for an `--up` number that the plan doesn't have. Of several seams that can't be cut, the first is named. If its own pairs touch a mark, that's the reason given.
 - A seam that frees several parts is a gluing step for each, in an order in which they slide.
 - If a narrowed seam could run on around a ring in several ways, it takes the one that cuts the least area, of those that spare the marks and slide. In a mesh of rings, it takes the best that a fixed amount of searching finds. It never cuts another limb just to get it out of the way, so a seam under an overhang may be refused.
 - Only a step that parts some of a seam's pairs says "(your seam)". A cut that the search makes on the same plane doesn't.
@@ -34,7 +36,10 @@ None.
 - A peg is printed as part of its piece. Each face between two pieces gets two pegs, far apart, or one if neither side has room for two. A face with no room gets none, and the plan only warns if a whole joint has none.
 - A face's pegs all go on one side. If just one side has room for two, that side gets them, even at the cost of support. Between sides that have room for equally many, they go where they should add the least support.
 - A hole's mouth is covered all around by the other piece, and neither a hole nor its wall takes in a marked cube. A hollow inside the model counts as outside.
-- A piece is only turned by quarter turns. If two ways need the same support, it stands on the larger footprint.
+- A piece is only turned by quarter turns. If two ways need the same support, it stands on the larger footprint, unless `--up` chooses its side.
+- The number in `--up` is any run of digits, and the side is in lower case. A piece is named twice even if the side is the same or the leading zeros differ, and that's refused even if the model has no plan. 0, or a number of any length, is well formed, so it's only refused once there's a plan.
+- A number that the plan doesn't have is reported before a side that doesn't fit. Of several of either kind, the first that was typed is named.
+- The table's columns are as wide as their longest entry, so `--up` may change the spaces in other pieces' rows.
 - A piece's STL file starts at 0 on each axis, so it rests on the bed even if it stands on its pegs.
 - Cubes of a piece that meet only along an edge keep that shape in its STL file, so four triangles share the edge.
 - A cube needs support if there's a gap under it and no cube beside that gap, so slopes of 45 degrees need none. Support runs down to the next cube or the bed.
