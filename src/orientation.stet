@@ -101,7 +101,7 @@ fn support_under(shape: Grid<Cell>, cube: Point, down: Direction) -> Int {
 }
 
 // The shape has to reach each side of its bounds.
-fn pose(shape: Grid<Cell>, orientation: Orientation) -> Pose {
+pub fn pose(shape: Grid<Cell>, orientation: Orientation) -> Pose {
   down = orientation.up.opposite()
   bed = shape.bounds.last_layer(down)
   var support = 0, footprint = 0

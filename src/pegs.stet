@@ -3,7 +3,7 @@ import ./grid { Grid }
 import ./model { Cell }
 import ./orientation { Pose, fitting }
 import ./peg_site
-import ./plan { Joint, Peg, Piece }
+import ./plan { Joint, Peg, Piece, shape_of }
 import ./setup { Limits }
 import ./space { Block, Direction, Point }
 
@@ -167,11 +167,7 @@ fn Workbench.remove_peg(edit self, step: Int, peg: Peg) {
 // A piece as it would be printed with its pegs and holes so far, once its kept room is released.
 pub fn Workbench.piece(self, index: Int) -> Piece {
   bounds = @drafts[index].bounds()
-  var shape = grid.blank(bounds, Cell.empty)
-  bounds.each(point => {
-    if @owners.at(point) == index { shape.set(point, :plain) }
-  })
-
+  shape = shape_of(@owners, index, bounds)
   pose = orientation.best_pose(shape, @limits.printer) else panic("a draft fits the printer")
   Piece { bounds, pose }
 }

@@ -1,5 +1,6 @@
 // What the program decides: the pieces, how each is printed, and how they go together.
 import ./grid { Grid }
+import ./model { Cell }
 import ./orientation { Pose }
 import ./space { Axis, Block, Direction, Point }
 
@@ -7,6 +8,16 @@ pub const no_piece: i32 = -1
 
 // `bounds` includes the piece's pegs.
 pub data Piece { bounds: Block, pose: Pose }
+
+// The cubes in `bounds` that are printed with the piece.
+pub fn shape_of(owners: Grid<i32>, piece: Int, bounds: Block) -> Grid<Cell> {
+  var shape = grid.blank(bounds, Cell.empty)
+  bounds.each(point => {
+    if owners.at(point) == piece { shape.set(point, :plain) }
+  })
+
+  shape
+}
 
 // The block that holds the pieces `first..end`.
 pub fn joined_bounds(pieces: [Piece], first: Int, end: Int) -> Block {

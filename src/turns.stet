@@ -1,5 +1,7 @@
 // The sides that the artist wants up, in place of those that need the least support.
-import ./space { Direction }
+import ./orientation { fitting }
+import ./plan { Plan, shape_of }
+import ./space { Direction, Point }
 
 // As in 08=top. `number` has no leading zeros. It's kept as digits, since it may be of any length.
 pub data Turn { typed: Text, number: Text, up: Direction }
@@ -17,4 +19,32 @@ pub fn read_turn(typed: Str, earlier: [Turn]) -> Turn {
   number = digits[digits.bytes.skip(0, "0")..]
   if earlier.any(turn => turn.number == number) { fail Mistake.named_twice }
   Turn { typed, number, up }
+}
+
+// The index of the piece that's named, if a plan with that many pieces has it.
+fn Turn.piece(self, piece_count: Int) -> Int? {
+  number = try @number.parse_digits(10)
+  if 1 <= number <= piece_count { number - 1 } else { none }
+}
+
+pub type NoSuchPiece { pub typed: Text }
+
+// `sides` are those that the piece could have up.
+pub type TooLarge { pub typed: Text, pub sides: List<Direction> }
+
+// Gives each piece that's named its side up. The plan has to be finished by now, since its cuts and
+// pegs were chosen by the support that they need, and mustn't depend on the turns.
+pub fn turn_pieces(edit plan: Plan, turns: [Turn], printer: Point) {
+  indexes =
+    turns.map(turn => turn.piece(plan.pieces.size) else fail NoSuchPiece { typed: turn.typed })
+  for at, turn in turns {
+    index = indexes[at]
+    bounds = plan.pieces[index].bounds
+    way = fitting(turn.up, bounds.size(), printer) else {
+      sides = Direction.all.filter(up => fitting(up, bounds.size(), printer) is not none)
+      fail TooLarge { typed: turn.typed, sides }
+    }
+
+    plan.pieces[index].pose = orientation.pose(shape_of(plan.owners, index, bounds), way)
+  }
 }
