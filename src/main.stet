@@ -6,11 +6,13 @@ import ./check { Approved }
 import ./model
 import ./output
 import ./places { Seam }
+import ./plan { Plan }
 import ./planner
 import ./report
 import ./search { Tries }
 import ./setup { Gap, Length, PrinterSize, Setup }
 import ./space { Block }
+import ./turns { NoSuchPiece, TooLarge, Turn }
 
 // No file is ever replaced or removed: the only way to write one fails if its name is taken.
 claim never uses files except [files.read, io.make_folders, io.lock, io.save_new]
@@ -30,6 +32,7 @@ data Options {
   tries: Tries?,  // how many other cuts to try in place of each one (up to 16 by default)
   seam: List<Text>,  // a plane to cut, as in z=196, or some of one, as in z=196,x=80-176
   protect: List<Text>,  // a box whose surface no seam may touch, as in x=80-176,z=264-360
+  up: List<Text>,  // a piece and the side to print it with facing up, as in 8=top
 }
 
 Options is cli.Cli {
@@ -41,7 +44,8 @@ Options is cli.Cli {
   peg_length as "--peg-length MM",
   wall as "--wall MM",
   seam as "--seam PLANE",
-  protect as "--protect BOX"
+  protect as "--protect BOX",
+  up as "--up PIECE=SIDE"
 }
 
 fn Options.setup(self) -> Setup {
@@ -74,11 +78,44 @@ fn read_seam(typed: Str, chosen: Setup, sculpture: model.Model) -> Seam {
   }
 }
 
-fn find_plan(take sculpture: model.Model, seams: [Seam], chosen: Setup, tries: Tries?) -> Approved {
-  plan = planner.make_plan(sculpture, chosen.limits(), tries, seams) catch reason {
+fn read_turns(all_typed: [Text]) -> List<Turn> {
+  var found = List<Turn>()
+  for typed in all_typed {
+    turn = turns.read_turn(typed, found) catch e {
+      fail Failure.bad_input("--up {typed}: {e.message}")
+    }
+
+    found.push(turn)
+  }
+
+  found
+}
+
+fn turn_pieces(edit plan: Plan, wanted: [Turn], chosen: Setup) {
+  turns.turn_pieces(edit plan, wanted, chosen.limits().printer) catch e {
+    match e {
+      NoSuchPiece(missing) => fail Failure.bad_input(
+        "--up {missing.typed}: there's no such piece, in a plan of {plan.pieces.size.with_noun("piece")}"
+      )
+      TooLarge(large) => fail Failure.no_plan(
+        "--up {large.typed}: the piece wouldn't fit the printer that way. Sides that can be up: {large.sides.map(side => side.name).join(", ")}"
+      )
+    }
+  }
+}
+
+fn find_plan(
+  take sculpture: model.Model,
+  seams: [Seam],
+  wanted: [Turn],
+  chosen: Setup,
+  tries: Tries?,
+) -> Approved {
+  var plan = planner.make_plan(sculpture, chosen.limits(), tries, seams) catch reason {
     fail Failure.no_plan(report.refusal(reason, chosen))
   }
 
+  turn_pieces(edit plan, wanted, chosen)
   check.approve(plan, sculpture, chosen, seams) catch rule {
     panic("the search made a plan that breaks the rule that {rule.description}")
   }
@@ -113,7 +150,7 @@ fn run(options: Options) {
   var sculpture = read_model(options.model)
   for typed in options.protect { sculpture.protect(read_box(typed, chosen, sculpture)) }
   seams = options.seam.map(typed => read_seam(typed, chosen, sculpture))
-  approved = find_plan(sculpture, seams, chosen, options.tries)
+  approved = find_plan(sculpture, seams, read_turns(options.up), chosen, options.tries)
   if options.out is some(folder) {
     save(approved, folder) catch io.Error(e) {
       fail Failure.write_failed("the output is incomplete: {e}")
