@@ -340,6 +340,8 @@ pub fn approve(take plan: Plan, take model: Model, setup: Setup, seams: [Seam] =
     result.model == old model and result.setup == setup and result.seams == seams
   }
 
+  claim if succeeds { identical(result.plan, old plan) }
+
   if broken_rule(plan, model, setup.limits()) is some(rule) { fail rule }
   if not seams.all(seam => parts_seam(plan, model, seam)) { fail Rule.parts_seams }
   Approved { plan, model, setup, seams }

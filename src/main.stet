@@ -111,6 +111,11 @@ fn find_plan(
   chosen: Setup,
   tries: Tries?,
 ) -> Approved {
+  claim if succeeds { turns.follows(result.plan, wanted) }
+  claim if succeeds {
+    last planner.make_plan returned found and turns.only_turns(result.plan, found, wanted)
+  }
+
   var plan = planner.make_plan(sculpture, chosen.limits(), tries, seams) catch reason {
     fail Failure.no_plan(report.refusal(reason, chosen))
   }
