@@ -84,6 +84,8 @@ fn encode(title: Str, shape: Surface, way: Orientation) -> List<u8> {
   bytes.put_le32(u32(2 * shape.tiles.size))
   for done, tile in shape.tiles {
     invariant bytes.size == 84 + 100 * done
+
+    // The header's count of triangles is never written over.
     invariant bytes.le32(80) is some(count) and count == 2 * shape.tiles.size
 
     // Adding a tile leaves the bytes of the earlier ones alone.
