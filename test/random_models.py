@@ -79,6 +79,52 @@ def check_seam_refusal(message, arguments):
         assert model[mark] == "*" and any(mark in pair for pair in verify.seam_pairs(model, plane, options)), message
 
 
+def run_program(seed, arguments):
+    print(seed, *arguments, flush=True)
+    return subprocess.run([os.environ["PROGRAM"], *arguments], capture_output=True, text=True)
+
+
+def solid_of(folder, name, row, options):
+    """The corners of a piece's STL file, turned back as its row says."""
+    corners = verify.read_stl(Path(folder, f"{name}.stl"), options.printer)
+    return verify.turned_back(corners, verify.SIDES[row[2]], verify.SIDES[row[3]], [0, 0, 0])
+
+
+def check_turns(seed, rng, arguments, plan):
+    """Runs it again with sides up for some pieces, and compares that with the run that had none."""
+    shutil.rmtree("turned", ignore_errors=True)
+    arguments, rows = ["turned" if each == "pieces" else each for each in arguments], verify.read_rows(plan)
+    options, sides = verify.read_options(arguments), {}
+    for number in rng.sample(range(1, len(rows) + 1), rng.randint(1, len(rows))):
+        ends = verify.numbers_in(rows[number - 1][1])
+        size = [high - low for low, high in zip(ends[::2], ends[1::2])]
+        sides[number] = [side for side, up in verify.SIDES.items() if verify.fits(size, up, options.printer)]
+
+    misfits = [f"{number}={side}" for number in sides for side in verify.SIDES if side not in sides[number]]
+    if misfits:
+        typed = rng.choice(misfits)
+        run = run_program(seed, [*arguments, "--up", typed])
+        assert run.returncode == 1 and f"--up {typed}: the piece wouldn't fit" in run.stderr, run.stderr
+        assert not run.stdout and not Path("turned").exists(), "a refused side has some output"
+
+    named = {number: rng.choice(each) for number, each in sides.items()}
+    arguments += [f"--up={number:0{rng.randint(1, 3)}}={side}" for number, side in named.items()]
+    run = run_program(seed, arguments)
+    assert run.returncode == 0, run.stderr
+    verify.verify(verify.read_options(arguments))
+
+    without_table = lambda text: text.split("\n\n")[:1] + text.split("\n\n")[2:]
+    is_same = lambda name: Path("pieces", name).read_bytes() == Path("turned", name).read_bytes()
+    assert without_table(run.stdout) == without_table(plan) and is_same("preview.svg"), "the plan changed"
+    for number, (before, after) in enumerate(zip(rows, verify.read_rows(run.stdout)), 1):
+        name = verify.piece_name(number, rows)
+        if named.get(number) in (None, before[2]):
+            assert before == after and is_same(f"{name}.stl") and is_same(f"{name}.txt"), f"{name} changed"
+        else:
+            assert before[:2] + before[5:7] == after[:2] + after[5:7], f"{name} changed its place or pegs"
+            assert solid_of("pieces", name, before, options) == solid_of("turned", name, after, options), name
+
+
 def has_pegged_plan(seed, is_steered):
     rng = random.Random(seed)
     model = random_model(rng)
@@ -87,8 +133,7 @@ def has_pegged_plan(seed, is_steered):
     arguments = ["model.txt", "--out", "pieces", *random_options(rng)]
     if is_steered:
         arguments += random_steering(rng, verify.read_options(arguments))
-    print(seed, *arguments, flush=True)
-    run = subprocess.run([os.environ["PROGRAM"], *arguments], capture_output=True, text=True)
+    run = run_program(seed, arguments)
 
     is_seam_refused = "can't cut the seam" in run.stderr
     if is_seam_refused:
@@ -101,6 +146,7 @@ def has_pegged_plan(seed, is_steered):
 
     assert run.returncode == 0, run.stderr
     verify.verify(verify.read_options(arguments))
+    check_turns(seed, rng, arguments, run.stdout)
     return ", 0 pegs" not in run.stdout
 
 

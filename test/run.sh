@@ -20,6 +20,8 @@ split() {
 python3 -B "$here/statue.py" 100 > coarse.txt
 split coarse.txt 11 --cube 4 --printer 100x100x100
 split coarse.txt 7 --cube 4 --printer 120x120x120
+split coarse.txt 7 --cube 4 --printer 120x120x120 --up 6=top
+grep -x '6  .*  top  *right  *56 x 56 x 88 mm .* 6.41 cm3' printed
 split coarse.txt 9 --cube 4 --printer 120x120x120 \
   --seam z=24 --seam z=196,x=80-120 --protect x=60-140,y=0-56,z=220-300
 [ "$(grep -c 'your seam' printed)" = 2 ]
@@ -37,3 +39,7 @@ python3 -c 'print((("#" * 200 + "\n") * 200 + "\n") * 200)' > block.txt
 # Seams where that block has to be cut anyway cost no piece and no peg.
 "$PROGRAM" block.txt --cube 2 --printer 106x106x106 --tries 0 --protect x=0-20,y=0-20,z=380-400 \
   --seam z=200 --seam z=300 --seam z=100 --seam x=200 | grep -x 'Plan:    64 pieces, 63 joints, 288 pegs'
+
+# Every piece of that block can be turned at once.
+"$PROGRAM" block.txt --cube 2 --printer 106x106x106 --tries 0 $(seq -f '--up %02g=front' 64) > printed
+[ "$(grep -c '^[0-9]*  *x [^a-w]*  front  ' printed)" = 64 ]

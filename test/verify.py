@@ -26,6 +26,11 @@ def read_places(text):
     return {"xyz".index(term[0]): numbers_in(term) for term in text.split(",")}
 
 
+def read_turn(text):
+    number, side = text.split("=")
+    return int(number), side
+
+
 def read_options(arguments=None):
     """The defaults are those that README.md gives."""
     parser = argparse.ArgumentParser()
@@ -35,6 +40,7 @@ def read_options(arguments=None):
     parser.add_argument("--tries")
     for name in ["seam", "protect"]:
         parser.add_argument(f"--{name}", type=read_places, action="append", default=[])
+    parser.add_argument("--up", type=read_turn, action="append", default=[])
     for name, default in {"cube": "1", "peg-width": "4", "peg-length": "6", "wall": "2", "clearance": "0.15"}.items():
         parser.add_argument(f"--{name}", type=Fraction, default=default)
     return parser.parse_args(arguments)
@@ -234,9 +240,24 @@ def pose_cost(cubes, up):
     return support, -sum(z == bed for _, _, z in standing)
 
 
+def fits(sides, up, printer):
+    """Whether a block fits with that side up, either way around on the bed."""
+    height = sum(abs(part) * length for part, length in zip(up, sides))
+    bed = sorted(length for part, length in zip(up, sides) if not part)
+    return height <= printer[2] and all(a <= b for a, b in zip(bed, sorted(printer[:2])))
+
+
+def read_rows(plan):
+    return [re.split("  +", line) for line in re.findall(r"(?m)^\d+  .*", plan)]
+
+
+def piece_name(number, rows):
+    return "piece-" + str(number).zfill(len(str(len(rows))))
+
+
 def read_piece(row, name, model, options):
     """Puts a piece's layers back where its row of the plan says, and checks the rest of that row."""
-    _, place, up, right, size, _, _, support = row
+    number, place, up, right, size, _, _, support = row
     place = [length / options.cube for length in numbers_in(place)]
     printed = read_cubes(options.out / f"{name}.txt")
     assert body_of(next(iter(printed)), printed.get) == printed.keys(), f"{name} isn't connected"
@@ -246,13 +267,11 @@ def read_piece(row, name, model, options):
     sides = [(max(each) + 1) * options.cube for each in zip(*printed)]
     assert numbers_in(size) == sides, f"{name} has the wrong size"
 
-    def fits(side):
-        height = sum(abs(part) * length for part, length in zip(side, sides))
-        bed = sorted(length for part, length in zip(side, sides) if not part)
-        return height <= options.printer[2] and all(a <= b for a, b in zip(bed, sorted(options.printer[:2])))
-
-    costs = {side: pose_cost(printed, side) for side in SIDES.values() if fits(side)}
-    assert costs[SIDES["top"]] == min(costs.values()), f"{name} could be turned a better way"
+    costs = {side: pose_cost(printed, side) for side in SIDES.values() if fits(sides, side, options.printer)}
+    if named := dict(options.up).get(int(number)):
+        assert up == named, f"{name} doesn't have its {named} up"
+    else:
+        assert costs[SIDES["top"]] == min(costs.values()), f"{name} could be turned a better way"
 
     # The estimate is rounded up to 0.01 cm3, by way of a float.
     volume = costs[SIDES["top"]][0] * options.cube**3 / 1000
@@ -280,11 +299,11 @@ def verify(options):
     model, plan = read_model(options), (options.out / "plan.txt").read_text()
     check_summary(plan, model, options)
 
-    rows = [re.split("  +", line) for line in re.findall(r"(?m)^\d+  .*", plan)]
+    rows = read_rows(plan)
     owners, pieces, holes = {}, {}, Counter()
     for number, row in enumerate(rows, 1):
         assert row[0] == str(number), f"piece {number} is misnumbered"
-        pieces[number] = read_piece(row, "piece-" + row[0].zfill(len(str(len(rows)))), model, options)
+        pieces[number] = read_piece(row, piece_name(number, rows), model, options)
         assert owners.keys().isdisjoint(pieces[number].cubes), f"piece {number} overlaps another"
         owners |= dict.fromkeys(pieces[number].cubes, number)
 
