@@ -36,9 +36,10 @@ The folder gets:
 | `--clearance` | 0.15 | how much comes off each side and the tip of a peg |
 | `--seam z=196,x=80-176` | none | a plane to cut, and any ranges that narrow it; may be repeated |
 | `--protect x=80-176,z=264-360` | none | a box whose surface no seam may touch; may be repeated |
+| `--up 8=top` | the least support | the side of a piece that faces up in the printer; may be repeated |
 | `--tries` | up to 16, fewer for a large model | how many other cuts to try in place of each one |
 
-It exits with 1 if it finds no plan, and says which area or seam is the trouble. It exits with 2 for a bad model or option, and 3 if it couldn't write its output.
+It exits with 1 if it finds no plan, and says which area, seam or side up is the trouble. It exits with 2 for a bad model or option, and 3 if it couldn't write its output.
 
 ## Choosing the seams
 This hides a seam on top of the statue's plinth, puts one through its waist, and keeps all cuts off its chest:
@@ -58,6 +59,19 @@ Places are in mm, measured like the table's. A range takes in every cube that it
 **`--protect`** takes one to three ranges, and an axis that's left out has no limit. It marks each cube in the box that has a side with no cube against it, just as if you had typed a `*` there. Buried cubes stay plain, so they can still take holes.
 
 A seam with no pair of cubes, or a box with no surface in it, is a bad option.
+
+## Choosing a piece's side up
+In the first plan, the statue's head is piece 6. It's printed upside down, with 1.29 cm3 of support on its crown. This prints it upright, so that the scars are under the jaw:
+
+    tmp/main tmp/statue.txt --cube 4 --printer 120x120x120 --up 6=top
+
+Its row then reads:
+
+    6      x 72-128, y 36-92, z 300-388   top      right         56 x 56 x 88 mm     2     0      6.41 cm3
+
+**`--up`** takes a number from the table, with or without leading zeros, and `top`, `bottom`, `left`, `right`, `front` or `back`. The piece gets that side up however much support it needs, even if it stands on its pegs, and its STL file and layers are turned to match. The cuts, the pegs and the other pieces stay as they are. So if you keep the model and the other options the same, it still joins the pieces that you've printed.
+
+If the piece wouldn't fit the printer with that side up, the program names the sides that would, writes nothing and exits with 1. A piece that's named twice, or a number that the plan doesn't have, is a bad option.
 
 ## The model
 A model is a text file of layers, from the bottom up, with a blank line between them. Each layer is drawn as it's seen from above, so its last row is the front, and all layers are the same size. `#` is a cube, `*` is a cube that no seam may touch, and `.` is a gap. A line that begins with `;` is a comment.
@@ -92,19 +106,22 @@ It isn't exhaustive. There may be a plan with fewer pieces, or one that it misse
 
 Those proofs count in micrometers. They follow each length into the file's bytes, but don't bound its rounding to the 32-bit float that STL uses, which keeps about seven digits.
 
+**Proved of `--up`** (src/turns.stet). The plan that's checked and written is the one that the search found, with each named piece given its side up. No cube changes its piece, no joint or peg changes, and no other piece is turned. A side that was read is refused just if the plan has no such piece, or the piece wouldn't fit that way in whole cubes.
+
 **Also proved.** Rounding to whole cubes never makes the printer larger or a wall thinner. A range takes in just the cubes that it overlaps, and a seam's plane rounds to the nearest boundary. Protecting a box marks all of the surface in it, and changes no other cube. A clearance that would leave nothing of a peg is refused. The only way that the program writes a file is one that fails if its name is taken.
 
 No proof says that the program finishes. A panic stops it, and then the folder has no `plan.txt`.
 
 **Only tested.**
 
-- Reading the model and the options. The proofs start from what was read, so that each `--seam` and `--protect` reaches them as you typed it is only tested.
+- Reading the model and the options. The proofs start from what was read, so that each `--seam`, `--protect` and `--up` reaches them as you typed it is only tested.
 - That seams are cut in order, run on as little as they can and have room left for their pegs, and that just their steps say "(your seam)". How far they run on, and whether they're refused, is compared with a slow model.
 - That the search finds a plan, that a refusal gives the right reason, and that the check accepts a good plan.
 - That no face has fewer pegs, up to two, than either of its sides has room for. The tests take each face's pegs off a finished plan, and ask the check whether more would pass.
-- That pegs go on the side with less support, if both have room for as many, that each piece is turned for the least support, and that the pieces and seams are few.
+- That pegs go on the side with less support, if both have room for as many, that each piece is turned for the least support unless you chose its side, and that the pieces and seams are few.
+- That the search finds the same plan with `--up` as without it, and that a named piece is turned on the bed as the program would turn it, and has the right support figure.
 - That the plan names every piece that has a sealed hollow, and no other.
 - That an STL file has no cracks, has the right normals and is saved under its piece's number. Where two cubes meet only along an edge, four triangles share it, and a slicer may warn of that.
-- The plan's text, the pieces' layers and the picture.
+- The plan's text, the pieces' layers and the picture. So it's only tested that a row names the way that its files are turned.
 
-A separate script, test/verify.py, takes the model and the options, and judges an output folder by them. It puts the pieces back together as `plan.txt` says to, checks the rules again, and compares each STL file with its piece. The scripts in test/ run it on a statue and on 100 random models, with and without seams and boxes. Another checks that rough, marked models are split sensibly or refused in seconds. The support is an estimate, and no piece has been tried on a real printer.
+A separate script, test/verify.py, takes the model and the options, and judges an output folder by them. It puts the pieces back together as `plan.txt` says to, checks the rules again, and compares each STL file with its piece. The scripts in test/ run it on a statue and on 100 random models, with and without seams and boxes. Each random model that gets a plan is run again with `--up`, and the two folders are compared. Another checks that rough, marked models are split sensibly or refused in seconds. The support is an estimate, and no piece has been tried on a real printer.
