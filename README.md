@@ -89,39 +89,40 @@ It cuts the model in two until every part fits. A cut is flat and square to an a
 It isn't exhaustive. There may be a plan with fewer pieces, or one that it misses, such as cutting a marked ring at two different heights. It also gives up on a part after 40 small cuts that don't divide it, and says so. Where a seam's plane crosses a whole mesh of rings, it doesn't try every way to run on, so it may cut more than it had to, or miss a way that works. On four cores, the statue at 400 cubes tall takes about 10 seconds, and a solid block of 64 million cubes takes under a minute and 600 MB.
 
 ## What's proved, and what isn't
+The proofs are about the plan that the program works out, and its STL files. Two steps around them are only tested: reading your model and options, and writing the plan out as text, layers and a picture. So it isn't proved that a `--seam`, `--protect` or `--up` is taken as you typed it, or that the table and the gluing steps describe the plan rightly.
+
 **Checked on every run.** The search itself isn't proved. Its plan goes through a check before anything is written, and the program stops if that fails. The check is proved to pass only plans in which, counting in whole cubes (src/rules.stet):
 
 - Every cube of the model is in exactly one piece, and the pieces have no other cubes.
 - Each piece is connected, and fits the printer with its pegs, the way that it's turned.
 - A marked cube is in the same piece as every cube that it shares a face with.
 - The cubes on the two sides of each seam that you asked for are in different pieces, except where a peg crosses it.
-- Each hole is the size that the plan states, and has at least the minimum wall of its own piece, on every side but its mouth. The peg's piece covers the mouth and the wall around it. Neither the hole nor its wall takes in a marked cube.
+- Each hole is the size that you asked for, rounded up. On every side but its mouth, it has a wall that's at least your minimum, all in one piece. The peg's piece covers the mouth and the wall around it. Neither the hole nor its wall takes in a marked cube.
 - The two parts of each joint touch on its plane. The joint is flat apart from its pegs, and slides straight shut. Each step glues two parts that are ready into one body, and the last leaves one part.
 
 **Proved of each STL file** (src/print_rules.stet), whatever the checked plan is:
 
 - It has two triangles, facing outward, for each open side of the piece's cubes, and no others.
 - Its corners are exactly those of the cubes, except that the clearance comes off the sides and the tip of each peg. That only moves surfaces that are hidden in the peg's own joint, so it can't thin a wall or dent the sculpture.
-- It's turned the way that the checked plan says, and never mirrored. It rests on the bed, and is inside the printer.
+- It's turned the way that was planned, and never mirrored. It rests on the bed, and is inside the printer.
 
-Those proofs count in micrometers. They follow each length into the file's bytes, but don't bound its rounding to the 32-bit float that STL uses, which keeps about seven digits.
+Those proofs count in micrometers. The file then rounds each length to about seven digits, as STL requires, and the size of that error isn't proved.
 
-**Proved of `--up`** (src/turns.stet). The plan that's checked and written is the one that the search found, with each named piece given its side up. No cube changes its piece, no joint or peg changes, and no other piece is turned. A side that was read is refused just if the plan has no such piece, or the piece wouldn't fit that way in whole cubes.
+**Proved of `--up`** (src/turns.stet). It takes the plan that the search found, and gives each named piece its side up. No cube changes its piece, no joint or peg changes, and no other piece is turned. Bad input aside, it's refused only if the plan has no such piece, or the piece wouldn't fit that way in whole cubes.
 
 **Also proved.** Rounding to whole cubes never makes the printer larger or a wall thinner. A range takes in just the cubes that it overlaps, and a seam's plane rounds to the nearest boundary. Protecting a box marks all of the surface in it, and changes no other cube. A clearance that would leave nothing of a peg is refused. The only way that the program writes a file is one that fails if its name is taken.
 
-No proof says that the program finishes. A panic stops it, and then the folder has no `plan.txt`.
+No proof says that the program finishes, or how soon. If it stops on an error of its own, the folder has no `plan.txt`.
 
-**Only tested.**
+**Also only tested.**
 
-- Reading the model and the options. The proofs start from what was read, so that each `--seam`, `--protect` and `--up` reaches them as you typed it is only tested.
 - That seams are cut in order, run on as little as they can and have room left for their pegs, and that just their steps say "(your seam)". How far they run on, and whether they're refused, is compared with a slow model.
-- That the search finds a plan, that a refusal gives the right reason, and that the check accepts a good plan.
+- That the search finds a plan, that a refusal gives the right reason, and that the check accepts a good plan. So a refusal doesn't prove that there's no plan, even if it says that it found no flat cut. A `--seam` may still make one.
 - That no face has fewer pegs, up to two, than either of its sides has room for. The tests take each face's pegs off a finished plan, and ask the check whether more would pass.
 - That pegs go on the side with less support, if both have room for as many, that each piece is turned for the least support unless you chose its side, and that the pieces and seams are few.
 - That the search finds the same plan with `--up` as without it, and that a named piece is turned on the bed as the program would turn it, and has the right support figure.
 - That the plan names every piece that has a sealed hollow, and no other.
 - That an STL file has no cracks, has the right normals and is saved under its piece's number. Where two cubes meet only along an edge, four triangles share it, and a slicer may warn of that.
-- The plan's text, the pieces' layers and the picture. So it's only tested that a row names the way that its files are turned.
+- That a piece's row in the table names the way that its files are turned.
 
 A separate script, test/verify.py, takes the model and the options, and judges an output folder by them. It puts the pieces back together as `plan.txt` says to, checks the rules again, and compares each STL file with its piece. The scripts in test/ run it on a statue and on 100 random models, with and without seams and boxes. Each random model that gets a plan is run again with `--up`, and the two folders are compared. Another checks that rough, marked models are split sensibly or refused in seconds. The support is an estimate, and no piece has been tried on a real printer.
