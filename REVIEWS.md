@@ -72,3 +72,48 @@ These are gaps that README.md or NOTES.md names. I tried each, and it behaves as
 - Odd and huge numbers in `--seam` and `--up`, and the largest lengths.
 - A model from a pipe, through a link, with CRLF, cut short, given twice, and a piece's own layers. A file that's cut off just at the end of a layer can't be told from a shorter model.
 - An output folder that's a link, a file, `.` or deeply nested. A write that fails leaves no `plan.txt`, and of four runs into one folder at once, just one writes.
+
+## 2027-01-09, a second review, at 21e695f
+I looked where the first review didn't, and found two more bugs. Neither loses a file, or gives pieces that break a rule.
+
+### 1. Pegs go on the side that needs far more support
+This is a mast on a plinth, with a seam at the printer's full height.
+
+    python3 -c 'sq = lambda w: "".join(("#" * w * (abs(y - 19.5) < w / 2)).center(40, ".") + "\n" for y in range(40)); print(*map(sq, [40] * 2 + [10] * 44 + [2] * 36), sep="\n")' > mast.txt
+    tmp/main mast.txt --cube 5 --printer 250x210x210 --seam z=210
+
+**Right:** both pegs on piece 2, with piece 1 upright, and 22.50 cm3 of support in all. Both sides have room for two pegs, and README.md says that they then "go on the side with less support". The program gives just that plan for the smaller `--printer 210x210x210`.
+
+**Seen:** the pegs go on piece 1, which makes it 220 mm tall. So it's printed on its side, with 736.13 cm3 of support. `--tries 1000` doesn't help, and `--up 1=top` is refused as not fitting. test/verify.py passes the plan.
+
+It happens on README.md's statue too, and without a seam. For these, I moved one face's pegs to its other side, at the same places, and counted the support as verify.py does:
+
+| Options, for `test/statue.py 100` | Face | The two pieces' support | With the pegs moved |
+|-|-|-|-|
+| `--cube 8 --printer 200x200x180 --seam z=256` | pieces 9 and 10 | 191 cm3 | 4 cm3 |
+| `--cube 6 --printer 250x210x210` | pieces 2 and 3 | 160 cm3 | 91 cm3 |
+
+Of 798 plans for five plain shapes on common printers, 51 had a face where that would save over 10 cm3, and 13 had one where it would save over 50.
+
+### 2. A seam that grazes a textured surface takes minutes
+This is a plinth with 10,000 studs, and a seam on top of it, where README.md suggests hiding one.
+
+    python3 -c 'print((("#" * 300 + "\n") * 300 + "\n") * 6 + (("#.." * 100 + "\n" + ("." * 300 + "\n") * 2) * 100 + "\n") * 6)' > studs.txt
+    tmp/main studs.txt --printer 400x400x400 --seam z=6
+
+**Right:** seconds. The model is only 600,000 cubes, and each stud comes straight off. Nobody would print that plan, but it's how the artist learns that her seam needs a range.
+
+**Seen:** 221 s on one core, with nothing printed meanwhile, for 10,001 pieces. With 2,500 studs it takes 13 s.
+
+### For the owner to decide
+- **The picture leaves out the pieces that others hide,** even when they're pulled apart. For a 400 mm block at `--cube 4 --printer 110x110x110`, 11 of the 64 pieces are in neither panel, and nothing says so. The table still gives their places.
+- **A comment doesn't end a layer.** A file that has `; layer 2` between its layers, and no blank line, is read as one flat sheet, and gets a plan if that sheet is connected. README.md does ask for a blank line.
+
+### What else I tried, and found sound
+- Rule 9, by a count of my own on 855 plans for the statue and other shapes, with seams and several sizes of peg. None of the 7,971 faces that had fewer than two pegs had room for more.
+- Seams on those shapes, with common printers. None lost its pegs to the search's later cuts.
+- 1,500 solid blocks. None took more pieces than a regular grid, and a joint only went without pegs on a printer under 20 mm.
+- About 1,400 runs on smooth shapes, such as shells, a vase, a torus and reliefs, with random boxes or seams. There was no panic, and the search never gave up. I didn't check the refusals by hand, but none of the 77 that I tried again got a plan on a smaller printer.
+- Woven and wavy nets with narrowed seams, a figure that's 1,000 cubes tall, and a ball of 400 with large pegs or `--cube 0.25`. Each took under 45 s. README.md's block of 64 million cubes took 32 s and 570 MB, with its files.
+- The files are the same on one, two and four cores. A run that's killed while it writes leaves no `plan.txt`.
+- Options before the model, `-o`, `--`, decimal commas and a full standard output. A model in UTF-16 or Latin-1, an STL file and a folder are each refused with a clear message.
