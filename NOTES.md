@@ -1,7 +1,7 @@
 # Notes
 
 ## Open questions about the spec
-- What should `--up` do if the piece wouldn't fit the printer with that side up, however it's turned on the bed? The ticket says that the piece gets the side, but rule 3 says that it fits, and the cuts may not change. For now it's refused with exit code 1, like a seam that can't be cut. Nothing is written, and the message names the sides that would fit.
+None.
 
 ## Rules that must always hold
 1. Every cube of my model is in exactly one piece, and the pieces have nothing else in them.
@@ -17,6 +17,7 @@
 11. Wherever I ask for a seam, the cubes on its two sides are in different pieces, except where a peg crosses it.
 12. Each piece's files are turned the way that its row says.
 13. `--up` never changes a piece's shape, so it still joins the pieces that I printed without it.
+14. An `--up` side that doesn't fit the printer, however the piece is turned on the bed, is refused with exit code 1.
 
 ## Other rules
 - Cubes are joined only where they share a face. An edge or a corner doesn't hold them together.
