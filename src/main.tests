@@ -513,6 +513,26 @@ test "a piece gets the side up that's named, however much support that needs" wi
   })
 }
 
+// Two legs that are this far apart, under a flat top.
+fn arch(leg_width: Int, span: Int, depth: Int, leg_height: Int) -> Text {
+  model_text(span + 2 * leg_width, depth, leg_height + 1, point => {
+    if point.z < leg_height and leg_width <= point.x < leg_width + span { "." } else { "#" }
+  })
+}
+
+test "a support figure is only rounded up if it isn't a whole hundredth" with scenarios {
+  with_tool(() => {
+    for (text, row) in [
+      (arch(2, 12, 10, 10), "16 x 10 x 11 mm  0     0      1.00 cm3\n"),
+      (arch(1, 3, 1, 10), "5 x 1 x 11 mm  0     0      0.01 cm3\n"),
+      (arch(1, 3, 1, 11), "5 x 1 x 12 mm  0     0      0.02 cm3\n"),
+    ] {
+      write_file("arch", text)
+      expect run_command("arch --printer 99x99x99 --up 1=top").stdout.contains(row)
+    }
+  })
+}
+
 test "a piece can be stood on its pegs, which stay on it" with scenarios {
   plan = """
     Model:   200 cubes of 10 mm
