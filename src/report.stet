@@ -35,7 +35,6 @@ fn piece_table(plan: Plan, setup: Setup) -> Text {
     hole_counts[peg.into] += 1
   }
 
-  cube_volume = (F64(setup.cube.units) / 10_000.0).powi(3)  // In cubic centimeters.
   var rows: List<List<Text>> = [
     ["Piece", "Place (mm)", "Side up", "To the right", "Printed size", "Pegs", "Holes", "Support"],
   ]
@@ -50,11 +49,7 @@ fn piece_table(plan: Plan, setup: Setup) -> Text {
       setup.size_text(way.turned_size(piece.bounds.size())),
       "{peg_counts[index]}",
       "{hole_counts[index]}",
-      if support == 0 {
-        "none"
-      } else {
-        "{((F64(support) * cube_volume * 100.0).ceil() / 100.0).to_fixed(2)} cm3"
-      },
+      if support == 0 { "none" } else { "{setup.volume(support)} cm3" },
     ])
   }
 

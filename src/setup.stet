@@ -86,6 +86,21 @@ pub fn Setup.size_text(self, size: Point) -> Text {
   "{@span(size.x)} x {@span(size.y)} x {@span(size.z)} mm"
 }
 
+pub type CubicCentimeters = Decimal(2)
+
+// A hundredth of a cubic centimeter, in cubic micrometers.
+const hundredth = 10_000_000_000
+
+// The volume of that many cubes, rounded up.
+pub fn Setup.volume(self, cubes: Int) -> CubicCentimeters {
+  claim (result.units - 1) * hundredth
+    < cubes * @cube.units * @cube.units * @cube.units
+    <= result.units * hundredth
+
+  cube_volume = (F64(@cube.units) / 10_000.0).powi(3)
+  CubicCentimeters.units((F64(cubes) * cube_volume * 100.0).ceil().to_int() else panic("it fits"))
+}
+
 pub table SetupError | message: LogLine {
   cube_too_large     | "a single cube doesn't fit the printer"
   peg_too_thin       | "--clearance leaves nothing of the peg"

@@ -273,10 +273,9 @@ def read_piece(row, name, model, options):
     else:
         assert costs[SIDES["top"]] == min(costs.values()), f"{name} could be turned a better way"
 
-    # The estimate is rounded up to 0.01 cm3, by way of a float.
-    volume = costs[SIDES["top"]][0] * options.cube**3 / 1000
-    stated = 0 if support == "none" else Fraction(support.removesuffix(" cm3"))
-    assert volume <= stated <= volume + Fraction("0.01") and (stated > 0) == (volume > 0), f"{name} misstates its support"
+    hundredths = math.ceil(costs[SIDES["top"]][0] * options.cube**3 / 10)
+    figure = f"{hundredths // 100}.{hundredths % 100:02} cm3" if hundredths else "none"
+    assert support == figure, f"{name} misstates its support"
     return Piece(name, SIDES[up], SIDES[right], set(cubes), [])
 
 
