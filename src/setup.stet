@@ -91,14 +91,14 @@ pub type CubicCentimeters = Decimal(2)
 // A hundredth of a cubic centimeter, in cubic micrometers.
 const hundredth = 10_000_000_000
 
-// The volume of that many cubes, rounded up.
+// The volume of that many cubes, rounded up. It can't overflow if they'd fit in a printer.
 pub fn Setup.volume(self, cubes: Int) -> CubicCentimeters {
   claim (result.units - 1) * hundredth
     < cubes * @cube.units * @cube.units * @cube.units
     <= result.units * hundredth
 
-  cube_volume = (F64(@cube.units) / 10_000.0).powi(3)
-  CubicCentimeters.units((F64(cubes) * cube_volume * 100.0).ceil().to_int() else panic("it fits"))
+  side = i128(@cube.units)
+  CubicCentimeters.units(Int((cubes * side * side * side + hundredth - 1).floor_div(hundredth)))
 }
 
 pub table SetupError | message: LogLine {

@@ -27,3 +27,10 @@ test "measurements that can't work are refused" {
   expect Setup { ..sample, clearance: 0.3 }.problem() == :peg_too_thin
   expect Setup { ..sample, peg_length: 9, clearance: 0.45 }.problem() == :peg_too_thin
 }
+
+test "a volume is rounded up to a hundredth, from the smallest cube to the largest printer" {
+  expect "{Setup { ..sample, cube: 0.001 }.volume(1)}" == "0.01"
+  expect "{Setup { ..sample, cube: 0.1 }.volume(70_000)}" == "0.07"
+  expect "{Setup { ..sample, cube: 0.1 }.volume(70_001)}" == "0.08"
+  expect "{Setup { ..sample, cube: 100_000 }.volume(1000)}" == "1000000000000000.00"
+}
