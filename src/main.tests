@@ -109,6 +109,58 @@ test "between sides that both have room for two pegs, the support decides" with 
   })
 }
 
+// A plinth, a post and a thin tip, with a seam through the post.
+fn mast_plan(options: Str) -> CommandResult {
+  write_file("mast", model_text(12, 12, 23, point => {
+    margin = if point.z == 0 { 0 } else if point.z < 14 { 3 } else { 5 }
+    if [point.x, point.y].all(at => margin <= at < 12 - margin) { "#" } else { "." }
+  }))
+
+  run_command("mast --cube 10 --seam z=120 {options}")
+}
+
+test "pegs don't go on a piece that they'd make too tall to stand, whatever --up says"
+    with scenarios {
+  plan = """
+    Model:   648 cubes of 10 mm
+    Printer: 130x120x120 mm
+    Holes:   10 mm square and 10 mm deep, with walls of at least 10 mm
+    Plan:    2 pieces, 1 joint, 2 pegs
+
+    Piece  Place (mm)                   Side up  To the right  Printed size        Pegs  Holes  Support
+    1      x 0-120, y 0-120, z 0-120    top      right         120 x 120 x 120 mm  0     2      none
+    2      x 30-90, y 30-90, z 110-230  top      right         60 x 60 x 120 mm    2     0      26.00 cm3
+
+    1. Glue piece 2 to piece 1 from the top, at z = 120 mm (your seam): 2 pegs.
+
+    """
+  turned = plan.replace(
+    "top      right         120 x 120 x 120 mm  0     2      none",
+    "right    bottom        120 x 120 x 120 mm  0     2      180.00 cm3",
+  )
+  with_tool(() => {
+    expect mast_plan("--printer 130x120x120") == CommandResult { stdout: plan }
+    expect mast_plan("--printer 130x120x120 --up 1=right") == CommandResult { stdout: turned }
+  })
+}
+
+test "pegs go on that piece if it can still stand" with scenarios {
+  plan = """
+    Model:   648 cubes of 10 mm
+    Printer: 130x120x130 mm
+    Holes:   10 mm square and 10 mm deep, with walls of at least 10 mm
+    Plan:    2 pieces, 1 joint, 2 pegs
+
+    Piece  Place (mm)                   Side up  To the right  Printed size        Pegs  Holes  Support
+    1      x 0-120, y 0-120, z 0-130    top      right         120 x 120 x 130 mm  2     0      none
+    2      x 30-90, y 30-90, z 120-230  top      right         60 x 60 x 110 mm    0     2      none
+
+    1. Glue piece 2 to piece 1 from the top, at z = 120 mm (your seam): 2 pegs.
+
+    """
+  with_tool(() => expect mast_plan("--printer 130x120x130") == CommandResult { stdout: plan })
+}
+
 test "the plan warns of a sealed hollow, and still counts the support in it" with scenarios {
   plan = """
     Model:   98 cubes of 10 mm
