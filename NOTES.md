@@ -18,6 +18,7 @@ None.
 12. Each piece's files are turned the way that its row says.
 13. `--up` never changes a piece's shape, so it still joins the pieces that I printed without it.
 14. An `--up` side that doesn't fit the printer, however the piece is turned on the bed, is refused with exit code 1.
+15. Moving one face's pegs to its other side, at the same places, never saves support. That counts both pieces, with all their other pegs and holes, each turned the way that fits with the least support. `--up` plays no part.
 
 ## Other rules
 - Cubes are joined only where they share a face. An edge or a corner doesn't hold them together.

@@ -328,6 +328,76 @@ test "no face of a seam goes short of pegs" (printer: [RoomySide; 3], wishes: [W
   )
 }
 
+// The least support that all of the pieces could be printed with.
+fn least_support(made: Plan, limits: Limits) -> Int {
+  List
+    .filled_by(made.pieces.size, piece => {
+      shape = plan.shape_of(made.owners, piece, bounds_of(made, piece))
+      orientation.best_pose(shape, limits.printer)?.support else panic("the check passed it")
+    })
+    .sum()
+}
+
+// The plan with a face's pegs on its other side, at the same places, if the check would pass it.
+fn with_pegs_moved(made: Plan, step: Int, pegs: [Peg], sculpture: Model, chosen: Setup) -> Plan? {
+  var moved = without_pegs(made, step, pegs)
+  conceivable = conceivable_pegs(moved, moved.joints[step], chosen.limits())
+  for peg in pegs {
+    axis = peg.direction.axis
+    other = conceivable.first_where(each => {
+      each.from == peg.into and each.block.layer(axis, 0) == peg.block.layer(axis, 0)
+    }) else panic("a peg's place is on its face")
+
+    moved = try with_peg(moved, step, other, sculpture, chosen)
+  }
+
+  moved
+}
+
+fn expect_no_cheaper_side(sculpture: Model, chosen: Setup, seams: [Seam] = []) {
+  made = check.approve(make_plan(sculpture, chosen.limits(), 0, seams), sculpture, chosen).plan
+  support = made.pieces.sum(piece => piece.pose.support)
+  for step, joint in made.joints {
+    for _, pegs in joint.pegs.group_by(peg => (peg.from, peg.into)) {
+      moved = with_pegs_moved(made, step, pegs, sculpture, chosen) else continue
+      expect least_support(moved, chosen.limits()) >= support
+    }
+  }
+}
+
+test "moving a face's pegs to its other side never saves support, in a block that may be pitted" (
+  seed: u16,
+  filled: PittedFill,
+  printer: [RoomySide; 3],
+  pegs: [Small; 2],
+) {
+  set_time_limit(120s)
+  expect_no_cheaper_side(
+    random_model(seed, Point { x: 8, y: 9, z: 11 }, each(filled, 100), 0),
+    setup_of(printer[0], printer[1], printer[2], pegs[0], pegs[1]),
+  )
+}
+
+type Margin = Int where 0 <= it <= 3
+
+test "a tower with ledges and seams has enough pegs on each face, on the side that saves support" (
+  margins: [Margin; 4],
+  printer: [RoomySide; 3],
+  wishes: [Wish; 2],
+  peg_length: Small,
+) {
+  set_time_limit(120s)
+  tower = model.parse(model_text(9, 9, 12, point => {
+    margin = margins[point.z / 3]
+    if [point.x, point.y].all(at => margin <= at < 9 - margin) { "#" } else { "." }
+  }))
+
+  chosen = setup_of(printer[0], printer[1], printer[2], peg_length: peg_length)
+  seams = seams_for(wishes, tower)
+  expect_no_cheaper_side(tower, chosen, seams)
+  expect_no_face_short(tower, chosen, seams)
+}
+
 test "the longest lengths that are allowed don't overflow" {
   huge: Length = 1_000_000
   tiny: Length = 0.001

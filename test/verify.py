@@ -8,7 +8,7 @@ import itertools
 import math
 import re
 import struct
-from collections import Counter, namedtuple
+from collections import Counter, defaultdict, namedtuple
 from fractions import Fraction
 from pathlib import Path
 
@@ -247,6 +247,30 @@ def fits(sides, up, printer):
     return height <= printer[2] and all(a <= b for a, b in zip(bed, sorted(printer[:2])))
 
 
+def least_support(cubes, options):
+    """Returns infinity if the cubes don't fit the printer."""
+    sides = [(max(each) + 1 - min(each)) * options.cube for each in zip(*cubes)]
+    ups = [up for up in SIDES.values() if fits(sides, up, options.printer)]
+    return min((pose_cost(cubes, up)[0] for up in ups), default=math.inf)
+
+
+def check_peg_side(model, owners, pieces, joints, face, pegs, options):
+    """If a face's pegs would save support on its other side, that has to break a rule."""
+    carrier, host, axis, plane = face
+    moved = {placed(cube, axis, 2 * plane - 1 - cube[axis]) for cube in pegs}
+    before = [pieces[carrier].cubes, pieces[host].cubes]
+    after = [before[0] - pegs - moved, before[1] | pegs | moved]
+    support = lambda shapes: sum(least_support(cubes, options) for cubes in shapes)
+    if not moved < before[0] or support(after) >= support(before):
+        return
+    try:
+        for joint in joints:
+            check_joint(model, owners | dict.fromkeys(pegs | moved, host), *joint, options)
+    except AssertionError:
+        return
+    raise AssertionError(f"the pegs of piece {carrier} would need less support on piece {host}")
+
+
 def read_rows(plan):
     return [re.split("  +", line) for line in re.findall(r"(?m)^\d+  .*", plan)]
 
@@ -311,6 +335,7 @@ def verify(options):
         assert all(owners.get(other) in (None, owners[cube]) for other in neighbors(cube)), f"{cube} is cut"
 
     parts = {range(number, number + 1) for number in pieces}
+    joints, faces = [], defaultdict(set)
     unparted = {pair for seam in options.seam for pair in seam_pairs(model, seam, options)}
     for *names, side, axis, plane, yours, pegs in re.findall(STEP, plan):
         high, low = (range(int(name.split("-")[0]), int(name.split("-")[-1]) + 1) for name in names)
@@ -319,7 +344,8 @@ def verify(options):
         axis = "xyz".index(axis)
         assert SIDES[side] == placed((0, 0, 0), axis, 1), f"{names} are glued from the wrong side"
         plane = int(Fraction(plane) / options.cube)
-        found = check_joint(model, owners, low, high, axis, plane, options)
+        joints.append((low, high, axis, plane))
+        found = check_joint(model, owners, *joints[-1], options)
         assert len(found) == (0 if pegs == "no" else int(pegs)), f"{names} have {len(found)} pegs"
         on_plane = [(a, b) for a, b in unparted if a[axis] < plane <= b[axis]]
         parted = {(a, b) for a, b in on_plane if owners[a] in low and owners[b] in high}
@@ -329,9 +355,13 @@ def verify(options):
         for peg in found:
             carrier = owners[min(peg)]
             pieces[carrier].pegs.append((peg, placed((0, 0, 0), axis, 1 if carrier in low else -1)))
-            holes.update({owners[other] for cube in peg for other in neighbors(cube)} - {carrier})
+            (host,) = {owners[other] for cube in peg for other in neighbors(cube)} - {carrier}
+            holes[host] += 1
+            faces[carrier, host, axis, plane] |= peg
     assert len(parts) == 1, "the gluing isn't finished"
     assert not unparted, f"a seam isn't cut at {min(unparted)}"
+    for face, pegs in faces.items():
+        check_peg_side(model, owners, pieces, joints, face, pegs, options)
 
     warnings = "".join(hollow_warning(number, piece.cubes, options) for number, piece in pieces.items())
     assert plan.split("\n\n")[3:] == ([warnings] if warnings else []), "the plan misstates the sealed hollows"
