@@ -36,7 +36,7 @@ None.
 - The printer's size is rounded down to whole cubes. Holes and walls are rounded up, and the plan shows the sizes that were used.
 - A length has at most three decimals, and is at most 1,000,000 mm. The clearance may be 0, but has to leave some of the peg.
 - A peg is printed as part of its piece. Each face between two pieces gets two pegs, far apart, or one if neither side has room for two. A face with no room gets none, and the plan only warns if a whole joint has none.
-- A face's pegs all go on one side. If just one side has room for two, that side gets them, even at the cost of support. Between sides that have room for equally many, they go where they should add the least support.
+- A face's pegs all go on one side. If just one side has room for two, that side gets them, even at the cost of support. Between sides that have room for equally many, they start where they should add the least support, and only move if that really saves some. One face's pegs move at a time, so moving two at once might still save more.
 - A hole's mouth is covered all around by the other piece, and neither a hole nor its wall takes in a marked cube. A hollow inside the model counts as outside.
 - A piece is only turned by quarter turns. If two ways need the same support, it stands on the larger footprint, unless `--up` chooses its side.
 - The number in `--up` is any run of digits, and the side is in lower case. A piece is named twice even if the side is the same or the leading zeros differ, and that's refused even if the model has no plan. 0, or a number of any length, is well formed, so it's only refused once there's a plan.

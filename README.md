@@ -110,7 +110,7 @@ Those proofs count in micrometers. The file then rounds each length to about sev
 
 **Proved of `--up`** (src/turns.stet). It takes the plan that the search found, and gives each named piece its side up. No cube changes its piece, no joint or peg changes, and no other piece is turned. Bad input aside, it's refused only if the plan has no such piece, or the piece wouldn't fit that way in whole cubes.
 
-**Also proved.** Rounding to whole cubes never makes the printer larger or a wall thinner. A range takes in just the cubes that it overlaps, and a seam's plane rounds to the nearest boundary. Protecting a box marks all of the surface in it, and changes no other cube. A clearance that would leave nothing of a peg is refused. The only way that the program writes a file is one that fails if its name is taken.
+**Also proved.** Rounding to whole cubes never makes the printer larger or a wall thinner. A range takes in just the cubes that it overlaps, and a seam's plane rounds to the nearest boundary. Protecting a box marks all of the surface in it, and changes no other cube. A number of cubes of support becomes its exact volume, rounded up to 0.01 cm3, though counting those cubes is only tested. A clearance that would leave nothing of a peg is refused. The only way that the program writes a file is one that fails if its name is taken.
 
 No proof says that the program finishes, or how soon. If it stops on an error of its own, the folder has no `plan.txt`.
 
@@ -119,7 +119,8 @@ No proof says that the program finishes, or how soon. If it stops on an error of
 - That seams are cut in order, run on as little as they can and have room left for their pegs, and that just their steps say "(your seam)". How far they run on, and whether they're refused, is compared with a slow model.
 - That the search finds a plan, that a refusal gives the right reason, and that the check accepts a good plan. So a refusal doesn't prove that there's no plan, even if it says that it found no flat cut. A `--seam` may still make one.
 - That no face has fewer pegs, up to two, than either of its sides has room for. The tests take each face's pegs off a finished plan, and ask the check whether more would pass.
-- That pegs go on the side with less support, if both have room for as many, that each piece is turned for the least support unless you chose its side, and that the pieces and seams are few.
+- That moving one face's pegs to its other side, at the same places, never saves support. The tests move each face's pegs in a finished plan, and count the support again if the check would pass it.
+- That each piece is turned for the least support unless you chose its side, and that the pieces and seams are few.
 - That the search finds the same plan with `--up` as without it, and that a named piece is turned on the bed as the program would turn it, and has the right support figure.
 - That the plan names every piece that has a sealed hollow, and no other.
 - That an STL file has no cracks, has the right normals and is saved under its piece's number. Where two cubes meet only along an edge, four triangles share it, and a slicer may warn of that.

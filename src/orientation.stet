@@ -82,35 +82,62 @@ pub fn fits_somehow(size: Point, printer: Point) -> Bool {
 // `support` is the support material and `footprint` the area on the bed, both in cubes.
 pub data Pose { orientation: Orientation, support: Int, footprint: Int }
 
-// A printer can bridge a slope of 45 degrees, so a cube that's over a gap needs no support if there
-// is a cube beside that gap.
-fn is_braced(shape: Grid<Cell>, gap: Point, down: Direction) -> Bool {
-  Direction.all.any(side => side.axis != down.axis and shape.at(gap.moved(side)) != :empty)
+// The support that some cubes need, wherever the bed is. `on_bed` is how many of its columns stand
+// on the bed, and `at_zero` is what it would come to if the bed were at height 0.
+pub data Overhang { at_zero: Int = 0, on_bed: Int = 0 }
+
+pub fn Overhang.plus(self, other: Overhang) -> Overhang {
+  Overhang { at_zero: @at_zero + other.at_zero, on_bed: @on_bed + other.on_bed }
 }
 
-// The height of the column of support under a cube, down to the next cube or the bed.
-fn support_under(shape: Grid<Cell>, cube: Point, down: Direction) -> Int {
-  var gap = cube.moved(down), height = 0
-  if shape.at(gap) != :empty or is_braced(shape, gap, down) { return 0 }
-  while shape.bounds.has(gap) and shape.at(gap) == :empty {
-    height += 1
-    gap = gap.moved(down)
-  }
+pub fn Overhang.minus(self, other: Overhang) -> Overhang {
+  Overhang { at_zero: @at_zero - other.at_zero, on_bed: @on_bed - other.on_bed }
+}
 
-  height
+fn height(position: Int, up: Direction) -> Int {
+  if up.is_positive { position } else { -position }
+}
+
+// The support for a piece that has these bounds.
+pub fn Overhang.support(self, bounds: Block, up: Direction) -> Int {
+  @at_zero - @on_bed * height(bounds.last_layer(up.opposite()), up)
+}
+
+// Counts the cubes in `columns`, which has to reach down as far as the piece does. Support runs
+// from a cube down to the next one or the bed. A printer can bridge a slope of 45 degrees, so a
+// cube that's over a gap needs none if there is a cube beside that gap.
+pub fn overhang(columns: Block, up: Direction, is_cube: fn(Point) -> Bool) -> Overhang {
+  down = up.opposite()
+  var found = Overhang {}
+  columns.each(cube => {
+    var gap = cube.moved(down), length = 0
+    if not is_cube(cube) or is_cube(gap) { return }
+    if Direction.all.any(side => side.axis != up.axis and is_cube(gap.moved(side))) { return }
+    while columns.has(gap) and not is_cube(gap) {
+      length += 1
+      gap = gap.moved(down)
+    }
+
+    found = found.plus(
+      if columns.has(gap) {
+        Overhang { at_zero: length }
+      } else {
+        Overhang { at_zero: height(cube.along(up.axis), up), on_bed: 1 }
+      }
+    )
+  })
+
+  found
 }
 
 // The shape has to reach each side of its bounds.
 pub fn pose(shape: Grid<Cell>, orientation: Orientation) -> Pose {
-  down = orientation.up.opposite()
-  bed = shape.bounds.last_layer(down)
-  var support = 0, footprint = 0
-  shape.bounds.each(cube => {
-    if shape.at(cube) == :empty { return }
-    if cube.along(down.axis) == bed { footprint += 1 }
-    support += support_under(shape, cube, down)
-  })
+  (bounds, up) = (shape.bounds, orientation.up)
+  var footprint = 0
+  bounds.layer(up.axis, bounds.last_layer(up.opposite()))
+    .each(cube => { footprint += Int(shape.at(cube) != :empty) })
 
+  support = overhang(bounds, up, cube => shape.at(cube) != :empty).support(bounds, up)
   Pose { orientation, support, footprint }
 }
 

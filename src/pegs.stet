@@ -1,17 +1,25 @@
 // Puts pegs on the joining faces, once all of the cuts are known.
+import parallel
 import ./grid { Grid }
 import ./model { Cell }
-import ./orientation { Pose, fitting }
+import ./orientation { Overhang, Pose, fitting }
 import ./peg_site
 import ./plan { Joint, Peg, Piece, shape_of }
 import ./setup { Limits }
 import ./space { Block, Direction, Point }
 
 // A piece that's still getting its pegs. `body` holds its cubes, and `room` also holds the pegs
-// that the search left room for. `poses` are without pegs.
-pub data Draft { body: Block, room: Block, poses: List<Pose>, pegs: List<Peg> = [] }
+// that the search left room for. `poses` are without pegs. `overhangs` has one for each of them,
+// with the pegs and holes so far.
+pub data Draft {
+  body: Block,
+  room: Block,
+  poses: List<Pose>,
+  pegs: List<Peg> = [],
+  overhangs: List<Overhang> = [],
+}
 
-// Holds the piece's room and its pegs so far, and always fits the printer.
+// Holds the piece's room and its pegs so far. It fits the printer, unless they're only being tried.
 fn Draft.bounds(self) -> Block {
   var bounds = @room
   for peg in @pegs { bounds = bounds.joined(peg.block) }
@@ -20,7 +28,7 @@ fn Draft.bounds(self) -> Block {
 
 // Roughly the least support that the piece would need with these bounds and pegs, if it would fit.
 // Pegs that point down lift it off the bed.
-fn Draft.support(self, bounds: Block, peg_directions: [Direction], limits: Limits) -> Int? {
+fn Draft.rough_support(self, bounds: Block, peg_directions: [Direction], limits: Limits) -> Int? {
   size = bounds.size()
   @poses
     .filter_map(pose => {
@@ -35,6 +43,16 @@ fn Draft.support(self, bounds: Block, peg_directions: [Direction], limits: Limit
       sideways = peg_directions.count(direction => direction.axis != up.axis)
       pose.support + lifted + sideways * limits.peg_width * limits.peg_length * size.along(up.axis)
     })
+    .min()
+}
+
+// Exactly the least support that the piece needs, if it fits. Its kept room has to be released.
+fn Draft.least_support(self, limits: Limits) -> Int? {
+  bounds = @bounds()
+  List
+    .filled_by(@poses.size, index => (@poses[index].orientation.up, @overhangs[index]))
+    .filter(((up, _)) => fitting(up, bounds.size(), limits.printer) is not none)
+    .map(((up, overhang)) => overhang.support(bounds, up))
     .min()
 }
 
@@ -79,8 +97,8 @@ fn Face.carrier(self, direction: Direction) -> Int {
   if direction.is_positive { @low } else { @high }
 }
 
-// How much more support the face's carrier would need if its pegs pointed this way. It's none if
-// the carrier wouldn't fit the printer.
+// Roughly how much more support the face's carrier would need if its pegs pointed this way. It's
+// none if the carrier wouldn't fit the printer.
 fn Workbench.extra_support(self, face: Face, direction: Direction) -> Int? {
   draft = @drafts[face.carrier(direction)]
   layer = face.cubes[0].along(direction.axis) + if direction.is_positive { 0 } else { 1 }
@@ -88,8 +106,8 @@ fn Workbench.extra_support(self, face: Face, direction: Direction) -> Int? {
   pegged =
     bounds.joined(bounds.layer(direction.axis, layer).extended(direction, @limits.peg_length))
   directions = Direction.all.filter(each => draft.pegs.any(peg => peg.direction == each))
-  before = draft.support(bounds, directions, @limits) else panic("a draft fits the printer")
-  after = try draft.support(pegged, directions + [direction], @limits)
+  before = draft.rough_support(bounds, directions, @limits) else panic("a draft fits the printer")
+  after = try draft.rough_support(pegged, directions + [direction], @limits)
   after - before
 }
 
@@ -108,19 +126,24 @@ fn Workbench.obstructs(self, peg: Peg, earlier: Joint) -> Bool {
   })
 }
 
+// The peg whose square has its corner at this cube of the face, if there's room for it.
+fn Workbench.peg_at(self, face: Face, direction: Direction, cube: Point) -> Peg? {
+  (from, into) = (face.carrier(direction), face.carrier(direction.opposite()))
+  hole = try peg_site.hole_at(
+    if direction.is_positive { cube } else { cube.moved(direction.opposite()) },
+    direction,
+    @limits,
+    point => @owners.at(point) == from,
+    point => @owners.at(point) == into and @model.at(point) == :plain,
+  )
+  peg = Peg { block: hole, direction, from, into }
+  if @joints[..face.step].any(earlier => @obstructs(peg, earlier)) { none } else { peg }
+}
+
 // Returns the possible peg whose place has the highest score.
 fn Workbench.find_peg(self, face: Face, direction: Direction, score: fn(Point) -> Int) -> Peg? {
-  (from, into) = (face.carrier(direction), face.carrier(direction.opposite()))
   for cube in face.cubes.sorted_by(each => -score(each)) {
-    hole = peg_site.hole_at(
-      if direction.is_positive { cube } else { cube.moved(direction.opposite()) },
-      direction,
-      @limits,
-      point => @owners.at(point) == from,
-      point => @owners.at(point) == into and @model.at(point) == :plain,
-    ) else continue
-    peg = Peg { block: hole, direction, from, into }
-    if not @joints[..face.step].any(earlier => @obstructs(peg, earlier)) { return peg }
+    if @peg_at(face, direction, cube) is some(peg) { return peg }
   }
 
   none
@@ -152,14 +175,40 @@ fn has_wall_between(a: Peg, b: Peg, limits: Limits) -> Bool {
   a.block.grown(limits.wall).overlap(b.block) is none
 }
 
+// What a piece needs in each of its poses, in the columns that run through the block.
+fn Workbench.overhangs(self, piece: Int, block: Block) -> List<Overhang> {
+  reach = @drafts[piece].bounds().joined(block)
+  @drafts[piece].poses.map(pose => {
+    up = pose.orientation.up
+    columns = block
+      .joined(block.layer(up.axis, reach.last_layer(up)))
+      .joined(block.layer(up.axis, reach.last_layer(up.opposite())))
+    orientation.overhang(columns, up, point => @owners.at(point) == piece)
+  })
+}
+
+// Gives a peg's cubes to one of its two pieces. That only changes the support in the columns that
+// run through it or beside it, so just those are counted again.
+fn Workbench.give(edit self, peg: Peg, owner: Int) {
+  (pieces, near) = ([peg.from, peg.into], peg.block.grown(1))
+  before = pieces.map(piece => @overhangs(piece, near))
+  peg.block.each(point => @owners.set(point, i32(owner)))
+  for side, piece in pieces {
+    after = @overhangs(piece, near)
+    for index, edit overhang in @drafts[piece].overhangs {
+      overhang = overhang.plus(after[index]).minus(before[side][index])
+    }
+  }
+}
+
 fn Workbench.add_peg(edit self, step: Int, peg: Peg) {
-  peg.block.each(point => @owners.set(point, i32(peg.from)))
+  @give(peg, peg.from)
   @drafts[peg.from].pegs.push(peg)
   @joints[step].pegs.push(peg)
 }
 
 fn Workbench.remove_peg(edit self, step: Int, peg: Peg) {
-  peg.block.each(point => @owners.set(point, i32(peg.into)))
+  @give(peg, peg.into)
   @drafts[peg.from].pegs.retain(each => each != peg)
   @joints[step].pegs.retain(each => each != peg)
 }
@@ -172,12 +221,20 @@ pub fn Workbench.piece(self, index: Int) -> Piece {
   Piece { bounds, pose }
 }
 
-// The support that a bare face's two pieces would need with these pegs. It's exact, and slow.
-fn Workbench.support_with(edit self, face: Face, pegs: [Peg]) -> Int {
+// The support that a bare face's two pieces would need with these pegs, if they'd fit.
+fn Workbench.support_with(edit self, face: Face, pegs: [Peg]) -> Int? {
   for peg in pegs { @add_peg(face.step, peg) }
-  support = @piece(face.low).pose.support + @piece(face.high).pose.support
+  (low, high) =
+    (@drafts[face.low].least_support(@limits), @drafts[face.high].least_support(@limits))
   for peg in pegs { @remove_peg(face.step, peg) }
-  support
+  (try low) + (try high)
+}
+
+// Whether a bare face's two pieces would fit with these pegs, and need less support than with those
+// that it had.
+fn Workbench.saves_support(edit self, face: Face, pegs: [Peg]) -> Bool {
+  before = @support_with(face, face.pegs) else panic("a draft fits the printer")
+  @support_with(face, pegs) is some(after) and after < before
 }
 
 // Tries the sides in order of support, and takes the first that has room for more pegs than the
@@ -196,9 +253,7 @@ fn Workbench.peg_face(edit self, edit face: Face) -> Bool {
       rank == 0 and not face.has_best_side and had.any(peg => peg.direction != direction)
     if had.size == 2 and not was_passed_over { continue }
     found = @find_pegs(face, direction)
-    saves_support = was_passed_over
-      and found.size == had.size
-      and @support_with(face, found) < @support_with(face, had)
+    saves_support = was_passed_over and found.size == had.size and @saves_support(face, found)
     if found.size > had.size or saves_support {
       face.pegs = found
       face.has_best_side = rank == 0 and sides.size == 2
@@ -210,29 +265,50 @@ fn Workbench.peg_face(edit self, edit face: Face) -> Bool {
   face.pegs != had
 }
 
+// Moves a face's pegs to its other side, at the same places, if there's room for them and it saves
+// support. Returns whether they moved.
+fn Workbench.swap_sides(edit self, edit face: Face) -> Bool {
+  for peg in face.pegs { @remove_peg(face.step, peg) }
+  swapped = face.pegs.filter_map(peg => {
+    axis = peg.direction.axis
+    corner = peg.block.grown(@limits.wall).low.placed(axis, face.cubes[0].along(axis))
+    @peg_at(face, peg.direction.opposite(), corner)
+  })
+
+  is_better = swapped.size == face.pegs.size and @saves_support(face, swapped)
+  if is_better { face.pegs = swapped }
+  for peg in face.pegs { @add_peg(face.step, peg) }
+  is_better
+}
+
 // A face that gets one peg at its first turn only looks to its other side for two later, so that
 // they can't cost another face its only peg.
 pub fn Workbench.add_pegs(edit self) {
-  var unsettled = List<Face>()
-  for step in 0..@joints.size {
-    var faces = @faces(step)
-    for edit face in faces {
-      _ = @peg_face(edit face)
-      if not face.is_settled() { unsettled.push(face) }
-    }
-  }
+  var bare = parallel.filled_by(@drafts.size, piece => @overhangs(piece, @drafts[piece].body))
+  for piece, overhangs in take bare { @drafts[piece].overhangs = overhangs }
+
+  var faces = List<Face>()
+  for step in 0..@joints.size { faces.append(@faces(step)) }
+  for edit face in faces { _ = @peg_face(edit face) }
 
   // Every face has had its turn, so the room that was kept and not used is free for any of them.
   // Bare faces go first.
   for edit draft in @drafts { draft.room = draft.body }
-  unsettled.sort_by(face => face.pegs.size)
+  faces.sort_by(face => face.pegs.size)
 
-  // Pegs that move leave room for others. This ends, since each change adds a peg or saves support.
-  var has_changed = true
-  while has_changed {
-    has_changed = false
-    for edit face in unsettled {
-      if @peg_face(edit face) { has_changed = true }
+  // Pegs that move leave room for others, and change what their pieces' other pegs cost. This ends,
+  // since each change adds a peg or saves support. Swaps come last, for the same reason as above.
+  loop {
+    var has_changed = false
+    for edit face in faces {
+      if not face.is_settled() and @peg_face(edit face) { has_changed = true }
     }
+
+    if has_changed { continue }
+    for edit face in faces {
+      if @swap_sides(edit face) { has_changed = true }
+    }
+
+    if not has_changed { return }
   }
 }

@@ -122,10 +122,12 @@ test "a peg is smaller than its hole by the clearance, and the hole is its full 
 
 test "a piece that stands on a peg is on the bed, and not above it by the clearance" {
   chosen = Setup { ..setup_of(3, 3, 6, peg_length: 1), clearance: 0.15 }
-  approved = approved_for(solid(3, 3, 13), chosen)
-  peg = approved.plan.pegs().first_where(
-    each => approved.plan.pieces[each.from].pose.orientation.up == each.direction.opposite()
-  ) else panic("no peg points down")
+  post = solid(3, 3, 13)
+  var made = planner.make_plan(post, chosen.limits(), 0)
+  peg = made.pegs()[0]
+  made.pieces[peg.from].pose.orientation =
+    Orientation.all.first_where(way => way.up == peg.direction.opposite()) else panic("no way")
+  approved = check.approve(made, post, chosen)
   heights =
     read_back(file(approved, peg.from)).flat_map(facet => facet[1..].map(corner => corner.z))
   expect heights.min() == 0
