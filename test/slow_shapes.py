@@ -1,0 +1,55 @@
+#!/usr/bin/env python3
+"""Times $PROGRAM on shapes that are hard to search, against solid blocks of the same size.
+
+It counts the processor's time, and only compares it, so a slow or busy machine makes no difference.
+"""
+import math
+import os
+import re
+import resource
+import subprocess
+from pathlib import Path
+
+
+def layers(size, is_cube):
+    row = lambda y, z: "".join(".#"[is_cube((x, y, z))] for x in range(size[0])) + "\n"
+    return "\n".join("".join(row(y, z) for y in reversed(range(size[1]))) for z in range(size[2]))
+
+
+def knot(turns, twists, across, radius):
+    """A round bar that's wound around a ring. Few of its cuts would slide together."""
+    near = range(-radius, radius + 1)
+    ball = [(x, y, z) for x in near for y in near for z in near if x * x + y * y + z * z <= radius**2]
+    path = set()
+    for angle in (step * math.pi / 4000 for step in range(8000)):
+        reach = 2 + math.cos(twists * angle)
+        place = (reach * math.cos(turns * angle), reach * math.sin(turns * angle), math.sin(twists * angle))
+        path.add(tuple(round(across / 6 * each) for each in place))
+    low, high = ([end(each) for each in zip(*path)] for end in (min, max))
+    starts = [[at - start + radius for at, start in zip(place, low)] for place in path]
+    cubes = {(x + a, y + b, z + c) for x, y, z in starts for a, b, c in ball}
+    return layers([b - a + 2 * radius + 1 for a, b in zip(low, high)], cubes.__contains__)
+
+
+def split(model, options, most_seconds=600):
+    """Returns the number of pieces, and the time that it took."""
+    Path("model.txt").write_text(model)
+    spent = lambda: resource.getrusage(resource.RUSAGE_CHILDREN).ru_utime
+    limit, before = lambda: resource.setrlimit(resource.RLIMIT_CPU, (most_seconds, most_seconds)), spent()
+    command = [os.environ["PROGRAM"], "model.txt", *options.split()]
+    run = subprocess.run(command, capture_output=True, text=True, preexec_fn=limit)
+    assert run.returncode >= 0, f"it was stopped after {spent() - before:.0f} s"
+    assert run.returncode == 0, run.stderr
+    return int(re.search(r"Plan: +(\d+)", run.stdout)[1]), spent() - before
+
+
+def check(name, model, options, most_pieces=math.inf):
+    """The model may take four times as long as the block that it could be carved from."""
+    _, block_seconds = split(model.replace(".", "#"), options)
+    print(f"{name} {options}: the block took {block_seconds:.1f} s", flush=True)
+    pieces, seconds = split(model, options, math.ceil(4 * block_seconds) + 2)
+    print(f"  {pieces} pieces in {seconds:.1f} s", flush=True)
+    assert pieces <= most_pieces
+
+
+check("knot", knot(3, 7, 200, 5), "--cube 2 --printer 110x110x110", 39)
