@@ -2,12 +2,15 @@
 """Times $PROGRAM on shapes that are hard to search, against solid blocks of the same size.
 
 It counts the processor's time, and only compares it, so a slow or busy machine makes no difference.
+It takes the number of shapes to draw, for a longer run by hand. Each one's number is its seed.
 """
 import math
 import os
+import random
 import re
 import resource
 import subprocess
+import sys
 from pathlib import Path
 
 
@@ -53,3 +56,9 @@ def check(name, model, options, most_pieces=math.inf):
 
 
 check("knot", knot(3, 7, 200, 5), "--cube 2 --printer 110x110x110", 39)
+
+for seed in range(int(sys.argv[1]) if sys.argv[1:] else 3):
+    rng = random.Random(seed)
+    shape = (*rng.choice([(2, 3), (2, 5), (3, 4), (4, 5), (1, 12)]), rng.randint(160, 220), rng.randint(3, 7))
+    side = rng.randint(45, 70)
+    check(f"knot {shape}", knot(*shape), f"--cube 2 --printer {2 * side}x110x110 --tries 0")
