@@ -168,6 +168,12 @@ pub fn Cut.make(self, shape: Grid<Cell>, stack: Slices) -> (Grid<Cell>, Grid<Cel
   }
 
   low_root = sets.find(stack.contacts[cut_plane][@contacts[0]].low)
+
+  // A knot has thousands of cuts that wouldn't slide, so that's settled before any cube is copied.
+  for gap in stack.gaps {
+    if sets.find(gap.over) == low_root and sets.find(gap.under) != low_root { return none }
+  }
+
   (along, _) = @axis.others()
   var low = grid.blank(@low.bounds, Cell.empty), high = grid.blank(@high.bounds, Cell.empty)
   for run in stack.runs {
@@ -175,20 +181,5 @@ pub fn Cut.make(self, shape: Grid<Cell>, stack: Slices) -> (Grid<Cell>, Grid<Cel
     run.stretch(along, run.start, run.end).each(point => half.set(point, shape.at(point)))
   }
 
-  if can_slide(low, high, @axis) { (low, high) } else { none }
-}
-
-fn can_slide(low: Grid<Cell>, high: Grid<Cell>, axis: Axis) -> Bool {
-  (start, end) = (high.bounds.low.along(axis), low.bounds.high.along(axis))
-  columns = low.bounds.layer(axis, 0).overlap(high.bounds.layer(axis, 0)) else return true
-  columns.all(column => {
-    var has_met_high = false
-    for position in start..end {
-      point = column.placed(axis, position)
-      if has_met_high and low.at(point) != :empty { return false }
-      has_met_high = has_met_high or high.at(point) != :empty
-    }
-
-    true
-  })
+  (low, high)
 }

@@ -68,3 +68,21 @@ test "every cut gives two connected halves, just as it said" (seed: u16, filled:
     expect on_face.all(cube => cube.along(axis) == cut.plane - 1)
   }
 }
+
+test "a cut is made just if no cube of its high half is under one of its low half" (
+  seed: u16,
+  filled: Fill,
+  axis: Axis,
+) {
+  shape = random_model(seed, Point { x: 4, y: 5, z: 6 }, filled, 0).shape()
+  stack = slices.slice(shape, axis, limits)
+  for cut in find(stack) {
+    (low, high) = cut.make(shape, Slices { ..stack, gaps: [] }) else panic("nothing is in the way")
+    (lows, highs) = (cubes_of(low), cubes_of(high))
+    is_blocked = lows.any(cube => highs.any(other => {
+      other.placed(axis, 0) == cube.placed(axis, 0) and other.along(axis) < cube.along(axis)
+    }))
+
+    expect (cut.make(shape, stack) is none) == is_blocked
+  }
+}

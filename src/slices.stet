@@ -42,6 +42,9 @@ pub data Contact { low: Int, high: Int, face: Face }
 // An unbroken line of cubes, from `start` up to `end` in its row.
 pub data Run { first: Point, row: Int, start: Int, end: Int, has_mark: Bool, region: Int }
 
+// Two regions that face each other across a gap, in some column of cubes along the axis.
+pub data Gap { under: Int, over: Int }
+
 // `contacts[i]` are those on the plane `first_plane + i`.
 pub data Slices {
   axis: Axis,
@@ -49,6 +52,7 @@ pub data Slices {
   runs: List<Run>,
   regions: List<Mass>,
   contacts: List<List<Contact>>,
+  gaps: List<Gap> = [],
 }
 
 // The cubes of a run from `start` up to `end`.
@@ -173,6 +177,28 @@ fn find_contacts(
   faces.map((ends, face) => Contact { low: ends.0, high: ends.1, face })
 }
 
+// Goes up every column of cubes, and notes the last region that it met there.
+fn find_gaps(stack: Slices, bounds: Block) -> List<Gap> {
+  (along, across) = stack.axis.others()
+  (low, size) = (bounds.low, bounds.size())
+  var latest = List.filled(size.along(along) * size.along(across), -1), gaps = Set<Gap>()
+  for run in stack.runs {
+    row_start = (run.row - low.along(across)) * size.along(along) - low.along(along)
+    var previous = -1
+    for edit under in latest[row_start + run.start..row_start + run.end] {
+      if under != previous
+          and under >= 0
+          and stack.regions[under].bounds.high.along(stack.axis) < run.first.along(stack.axis) {
+        gaps.add(Gap { under, over: run.region })
+      }
+
+      (previous, under) = (under, run.region)
+    }
+  }
+
+  gaps.keys()
+}
+
 pub fn slice(shape: Grid<Cell>, axis: Axis, limits: Limits) -> Slices {
   (along, _) = axis.others()
   first_layer = shape.bounds.low.along(axis)
@@ -189,5 +215,6 @@ pub fn slice(shape: Grid<Cell>, axis: Axis, limits: Limits) -> Slices {
     below = runs
   }
 
+  slices.gaps = find_gaps(slices, shape.bounds)
   slices
 }
