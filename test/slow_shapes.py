@@ -34,6 +34,11 @@ def knot(turns, twists, across, radius):
     return layers([b - a + 2 * radius + 1 for a, b in zip(low, high)], cubes.__contains__)
 
 
+def porous_block(rng, side, share):
+    """It has pinholes, so few places have room for a large peg."""
+    return layers([side] * 3, lambda _: rng.random() >= share)
+
+
 def split(model, options, most_seconds=600):
     """Returns the number of pieces, and the time that it took."""
     Path("model.txt").write_text(model)
@@ -56,6 +61,7 @@ def check(name, model, options, most_pieces=math.inf):
 
 
 check("knot", knot(3, 7, 200, 5), "--cube 2 --printer 110x110x110", 39)
+check("pinholes", porous_block(random.Random(1), 160, 0.002), "--cube 0.5 --printer 30x30x30", 49)
 
 for seed in range(int(sys.argv[1]) if sys.argv[1:] else 3):
     rng = random.Random(seed)
