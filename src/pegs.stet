@@ -3,7 +3,7 @@ import parallel
 import ./grid { Grid }
 import ./model { Cell }
 import ./orientation { Overhang, Pose, fitting }
-import ./peg_site
+import ./peg_site { Survey }
 import ./plan { Joint, Peg, Piece, shape_of }
 import ./setup { Limits }
 import ./space { Block, Direction, Point }
@@ -97,11 +97,16 @@ fn Face.carrier(self, direction: Direction) -> Int {
   if direction.is_positive { @low } else { @high }
 }
 
+// The position of the layer that its pegs would stand on.
+fn Face.base(self, direction: Direction) -> Int {
+  @cubes[0].along(direction.axis) + if direction.is_positive { 0 } else { 1 }
+}
+
 // Roughly how much more support the face's carrier would need if its pegs pointed this way. It's
 // none if the carrier wouldn't fit the printer.
 fn Workbench.extra_support(self, face: Face, direction: Direction) -> Int? {
   draft = @drafts[face.carrier(direction)]
-  layer = face.cubes[0].along(direction.axis) + if direction.is_positive { 0 } else { 1 }
+  layer = face.base(direction)
   bounds = draft.bounds()
   pegged =
     bounds.joined(bounds.layer(direction.axis, layer).extended(direction, @limits.peg_length))
@@ -126,13 +131,17 @@ fn Workbench.obstructs(self, peg: Peg, earlier: Joint) -> Bool {
   })
 }
 
-// The peg whose square has its corner at this cube of the face, if there's room for it.
-fn Workbench.peg_at(self, face: Face, direction: Direction, cube: Point) -> Peg? {
+fn Workbench.survey(self, face: Face, direction: Direction) -> Survey {
+  layer = @drafts[face.carrier(direction)].body.layer(direction.axis, face.base(direction))
+  Survey(layer, direction, @limits)
+}
+
+// The peg whose square has its corner in this cube's column, if there's room for it.
+fn Workbench.peg_at(self, face: Face, edit survey: Survey, cube: Point) -> Peg? {
+  direction = survey.direction
   (from, into) = (face.carrier(direction), face.carrier(direction.opposite()))
-  hole = try peg_site.hole_at(
-    if direction.is_positive { cube } else { cube.moved(direction.opposite()) },
-    direction,
-    @limits,
+  hole = try survey.hole_at(
+    cube.placed(direction.axis, face.base(direction)),
     point => @owners.at(point) == from,
     point => @owners.at(point) == into and @model.at(point) == :plain,
   )
@@ -142,8 +151,9 @@ fn Workbench.peg_at(self, face: Face, direction: Direction, cube: Point) -> Peg?
 
 // Returns the possible peg whose place has the highest score.
 fn Workbench.find_peg(self, face: Face, direction: Direction, score: fn(Point) -> Int) -> Peg? {
+  var survey = @survey(face, direction)
   for cube in face.cubes.sorted_by(each => -score(each)) {
-    if @peg_at(face, direction, cube) is some(peg) { return peg }
+    if @peg_at(face, edit survey, cube) is some(peg) { return peg }
   }
 
   none
@@ -270,9 +280,8 @@ fn Workbench.peg_face(edit self, edit face: Face) -> Bool {
 fn Workbench.swap_sides(edit self, edit face: Face) -> Bool {
   for peg in face.pegs { @remove_peg(face.step, peg) }
   swapped = face.pegs.filter_map(peg => {
-    axis = peg.direction.axis
-    corner = peg.block.grown(@limits.wall).low.placed(axis, face.cubes[0].along(axis))
-    @peg_at(face, peg.direction.opposite(), corner)
+    var survey = @survey(face, peg.direction.opposite())
+    @peg_at(face, edit survey, peg.block.grown(@limits.wall).low)
   })
 
   is_better = swapped.size == face.pegs.size and @saves_support(face, swapped)

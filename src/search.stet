@@ -105,16 +105,14 @@ fn Search.takes_peg(
     carrier => into.any_leaf_in(carrier.cubes.bounds.layer(axis, next_position), host => {
       corners =
         carrier.cubes.bounds.overlap(host.cubes.bounds.layer(axis, position)) else return false
-      not corners.all(corner => {
-        hole = peg_site.hole_at(
-          corner,
-          direction,
-          @limits,
-          point => carrier.cubes.at(point) == :plain,
-          point => host.cubes.at(point) == :plain,
-        ) else return true
-        not fits_somehow(carrier.room.joined(hole).size(), @limits.printer)
-      })
+      peg_site.has_hole(
+        corners,
+        direction,
+        @limits,
+        point => carrier.cubes.at(point) == :plain,
+        point => host.cubes.at(point) == :plain,
+        hole => fits_somehow(carrier.room.joined(hole).size(), @limits.printer),
+      )
     }),
   )
 }
@@ -133,15 +131,14 @@ fn Search.holds_hole(self, parts: [Part], room: PegRoom) -> Bool {
   parts.any(part => {
     corners =
       room.face.overlap(part.cubes.bounds.extended(room.direction.opposite(), 1)) else return false
-    not corners.all(corner => {
-      peg_site.hole_at(
-        corner,
-        room.direction,
-        @limits,
-        point => @model.cells.at(point) == :plain,
-        point => parts.any(each => each.cubes.at(point) == :plain),
-      ) is none
-    })
+    peg_site.has_hole(
+      corners,
+      room.direction,
+      @limits,
+      point => @model.cells.at(point) == :plain,
+      point => parts.any(each => each.cubes.at(point) == :plain),
+      _ => true,
+    )
   })
 }
 

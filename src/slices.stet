@@ -4,9 +4,9 @@
 import graph { UnionFind }
 import ./grid { Grid }
 import ./model { Cell }
-import ./peg_site
+import ./peg_site { Survey }
 import ./setup { Limits }
-import ./space { Axis, Block, Direction, Point }
+import ./space { Axis, Block, Point }
 
 // The bounds and the number of some cubes.
 pub data Mass { bounds: Block, volume: Int }
@@ -121,14 +121,13 @@ fn add_regions(edit regions: List<Mass>, edit runs: [Run], along: Axis) {
 }
 
 // Whether a peg's square can have its corner on this line of the low side's cubes.
-fn takes_peg(shape: Grid<Cell>, line: Block, direction: Direction, limits: Limits) -> Bool {
+fn takes_peg(shape: Grid<Cell>, line: Block, edit survey: Survey, limits: Limits) -> Bool {
+  direction = survey.direction
   (along, _) = direction.axis.others()
   first = if direction.is_positive { line.low } else { line.low.moved(direction.opposite()) }
   for offset in 0..=line.size().along(along) - peg_site.side(limits) {
-    hole = peg_site.hole_at(
+    hole = survey.hole_at(
       first.moved(along.forward(), offset),
-      direction,
-      limits,
       point => shape.at(point) == :plain,
       point => shape.at(point) == :plain,
     )
@@ -141,6 +140,7 @@ fn takes_peg(shape: Grid<Cell>, line: Block, direction: Direction, limits: Limit
 fn find_contacts(
   shape: Grid<Cell>,
   axis: Axis,
+  plane: Int,
   regions: [Mass],
   lows: [Run],
   highs: [Run],
@@ -149,6 +149,8 @@ fn find_contacts(
   (along, _) = axis.others()
   forward = axis.forward()
   var faces = Map<(Int, Int), Face>()
+  var forwards = Survey(shape.bounds.layer(axis, plane - 1), forward, limits)
+  var backwards = Survey(shape.bounds.layer(axis, plane), forward.opposite(), limits)
   each_overlap(lows, highs, 0, (i, j) => {
     (low, high) = (lows[i], highs[j])
     line = low.stretch(along, max(low.start, high.start), min(low.end, high.end))
@@ -169,9 +171,9 @@ fn find_contacts(
 
     // No cut will be made through a mark, so its pegs don't matter.
     if face.touches_mark { return }
-    face.takes_forward_peg = face.takes_forward_peg or takes_peg(shape, line, forward, limits)
+    face.takes_forward_peg = face.takes_forward_peg or takes_peg(shape, line, edit forwards, limits)
     face.takes_backward_peg =
-      face.takes_backward_peg or takes_peg(shape, line, forward.opposite(), limits)
+      face.takes_backward_peg or takes_peg(shape, line, edit backwards, limits)
   })
 
   faces.map((ends, face) => Contact { low: ends.0, high: ends.1, face })
@@ -208,7 +210,7 @@ pub fn slice(shape: Grid<Cell>, axis: Axis, limits: Limits) -> Slices {
     var runs = find_runs(shape, axis, layer)
     add_regions(edit slices.regions, edit runs, along)
     if layer > first_layer {
-      slices.contacts.push(find_contacts(shape, axis, slices.regions, below, runs, limits))
+      slices.contacts.push(find_contacts(shape, axis, layer, slices.regions, below, runs, limits))
     }
 
     slices.runs.extend(runs)
