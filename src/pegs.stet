@@ -188,7 +188,7 @@ fn has_wall_between(a: Peg, b: Peg, limits: Limits) -> Bool {
 // What a piece needs in each of its poses, in the columns that run through the block.
 fn Workbench.overhangs(self, piece: Int, block: Block) -> List<Overhang> {
   reach = @drafts[piece].bounds().joined(block)
-  @drafts[piece].poses.map(pose => {
+  parallel.map(@drafts[piece].poses, pose => {
     up = pose.orientation.up
     columns = block
       .joined(block.layer(up.axis, reach.last_layer(up)))
@@ -197,30 +197,41 @@ fn Workbench.overhangs(self, piece: Int, block: Block) -> List<Overhang> {
   })
 }
 
-// Gives a peg's cubes to one of its two pieces. That only changes the support in the columns that
-// run through it or beside it, so just those are counted again.
-fn Workbench.give(edit self, peg: Peg, owner: Int) {
-  (pieces, near) = ([peg.from, peg.into], peg.block.grown(1))
-  before = pieces.map(piece => @overhangs(piece, near))
-  peg.block.each(point => @owners.set(point, i32(owner)))
-  for side, piece in pieces {
-    after = @overhangs(piece, near)
-    for index, edit overhang in @drafts[piece].overhangs {
-      overhang = overhang.plus(after[index]).minus(before[side][index])
-    }
-  }
-}
-
 fn Workbench.add_peg(edit self, step: Int, peg: Peg) {
-  @give(peg, peg.from)
+  peg.block.each(point => @owners.set(point, i32(peg.from)))
   @drafts[peg.from].pegs.push(peg)
   @joints[step].pegs.push(peg)
 }
 
 fn Workbench.remove_peg(edit self, step: Int, peg: Peg) {
-  @give(peg, peg.into)
+  peg.block.each(point => @owners.set(point, i32(peg.into)))
   @drafts[peg.from].pegs.retain(each => each != peg)
   @joints[step].pegs.retain(each => each != peg)
+}
+
+// Takes a face's pegs off for a look, and puts them back. The overhangs still count them meanwhile.
+fn Workbench.while_bare<T: Owned>(edit self, face: Face, look: fn(Workbench) -> T) -> T {
+  for peg in face.pegs { @remove_peg(face.step, peg) }
+  seen = look(self)
+  for peg in face.pegs { @add_peg(face.step, peg) }
+  seen
+}
+
+// Gives a face these pegs in place of its own. A peg only changes the support in the columns that
+// run through it or beside it, so just those are counted again.
+fn Workbench.repeg(edit self, edit face: Face, pegs: [Peg]) {
+  (pieces, had) = ([face.low, face.high], replace(edit face.pegs, copy pegs))
+  for turn, peg in had + pegs {
+    near = peg.block.grown(1)
+    before = pieces.map(piece => @overhangs(piece, near))
+    if turn < had.size { @remove_peg(face.step, peg) } else { @add_peg(face.step, peg) }
+    for side, piece in pieces {
+      after = @overhangs(piece, near)
+      for index, edit overhang in @drafts[piece].overhangs {
+        overhang = overhang.plus(after[index]).minus(before[side][index])
+      }
+    }
+  }
 }
 
 // A piece as it would be printed with its pegs and holes so far, once its kept room is released.
@@ -231,20 +242,25 @@ pub fn Workbench.piece(self, index: Int) -> Piece {
   Piece { bounds, pose }
 }
 
-// The support that a bare face's two pieces would need with these pegs, if they'd fit.
-fn Workbench.support_with(edit self, face: Face, pegs: [Peg]) -> Int? {
-  for peg in pegs { @add_peg(face.step, peg) }
-  (low, high) =
-    (@drafts[face.low].least_support(@limits), @drafts[face.high].least_support(@limits))
-  for peg in pegs { @remove_peg(face.step, peg) }
-  (try low) + (try high)
+// The support that a face's two pieces need, if they fit.
+fn Workbench.support(self, face: Face) -> Int? {
+  (try @drafts[face.low].least_support(@limits)) + (try @drafts[face.high].least_support(@limits))
 }
 
-// Whether a bare face's two pieces would fit with these pegs, and need less support than with those
-// that it had.
-fn Workbench.saves_support(edit self, face: Face, pegs: [Peg]) -> Bool {
-  before = @support_with(face, face.pegs) else panic("a draft fits the printer")
-  @support_with(face, pegs) is some(after) and after < before
+// Gives a face these pegs, if its pieces then fit and need less support. Returns whether it did.
+fn Workbench.repeg_if_cheaper(edit self, edit face: Face, pegs: [Peg]) -> Bool {
+  (had, before) = (copy face.pegs, @support(face) else panic("a draft fits the printer"))
+  if before == 0 { return false }
+  counted = [face.low, face.high].map(piece => (piece, copy @drafts[piece].overhangs))
+  @repeg(edit face, pegs)
+  if @support(face) is some(after) and after < before { return true }
+
+  // Most tries end here, and this is quicker than counting again.
+  for peg in pegs { @remove_peg(face.step, peg) }
+  for peg in had { @add_peg(face.step, peg) }
+  for (piece, overhangs) in take counted { @drafts[piece].overhangs = overhangs }
+  face.pegs = had
+  false
 }
 
 // Tries the sides in order of support, and takes the first that has room for more pegs than the
@@ -252,42 +268,38 @@ fn Workbench.saves_support(edit self, face: Face, pegs: [Peg]) -> Bool {
 // saves support. Returns whether the pegs changed.
 fn Workbench.peg_face(edit self, edit face: Face) -> Bool {
   had = copy face.pegs
-  for peg in had { @remove_peg(face.step, peg) }
-
   forward = @joints[face.step].axis.forward()
-  sides = [forward, forward.opposite()]
-    .filter_map(direction => (try @extra_support(face, direction), direction))
-    .sorted_by(side => side.0)
+  sides = @while_bare(face, bench => {
+    [forward, forward.opposite()]
+      .filter_map(direction => (try bench.extra_support(face, direction), direction))
+      .sorted_by(side => side.0)
+  })
+
   for rank, (_, direction) in sides {
     was_passed_over =
       rank == 0 and not face.has_best_side and had.any(peg => peg.direction != direction)
     if had.size == 2 and not was_passed_over { continue }
-    found = @find_pegs(face, direction)
-    saves_support = was_passed_over and found.size == had.size and @saves_support(face, found)
-    if found.size > had.size or saves_support {
-      face.pegs = found
+    found = @while_bare(face, bench => bench.find_pegs(face, direction))
+    if found.size > had.size { @repeg(edit face, found) }
+    if was_passed_over and found.size == had.size { _ = @repeg_if_cheaper(edit face, found) }
+    if face.pegs != had {
       face.has_best_side = rank == 0 and sides.size == 2
-      break
+      return true
     }
   }
 
-  for peg in face.pegs { @add_peg(face.step, peg) }
-  face.pegs != had
+  false
 }
 
 // Moves a face's pegs to its other side, at the same places, if there's room for them and it saves
 // support. Returns whether they moved.
 fn Workbench.swap_sides(edit self, edit face: Face) -> Bool {
-  for peg in face.pegs { @remove_peg(face.step, peg) }
-  swapped = face.pegs.filter_map(peg => {
-    var survey = @survey(face, peg.direction.opposite())
-    @peg_at(face, edit survey, peg.block.grown(@limits.wall).low)
-  })
+  swapped = @while_bare(face, bench => face.pegs.filter_map(peg => {
+    var survey = bench.survey(face, peg.direction.opposite())
+    bench.peg_at(face, edit survey, peg.block.grown(bench.limits.wall).low)
+  }))
 
-  is_better = swapped.size == face.pegs.size and @saves_support(face, swapped)
-  if is_better { face.pegs = swapped }
-  for peg in face.pegs { @add_peg(face.step, peg) }
-  is_better
+  swapped.size == face.pegs.size and @repeg_if_cheaper(edit face, swapped)
 }
 
 // A face that gets one peg at its first turn only looks to its other side for two later, so that
