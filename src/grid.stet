@@ -1,5 +1,5 @@
 // A value for each point in space, which is only stored for the points of one block.
-import ./space { Block, Direction, Point }
+import ./space { Axis, Block, Direction, Point }
 
 pub type Grid<T> { pub readonly bounds: Block, pub readonly outside: T, cells: List<T> }
   claim @cells.size
@@ -53,6 +53,18 @@ pub fn Grid.set<T: Plain>(edit self, point: Point, value: T) {
   }
 
   @cells[@index(point)] = value
+}
+
+// Visits the position and the value of each point on the line through `point`, from low to high.
+// That's about twice as quick as calling `at` for each.
+pub fn Grid.each_along<T: Plain>(self, point: Point, axis: Axis, visit: fn(Int, T)) {
+  (low, size) = (@bounds.low.along(axis), @bounds.size())
+  stride = Point { x: 1, y: size.x, z: size.x * size.y }.along(axis)
+  var index = @index(point.placed(axis, low))
+  for position in low..@bounds.high.along(axis) {
+    visit(position, @cells[index])
+    index += stride
+  }
 }
 
 // Visits `start`, and spreads from each cube that it has visited to those that share a face with

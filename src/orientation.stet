@@ -110,8 +110,9 @@ pub fn overhang(columns: Block, up: Direction, is_cube: fn(Point) -> Bool) -> Ov
   down = up.opposite()
   var found = Overhang {}
   columns.each(cube => {
+    if not is_cube(cube) { return }
     var gap = cube.moved(down), length = 0
-    if not is_cube(cube) or is_cube(gap) { return }
+    if is_cube(gap) { return }
     if Direction.all.any(side => side.axis != up.axis and is_cube(gap.moved(side))) { return }
     while columns.has(gap) and not is_cube(gap) {
       length += 1

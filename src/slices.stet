@@ -66,24 +66,19 @@ fn find_runs(shape: Grid<Cell>, axis: Axis, layer: Int) -> List<Run> {
   var runs = List<Run>()
   for row in low.along(across)..high.along(across) {
     row_start = low.placed(axis, layer).placed(across, row)
-    var position = low.along(along)
-    while position < high.along(along) {
-      start = position
-      var has_mark = false
-      loop {
-        cell = shape.at(row_start.placed(along, position))
-        if cell == :empty { break }
-        has_mark = has_mark or cell == :marked
-        position += 1
+    var end = Int.min_value()
+    shape.each_along(row_start, along, (position, cell) => {
+      if cell == :empty { return }
+      if position != end {
+        first = row_start.placed(along, position)
+        runs.push(Run { first, row, start: position, end: position, has_mark: false, region: 0 })
       }
 
-      if position > start {
-        first = row_start.placed(along, start)
-        runs.push(Run { first, row, start, end: position, has_mark, region: 0 })
-      }
-
-      position += 1
-    }
+      end = position + 1
+      edit run = runs[runs.size - 1]
+      run.end = end
+      if cell == :marked { run.has_mark = true }
+    })
   }
 
   runs
