@@ -267,6 +267,59 @@ test "a model that can't be divided exits with 1, and says where the trouble is"
   })
 }
 
+test "a crown is cut through both of its plain uprights" with scenarios {
+  plan = """
+    Model:   18 cubes of 10 mm
+    Printer: 30x40x20 mm
+    Holes:   10 mm square and 10 mm deep, with walls of at least 10 mm
+    Plan:    2 pieces, 1 joint, 0 pegs
+
+    Piece  Place (mm)               Side up  To the right  Printed size     Pegs  Holes  Support
+    1      x 10-40, y 0-40, z 0-20  top      right         30 x 40 x 20 mm  0     0      none
+    2      x 0-30, y 0-40, z 0-20   bottom   right         30 x 40 x 20 mm  0     0      none
+
+    1. Glue piece 2 to piece 1 from the top, at z = 10 mm: no room for a peg, so line it up by eye.
+
+    """
+  with_tool(() => {
+    write_file("crown", "*.#*\n*..*\n*...\n.#**\n\n**#.\n...*\n*..*\n*#.*\n")
+    expect run_command("crown --cube 10 --printer 30x40x20") == CommandResult { stdout: plan }
+  })
+}
+
+test "a crown that lies on its side is cut too" with scenarios {
+  plan = """
+    Model:   18 cubes of 10 mm
+    Printer: 20x40x30 mm
+    Holes:   10 mm square and 10 mm deep, with walls of at least 10 mm
+    Plan:    2 pieces, 1 joint, 0 pegs
+
+    Piece  Place (mm)               Side up  To the right  Printed size     Pegs  Holes  Support
+    1      x 0-20, y 0-40, z 10-40  bottom   right         20 x 40 x 30 mm  0     0      none
+    2      x 0-20, y 0-40, z 0-30   top      right         20 x 40 x 30 mm  0     0      none
+
+    1. Glue piece 2 to piece 1 from the right, at x = 10 mm: no room for a peg, so line it up by eye.
+
+    """
+  with_tool(() => {
+    write_file("crown", "**\n*.\n**\n.*\n\n.*\n..\n..\n##\n\n##\n..\n..\n*.\n\n*.\n**\n.*\n**\n")
+    expect run_command("crown --cube 10 --printer 20x40x30") == CommandResult { stdout: plan }
+  })
+}
+
+test "a ring whose halves wouldn't slide together has no flat cut" with scenarios {
+  with_tool(() => {
+    write_file(
+      "ring",
+      "**..\n#...\n....\n....\n....\n*...\n*..#\n****\n\n.***\n#..*\n*..*\n*..*\n*..*\n*..*\n...#\n....\n",
+    )
+    expect run_command("ring --cube 10 --printer 20x40x70") == refused(
+      1,
+      "found no flat cut that spares the marks and can be glued, in a part of 40 x 80 x 20 mm. It's at x 0-40, y 0-80, z 0-20 mm",
+    )
+  })
+}
+
 test "studs are cut off one by one, if nothing else would make a model fit" with scenarios {
   plan = """
     Model:   84 cubes of 1 mm
