@@ -1,4 +1,4 @@
-import ./helpers { body_of, neighbors, random_model, small_pegs }
+import ./helpers { body_of, cubes_of, neighbors, random_model, small_pegs }
 import ./space { Block, Point }
 
 const limits = small_pegs(9, 9, 9)
@@ -30,15 +30,6 @@ test "a ring is cut on both sides at once, or not at all" {
 test "a stub under an overhang isn't cut off, since it couldn't be slid back on" {
   expect possible("###\n\n*.#\n\n*..\n\n***\n").is_empty()
   expect possible("###\n\n*.#\n\n*..\n\n**.\n") == [(1, 7, 1)]
-}
-
-fn cubes_of(shape: Grid<Cell>) -> Set<Point> {
-  var cubes = Set<Point>()
-  shape.bounds.each(point => {
-    if shape.at(point) != :empty { cubes.add(point) }
-  })
-
-  cubes
 }
 
 fn mass_of(cubes: [Point]) -> Mass {

@@ -1,9 +1,11 @@
 // Models and limits for the tests of several modules.
+import graph
 import random
-import ./model { Model }
+import ./grid { Grid }
+import ./model { Cell, Model }
 import ./places { Seam }
 import ./setup { Length, Limits, Millimeters, PrinterSize, Setup }
-import ./space { Block, Point }
+import ./space { Axis, Block, Direction, Point }
 
 // Writes a model's text, with the symbol that `symbol_at` gives for each cube.
 pub fn model_text(x: Int, y: Int, z: Int, symbol_at: fn(Point) -> Str) -> Text {
@@ -105,4 +107,90 @@ pub fn setup_of(
 // Reads seams that have spaces between them, for cubes of 1 mm.
 pub fn seams_of(typed: Str, sculpture: Model) -> List<Seam> {
   typed.words().map(word => places.read_seam(word, 1, sculpture))
+}
+
+// Swaps z with another axis.
+pub fn turned(point: Point, axis: Axis) -> Point {
+  point.placed(:z, point.along(axis)).placed(axis, point.z)
+}
+
+// A net that's three cubes thick along `axis`, with 4 by 4 crossings. Each bar between two crossings
+// is marked, and lies on one face or the other, on both or on neither. A post joins the faces where
+// they both have a bar, and `marked` percent of those are marked too.
+pub fn random_net(seed: Int, axis: Axis, marked: Int) -> Model {
+  var rng = random.new(u64(seed)), symbols = Map<Point, Str>()
+  crossings = Block { low: space.origin, high: Point { x: 4, y: 4, z: 1 } }
+  crossings.each(crossing => {
+    for side in [Direction.right, :back] {
+      if not crossings.has(crossing.moved(side)) { continue }
+      chance = rng.below(20)
+      faces: List<Int> = if chance == 0 { [0, 2] } else if chance < 7 { [] } else { [chance % 2 * 2] }
+      for z in faces {
+        for step in 0..3 { symbols[crossing.scaled(2).placed(:z, z).moved(side, step)] = "*" }
+      }
+    }
+  })
+
+  crossings.each(crossing => {
+    post = crossing.scaled(2).placed(:z, 1)
+    if symbols.has(post.moved(:top)) and symbols.has(post.moved(:bottom)) {
+      symbols[post] = if rng.below(100) < marked { "*" } else { "#" }
+      symbols[post.moved(:bottom)] = "#"
+    }
+  })
+
+  bodies = symbols.keys().map(start => body_of(start, point => symbols.has(point)))
+  body = bodies.max_by(each => each.size) else panic("a net has a bar")
+  size = turned(Point { x: 7, y: 7, z: 3 }, axis)
+  model.parse(model_text(size.x, size.y, size.z, point => {
+    if body.has(turned(point, axis)) { symbols.get(turned(point, axis)) else "." } else { "." }
+  }))
+}
+
+pub fn cubes_of(shape: Grid<Cell>) -> Set<Point> {
+  var cubes = Set<Point>()
+  shape.bounds.each(point => {
+    if shape.at(point) != :empty { cubes.add(point) }
+  })
+
+  cubes
+}
+
+// Whether two halves are each connected, spare the marks and slide together.
+fn is_flat_cut(shape: Grid<Cell>, low: Set<Point>, high: Set<Point>, axis: Axis) -> Bool {
+  not low.is_empty()
+    and not high.is_empty()
+    and low.all(cube => {
+      above = cube.moved(axis.forward())
+      not high.has(above) or (shape.at(cube) == :plain and shape.at(above) == :plain)
+    })
+    and [low, high].all(half => body_of(half.key_at(0), point => half.has(point)).size == half.size)
+    and low.all(cube => high.all(other => {
+      other.placed(axis, 0) != cube.placed(axis, 0) or other.along(axis) > cube.along(axis)
+    }))
+}
+
+// The slow model of a plane's flat cuts, which returns their low halves. Cubes have to stay together
+// unless they meet across the plane and are plain. It tries every way to put such groups in two
+// halves.
+pub fn flat_cuts(shape: Grid<Cell>, axis: Axis, plane: Int) -> List<Set<Point>> {
+  whole = cubes_of(shape)
+  var groups = List<Set<Point>>()
+  for start in whole {
+    if groups.any(group => group.has(start)) { continue }
+    groups.push(graph.reachable([start], cube => neighbors(cube).filter(next => {
+      whole.has(next) and ((cube.along(axis) < plane) == (next.along(axis) < plane)
+        or shape.at(cube) == :marked
+        or shape.at(next) == :marked)
+    })))
+  }
+
+  List.filled_by(1 << groups.size, choice => choice).filter_map(choice => {
+    var low = Set<Point>()
+    for bit, group in groups {
+      if ((choice >> bit) & 1) == 1 { low.add_all(group) }
+    }
+
+    if is_flat_cut(shape, low, whole.difference(low), axis) { low } else { none }
+  })
 }

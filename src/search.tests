@@ -1,4 +1,7 @@
-import ./helpers { model_text, random_model, seams_of, small_pegs, solid, studded_block }
+import ./helpers {
+  flat_cuts, model_text, random_model, random_net, seams_of, small_pegs, solid, studded_block,
+  turned,
+}
 import ./space { Point }
 
 fn leaves(division: Division) -> List<Leaf> {
@@ -56,11 +59,24 @@ test "the search makes 40 small cuts in a row, and gives up at the next" {
   expect divide(model.parse(studded_block(13, 11, 14, 41)), limits, 0) fails NoPlan.gave_up(_)
 }
 
+fn has_flat_cut(shape: Grid<Cell>) -> Bool {
+  Axis.all.any(axis => {
+    (low, high) = (shape.bounds.low.along(axis), shape.bounds.high.along(axis))
+    List
+      .filled_by(high - low, step => low + step)
+      .any(plane => { not flat_cuts(shape, axis, plane).is_empty() })
+  })
+}
+
 // The parts that are too large and have no cut, when the best cut is made for as long as it takes.
 fn dead_ends(part: Part, limits: Limits) -> List<Block> {
   if fits_somehow(part.cubes.bounds.size(), limits.printer) { return [] }
   best = part.options(1, limits)
-  option = best.first() else return [part.cubes.bounds]
+  option = best.first() else {
+    expect not has_flat_cut(part.cubes)
+    return [part.cubes.bounds]
+  }
+
   option.halves.flat_map(half => dead_ends(half, limits))
 }
 
@@ -82,6 +98,49 @@ test "a part is only said to have no cut if it has none" (studs: Studs, seed: u1
 
     return
   }
+}
+
+type Share = Int where 10 <= it <= 60
+
+test "the search only runs out of cuts in a marked net where the slow model does" (
+  seed: u16,
+  axis: Axis,
+  marked: Share,
+) {
+  _ = dead_ends(Part(random_net(seed, axis, marked).shape()), small_pegs(1, 1, 1))
+}
+
+// A ring around a rectangle that's 4 deep, which goes up or down every `pitch` cubes along its
+// front and its back. It's marked, except for the two uprights that are `free` from the left.
+fn crown(uprights: Int, pitch: Int, height: Int, free: Int, axis: Axis) -> Model {
+  width = pitch * (uprights + 1) + 1
+  size = turned(Point { x: width, y: 4, z: height }, axis)
+  model.parse(model_text(size.x, size.y, size.z, place => {
+    Point { x, y, z } = turned(place, axis)
+    is_side = y is 0 | 3
+    if is_side and x % pitch == 0 and 0 < x < width - 1 {
+      if x == free * pitch { "#" } else { "*" }
+    } else if (is_side or x == 0 or x == width - 1)
+        and z == min(x / pitch, uprights) % 2 * (height - 1) {
+      "*"
+    } else {
+      "."
+    }
+  }))
+}
+
+type Uprights = Int where 3 <= it <= 40
+type Pitch = Int where 2 <= it <= 4
+
+test "a crown is cut in two, along any axis and however often it goes up and down" (
+  uprights: Uprights,
+  pitch: Pitch,
+  height: Pitch,
+  free: u8,
+  axis: Axis,
+) {
+  ring = crown(uprights, pitch, height, 1 + free % uprights, axis)
+  expect leaves(divide(ring, small_pegs(pitch * (uprights + 1), 4, 4))).size == 2
 }
 
 type Fill = Int where 40 <= it <= 100
