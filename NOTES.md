@@ -19,6 +19,8 @@ None.
 13. `--up` never changes a piece's shape, so it still joins the pieces that I printed without it.
 14. An `--up` side that doesn't fit the printer, however the piece is turned on the bed, is refused with exit code 1.
 15. Moving one face's pegs to its other side, at the same places, never saves support. That counts both pieces, with all their other pegs and holes, each turned the way that fits with the least support. `--up` plays no part.
+16. I'm only told that there's no flat cut when the part has none.
+17. The same model and options always give the same files, however fast my computer is.
 
 ## Other rules
 - Cubes are joined only where they share a face. An edge or a corner doesn't hold them together.
@@ -47,5 +49,5 @@ None.
 - A cube needs support if there's a gap under it and no cube beside that gap, so slopes of 45 degrees need none. Support runs down to the next cube or the bed.
 - A sealed hollow is a group of gaps, joined face to face, with no such path of gaps to the outside of the piece as it's printed. So a hollow that a cut opens isn't one, nor is a peg hole, and an edge or a corner opens nothing.
 - The plan ends with a line for each piece that has sealed hollows, whether or not they need support. It gives their number and the smallest box that holds them all. The warning changes no cut, turn, support figure or exit code.
-- The search gives up on a part after 40 cuts that only nibble at it, with none between them that divides it. The model is then refused, even though more cuts might have led to a plan, and the message says that the search gave up. It only says that there's no flat cut if the part has none.
-- The same model and options always give the same files.
+- The search gives up on a part after 40 cuts that only nibble at it, with none between them that divides it. The model is then refused, even though more cuts might have led to a plan, and the message says that the search gave up.
+- A cut through a ring that goes up and down many times is only looked for if the model would otherwise be refused. So a model that has a plan without such cuts gets that plan, even if one of them would save a piece.

@@ -86,7 +86,11 @@ A model is a text file of layers, from the bottom up, with a blank line between 
 ## The search
 It cuts the model in two until every part fits. A cut is flat and square to an axis, and can take off one limb without cutting the rest of its plane. It prefers pegs on every joint, then fewer pieces, and then short seams in creases and little support.
 
-It isn't exhaustive. There may be a plan with fewer pieces, or one that it misses, such as cutting a marked ring at two different heights. It also gives up on a part after 40 small cuts that don't divide it, and says so. Where a seam's plane crosses a whole mesh of rings, it doesn't try every way to run on, so it may cut more than it had to, or miss a way that works. On four cores, the statue at 400 cubes tall takes about 10 seconds, and a solid block of 64 million cubes takes under a minute and 600 MB.
+It isn't exhaustive. There may be a plan with fewer pieces, or one that it misses, such as cutting a marked ring at two different heights. It also gives up on a part after 40 small cuts that don't divide it, and says so.
+
+If it finds no plan at first, it searches again, with the cuts that go through a ring that winds up and down, such as a crown. For a single ring it finds one if there is any. In a mesh of rings, it tries one way through each place where a plane crosses it, and then **up to 2,000 more ways on each plane**. If that isn't all of them, and the part has no other cut, it says that it gave up, and exits with 1. These limits are counts and not times, so every computer gives the same answer.
+
+Where a seam's plane crosses a whole mesh of rings, it doesn't try every way to run on, so it may cut more than it had to, or miss a way that works. On four cores, the statue at 400 cubes tall takes about 10 seconds, and a solid block of 64 million cubes takes under a minute and 600 MB.
 
 ## What's proved, and what isn't
 The proofs are about the plan that the program works out, and its STL files. Two steps around them are only tested: reading your model and options, and writing the plan out as text, layers and a picture. So it isn't proved that a `--seam`, `--protect` or `--up` is taken as you typed it, or that the table and the gluing steps describe the plan rightly.
@@ -117,7 +121,8 @@ No proof says that the program finishes, or how soon. If it stops on an error of
 **Also only tested.**
 
 - That seams are cut in order, run on as little as they can and have room left for their pegs, and that just their steps say "(your seam)". How far they run on, and whether they're refused, is compared with a slow model.
-- That the search finds a plan, that a refusal gives the right reason, and that the check accepts a good plan. So a refusal doesn't prove that there's no plan, even if it says that it found no flat cut. A `--seam` may still make one.
+- That the search finds a plan, that a refusal gives the right reason, and that the check accepts a good plan. So a refusal doesn't prove that there's no plan, and a `--seam` may still make one.
+- That a part is only said to have no flat cut if it has none. The cuts that are found in small nets and sponges are compared with a slow model, which tries every way to halve them.
 - That no face has fewer pegs, up to two, than either of its sides has room for. The tests take each face's pegs off a finished plan, and ask the check whether more would pass.
 - That moving one face's pegs to its other side, at the same places, never saves support. The tests move each face's pegs in a finished plan, and count the support again if the check would pass it.
 - That each piece is turned for the least support unless you chose its side, and that the pieces and seams are few.
@@ -126,4 +131,4 @@ No proof says that the program finishes, or how soon. If it stops on an error of
 - That an STL file has no cracks, has the right normals and is saved under its piece's number. Where two cubes meet only along an edge, four triangles share it, and a slicer may warn of that.
 - That a piece's row in the table names the way that its files are turned.
 
-A separate script, test/verify.py, takes the model and the options, and judges an output folder by them. It puts the pieces back together as `plan.txt` says to, checks the rules again, and compares each STL file with its piece. The scripts in test/ run it on a statue and on 100 random models, with and without seams and boxes. Each random model that gets a plan is run again with `--up`, and the two folders are compared. Another checks that rough, marked models are split sensibly or refused in seconds. The support is an estimate, and no piece has been tried on a real printer.
+A separate script, test/verify.py, takes the model and the options, and judges an output folder by them. It puts the pieces back together as `plan.txt` says to, checks the rules again, and compares each STL file with its piece. The scripts in test/ run it on a statue and on 100 random models, with and without seams and boxes. Each random model that gets a plan is run again with `--up`, and the two folders are compared. Another checks that rough, marked models are split sensibly or refused in seconds, and a third that knots and porous blocks take at most about four times as long as solid blocks of their size. The support is an estimate, and no piece has been tried on a real printer.

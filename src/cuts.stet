@@ -79,6 +79,12 @@ fn PlaneGraph.other_end(self, contact: Int, lump: Int) -> Int {
   if low == lump { high } else { low }
 }
 
+// Whether the lump has only one neighbor.
+fn PlaneGraph.is_tip(self, lump: Int) -> Bool {
+  neighbor = @other_end(@edges[lump][0], lump)
+  @edges[lump].all(contact => @other_end(contact, lump) == neighbor)
+}
+
 // What would fall off in one piece if a lump were taken away, and the contacts that hold it on.
 data Branch { mass: Mass, contacts: List<Int> }
 
@@ -124,10 +130,9 @@ fn remainders(hub: Mass, branches: [Branch]) -> List<Mass> {
 fn cuts_on_plane(axis: Axis, plane: Int, contacts: [Contact], lumps: PlaneGraph) -> List<Cut> {
   var cuts = List<Cut>()
   for hub, edges in lumps.edges {
-    // A lump with only one neighbor is found as a branch of that neighbor.
-    neighbor = lumps.other_end(edges[0], hub)
-    is_tip = edges.all(contact => lumps.other_end(contact, hub) == neighbor)
-    if is_tip and not (hub == 0 and lumps.masses.size == 2) { continue }
+    // A tip is found as a branch of its neighbor.
+    if lumps.is_tip(hub) and not (hub == 0 and lumps.masses.size == 2) { continue }
+    if edges.all(contact => contacts[contact].face.touches_mark) { continue }
 
     is_hub_low = lumps.ends[edges[0]].0 == hub
     branches = lumps.branches(hub)
@@ -144,7 +149,8 @@ fn cuts_on_plane(axis: Axis, plane: Int, contacts: [Contact], lumps: PlaneGraph)
   cuts
 }
 
-// Returns the cuts along the slices' axis that touch no marked cube.
+// Returns the cuts along the slices' axis that touch no marked cube, and whose contacts all have a
+// lump in common.
 pub fn find(stack: Slices) -> List<Cut> {
   (lows, highs) = (low_lumps(stack), high_lumps(stack))
   var cuts = List<Cut>()
@@ -154,6 +160,22 @@ pub fn find(stack: Slices) -> List<Cut> {
   }
 
   cuts
+}
+
+// For each plane, the contacts that any other cut could have. They're neither marked nor a tip's.
+pub fn inner_contacts(stack: Slices) -> List<Set<Int>> {
+  (lows, highs) = (low_lumps(stack), high_lumps(stack))
+  List.filled_by(stack.contacts.size, plane => {
+    lumps = plane_graph(lows[plane], highs[plane])
+    is_tip = List.filled_by(lumps.masses.size, lump => lumps.is_tip(lump))
+    var inner = Set<Int>()
+    for contact, (low, high) in lumps.ends {
+      if stack.contacts[plane][contact].face.touches_mark { continue }
+      if not is_tip[low] and not is_tip[high] { inner.add(contact) }
+    }
+
+    inner
+  })
 }
 
 // Returns the low half and the high half, unless one would be in the way as the other slid on.

@@ -114,9 +114,9 @@ pub fn turned(point: Point, axis: Axis) -> Point {
   point.placed(:z, point.along(axis)).placed(axis, point.z)
 }
 
-// A net that's three cubes thick along `axis`, with 4 by 4 crossings. Each bar between two crossings
-// is marked, and lies on one face or the other, on both or on neither. A post joins the faces where
-// they both have a bar, and `marked` percent of those are marked too.
+// A net that's three cubes thick along `axis`, with 4 by 4 crossings. Each bar between two
+// crossings is marked, and lies on one face or the other, on both or on neither. A post joins the
+// faces where they both have a bar, and `marked` percent of those are marked too.
 pub fn random_net(seed: Int, axis: Axis, marked: Int) -> Model {
   var rng = random.new(u64(seed)), symbols = Map<Point, Str>()
   crossings = Block { low: space.origin, high: Point { x: 4, y: 4, z: 1 } }
@@ -124,9 +124,18 @@ pub fn random_net(seed: Int, axis: Axis, marked: Int) -> Model {
     for side in [Direction.right, :back] {
       if not crossings.has(crossing.moved(side)) { continue }
       chance = rng.below(20)
-      faces: List<Int> = if chance == 0 { [0, 2] } else if chance < 7 { [] } else { [chance % 2 * 2] }
+      faces: List<Int> = if chance == 0 {
+        [0, 2]
+      } else if chance < 7 {
+        []
+      } else {
+        [chance % 2 * 2]
+      }
+
       for z in faces {
-        for step in 0..3 { symbols[crossing.scaled(2).placed(:z, z).moved(side, step)] = "*" }
+        for step in 0..3 {
+          symbols[crossing.scaled(2).placed(:z, z).moved(side, step)] = "*"
+        }
       }
     }
   })
@@ -170,18 +179,19 @@ fn is_flat_cut(shape: Grid<Cell>, low: Set<Point>, high: Set<Point>, axis: Axis)
     }))
 }
 
-// The slow model of a plane's flat cuts, which returns their low halves. Cubes have to stay together
-// unless they meet across the plane and are plain. It tries every way to put such groups in two
-// halves.
+// The slow model of a plane's flat cuts, which returns their low halves. Cubes have to stay
+// together unless they meet across the plane and are plain. It tries every way to put such groups
+// in two halves.
 pub fn flat_cuts(shape: Grid<Cell>, axis: Axis, plane: Int) -> List<Set<Point>> {
   whole = cubes_of(shape)
   var groups = List<Set<Point>>()
   for start in whole {
     if groups.any(group => group.has(start)) { continue }
     groups.push(graph.reachable([start], cube => neighbors(cube).filter(next => {
-      whole.has(next) and ((cube.along(axis) < plane) == (next.along(axis) < plane)
-        or shape.at(cube) == :marked
-        or shape.at(next) == :marked)
+      whole.has(next)
+        and ((cube.along(axis) < plane) == (next.along(axis) < plane)
+          or shape.at(cube) == :marked
+          or shape.at(next) == :marked)
     })))
   }
 

@@ -3,7 +3,7 @@
 import graph { UnionFind }
 import ./grid { Grid }
 import ./model { Cell }
-import ./slices { Face, Slices }
+import ./slices { Face, Mass, Slices }
 import ./space { Block, Point }
 
 // All of the pairs of cubes that join two lumps, which can only be cut together. `is_asked` is
@@ -13,7 +13,7 @@ pub data Link { low: Int, high: Int, face: Face, is_asked: Bool = false, mark: P
 // `links` are indexes. `unders` are the lumps that are lower down in one of this lump's columns of
 // cubes, and `overs` are those that are higher up.
 pub data Lump {
-  bounds: Block,
+  mass: Mass,
   links: List<Int> = [],
   unders: Set<Int> = Set(),
   overs: Set<Int> = Set(),
@@ -22,19 +22,22 @@ pub data Lump {
 // `of_region` has the lump that each of the slices' regions is in.
 pub data Web { lumps: List<Lump> = [], of_region: List<Int> = [], links: List<Link> = [] }
 
-fn Web.add_lumps(edit self, stack: Slices, plane: Int) {
+// `is_parted` tells which of the plane's contacts to cut, by their indexes.
+fn Web.add_lumps(edit self, stack: Slices, plane: Int, is_parted: fn(Int) -> Bool) {
   var sets = UnionFind.new()
   for index, contacts in stack.contacts {
-    if stack.first_plane + index == plane { continue }
-    for contact in contacts { _ = sets.union(contact.low, contact.high) }
+    for at, contact in contacts {
+      if stack.first_plane + index == plane and is_parted(at) { continue }
+      _ = sets.union(contact.low, contact.high)
+    }
   }
 
   // A set's root is its first region.
   for region, root in sets.labels(stack.regions.size) {
-    bounds = stack.regions[region].bounds
-    if root == region { @lumps.push(Lump { bounds }) }
+    mass = stack.regions[region]
+    if root == region { @lumps.push(Lump { mass: Mass { ..mass, volume: 0 } }) }
     lump = if root == region { @lumps.size - 1 } else { @of_region[root] }
-    @lumps[lump].bounds = @lumps[lump].bounds.joined(bounds)
+    @lumps[lump].mass = @lumps[lump].mass.joined(mass)
     @of_region.push(lump)
   }
 }
@@ -43,6 +46,7 @@ fn Web.add_links(edit self, stack: Slices, plane: Int) {
   var found = Map<(Int, Int), Link>()
   for contact in stack.contacts[plane - stack.first_plane] {
     (low, high) = (@of_region[contact.low], @of_region[contact.high])
+    if low == high { continue }
     face = found.get((low, high)).map(link => link.face.joined(contact.face)) else contact.face
     found[(low, high)] = Link { low, high, face }
   }
@@ -91,8 +95,23 @@ fn Web.scan_columns(edit self, shape: Grid<Cell>, stack: Slices, asked: Block) {
 pub fn Web.new(shape: Grid<Cell>, stack: Slices, asked: Block) -> Web {
   plane = asked.high.along(stack.axis)
   var web = Web {}
-  web.add_lumps(stack, plane)
+  web.add_lumps(stack, plane, _ => true)
   web.add_links(stack, plane)
   web.scan_columns(shape, stack, asked)
+  web
+}
+
+// The web that's left if only these of the plane's contacts are cut. It's quick to make, but its
+// links know of no seam or mark, and its lumps only know of the next ones under them.
+pub fn Web.parted_at(stack: Slices, plane: Int, contacts: Set<Int>) -> Web {
+  var web = Web {}
+  web.add_lumps(stack, plane, contact => contacts.has(contact))
+  web.add_links(stack, plane)
+  for link in web.links { web.lumps[link.high].unders.add(link.low) }
+  for gap in stack.gaps {
+    (under, over) = (web.of_region[gap.under], web.of_region[gap.over])
+    if under != over { web.lumps[over].unders.add(under) }
+  }
+
   web
 }

@@ -320,6 +320,55 @@ test "a ring whose halves wouldn't slide together has no flat cut" with scenario
   })
 }
 
+// The lower half of `caged_mesh`: every other knot of the mesh, a floor that holds one knot on the
+// left, and a hook that holds one on the right and reaches under the floor.
+fn cage_symbol(x: Int, y: Int, z: Int, width: Int) -> Str {
+  (left_y, right_y) = (width / 2 - 2, width / 2 + 2)
+  if z == 4 and [(2, left_y), (width - 2, right_y)].has((x, y)) { return "#" }
+  is_floor = z == 2 and 2 <= x <= width - 2 and 2 <= y <= width - 2
+  is_hook =
+    y == right_y and (x == width or (z == 4 and x == width - 1) or (z == 0 and x >= width - 2))
+  if is_floor or is_hook or (x, y, z) == (2, left_y, 3) { return "*" }
+  for knot_x in 4..width by 4 {
+    for knot_y in 4..width by 4 {
+      if z != 4 or (knot_x + knot_y) % 8 != 0 or (x != knot_x and y != knot_y) { continue }
+      distance = (x - knot_x).abs() + (y - knot_y).abs()
+      if distance <= 2 {
+        return if distance == 2 { "#" } else { "*" }
+      }
+    }
+  }
+
+  "."
+}
+
+// A square mesh, whose upper half is its lower half turned over and around. A cut's low half would
+// have to cross it from left to right, and its high half from front to back, so there's none.
+// `knots` is a multiple of 4.
+fn caged_mesh(knots: Int) -> Text {
+  width = 4 * knots + 4
+  model_text(width + 1, width + 1, 10, point => if point.z < 5 {
+    cage_symbol(point.x, point.y, point.z, width)
+  } else {
+    cage_symbol(point.y, width - point.x, 9 - point.z, width)
+  })
+}
+
+test "a mesh is only said to have no flat cut if every way was tried" with scenarios {
+  with_tool(() => {
+    write_file("small", caged_mesh(4))
+    expect run_command("small --printer 99x99x9") == refused(
+      1,
+      "found no flat cut that spares the marks and can be glued, in a part of 19 x 19 x 10 mm. It's at x 2-21, y 2-21, z 0-10 mm",
+    )
+    write_file("large", caged_mesh(12))
+    expect run_command("large --printer 99x99x9") == refused(
+      1,
+      "gave up on a part of 51 x 51 x 10 mm, after trying 2,000 ways to cut through its rings on one plane. It's at x 2-53, y 2-53, z 0-10 mm",
+    )
+  })
+}
+
 test "studs are cut off one by one, if nothing else would make a model fit" with scenarios {
   plan = """
     Model:   84 cubes of 1 mm

@@ -4,6 +4,7 @@ import ./cuts { Cut }
 import ./grid { Grid }
 import ./model { Cell }
 import ./orientation { Orientation }
+import ./rings
 import ./setup { Limits }
 import ./slices { Face }
 import ./space { Axis, Block, Direction, Point }
@@ -229,13 +230,27 @@ pub data Option {
 // This was measured on thin and porous models, which have many contacts for their size.
 const work_per_contact = 150
 
+// Whether the search for cuts through rings gets to its end in this part.
+pub fn Part.has_few_rings(self, limits: Limits) -> Bool {
+  Axis.all.all(axis => rings.find(slices.slice(@cubes, axis, limits)).is_complete)
+}
+
 // Returns up to `count` cuts that can be made, the most promising first, and no two alike.
-pub fn Part.options(self, count: Int, limits: Limits) -> List<Option> {
+pub fn Part.options(
+  self,
+  count: Int,
+  limits: Limits,
+  searches_rings: Bool = false,
+) -> List<Option> {
   stacks = parallel.map(Axis.all, axis => slices.slice(@cubes, axis, limits))
-  var rated = stacks.flat_map(stack => cuts.find(stack)).flat_map(cut => ratings(self, cut, limits))
+  in_rings =
+    parallel.map(stacks, stack => if searches_rings { rings.find(stack) } else { rings.Found {} })
+  all_cuts = stacks.flat_map(stack => cuts.find(stack)) + in_rings.flat_map(each => each.cuts)
+  var rated = all_cuts.flat_map(cut => ratings(self, cut, limits))
   rated.sort_by(each => each.rank())
   contact_count = stacks.sum(stack => stack.contacts.sum(plane => plane.size))
-  work = @cubes.bounds.volume() + work_per_contact * contact_count
+  work =
+    @cubes.bounds.volume() + work_per_contact * (contact_count + in_rings.sum(each => each.steps))
   var found = List<Option>(), made = List<Cut>()
   for each in rated {
     if found.size == count { break }

@@ -4,6 +4,7 @@ import unicode
 import ./check { Approved }
 import ./hollows
 import ./plan { Joint, Plan }
+import ./rings { most_ways }
 import ./run_on { Obstacle }
 import ./search { NoPlan, most_nibbles }
 import ./setup { Setup }
@@ -114,6 +115,7 @@ pub fn refusal(reason: NoPlan, setup: Setup) -> Text {
     :marked_area(bounds) => "a marked area needs a piece of {setup.size_text(bounds.size())}, which doesn't fit the printer. It's at {place(setup, bounds)} mm"
     :uncuttable(bounds) => "found no flat cut that spares the marks and can be glued, in a part of {setup.size_text(bounds.size())}. It's at {place(setup, bounds)} mm"
     :gave_up(bounds) => "gave up on a part of {setup.size_text(bounds.size())}, after {most_nibbles} small cuts that didn't divide it. It's at {place(setup, bounds)} mm"
+    :too_many_ways(bounds) => "gave up on a part of {setup.size_text(bounds.size())}, after trying {most_ways.with_commas()} ways to cut through its rings on one plane. It's at {place(setup, bounds)} mm"
     :blocked_seam(seam) => "can't cut the seam {seam.typed}: {obstacle_text(seam.obstacle, setup)}"
   }
 }

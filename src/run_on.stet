@@ -10,7 +10,7 @@ pub type Cuts = List<List<Int>>
 pub type Obstacle = mark(Point) | no_slide
 
 // A web that's being cut. `spared` are the links that mustn't be cut, and `parted` those that are.
-data Attempt { web: read Web, spared: read Set<Int>, cuts: Cuts = [], parted: Set<Int> = Set() }
+pub data Attempt { web: read Web, spared: read Set<Int>, cuts: Cuts = [], parted: Set<Int> = Set() }
 
 fn links_where(web: Web, passes: fn(Link) -> Bool) -> List<Int> {
   List.filled_by(web.links.size, index => index).filter(index => passes(web.links[index]))
@@ -33,7 +33,7 @@ fn Attempt.make(edit self, cut: [Int]) {
 }
 
 // The lumps at the far ends of those of a lump's links that pass the test.
-fn Attempt.linked(self, lump: Int, passes: fn(Int) -> Bool) -> List<Int> {
+pub fn Attempt.linked(self, lump: Int, passes: fn(Int) -> Bool) -> List<Int> {
   @web.lumps[lump].links.filter(index => not @parted.has(index) and passes(index)).map(index => {
     link = @web.links[index]
     if link.low == lump { link.high } else { link.low }
@@ -41,13 +41,13 @@ fn Attempt.linked(self, lump: Int, passes: fn(Int) -> Bool) -> List<Int> {
 }
 
 // The lumps that pass the test, and are still joined to `start` by way of such lumps.
-fn Attempt.body(self, start: Int, passes: fn(Int) -> Bool) -> Set<Int> {
+pub fn Attempt.body(self, start: Int, passes: fn(Int) -> Bool) -> Set<Int> {
   graph.reachable([start], lump => @linked(lump, _ => true).filter(next => passes(next)))
 }
 
 // The least that could be the low half of a cut through the link, if it has to have these lumps.
 // It takes all that's under it, or it wouldn't slide, and whatever would be left loose.
-fn Attempt.low_half(self, link: Link, lumps: [Int]) -> Set<Int>? {
+pub fn Attempt.low_half(self, link: Link, lumps: [Int]) -> Set<Int>? {
   part = @body(link.low, _ => true)
   var low = Set.of(lumps)
   loop {
@@ -64,7 +64,7 @@ fn Attempt.low_half(self, link: Link, lumps: [Int]) -> Set<Int>? {
 }
 
 // The links around a low half, unless it's in several bodies.
-fn Attempt.cut_around(self, low: Set<Int>) -> List<Int>? {
+pub fn Attempt.cut_around(self, low: Set<Int>) -> List<Int>? {
   if @body(low.key_at(0), lump => low.has(lump)).size < low.size { return none }
   low.keys().flat_map(lump => @web.lumps[lump].links).filter(index => {
     not @parted.has(index) and not low.has(@web.links[index].high)

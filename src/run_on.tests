@@ -142,7 +142,10 @@ test "a seam runs on as little as the slow model's, or is refused for the same r
 fn random_web(seed: Int, overhangs: Int) -> Web {
   var rng = random.new(u64(seed))
   cube = Block.of_cube(space.origin)
-  var web = Web { lumps: List.filled(8, lumps.Lump { bounds: cube }) }
+  var web = Web {
+    lumps: List.filled(8, lumps.Lump { mass: slices.Mass { bounds: cube, volume: 1 } }),
+  }
+
   for low in 0..4 {
     for high in 4..8 {
       // These make a chain through all of the lumps.

@@ -43,8 +43,8 @@ pub fn Seamed.peg_rooms(self, limits: Limits) -> List<PegRoom> {
 fn gather(shape: Grid<Cell>, stack: Slices, web: Web, roots: [Int]) -> Map<Int, Seamed> {
   var bounds = Map<Int, Block>()
   for index, lump in web.lumps {
-    edit block = bounds.get_or_insert(roots[index], lump.bounds)
-    block = block.joined(lump.bounds)
+    edit block = bounds.get_or_insert(roots[index], lump.mass.bounds)
+    block = block.joined(lump.mass.bounds)
   }
 
   var parts = Map.of_pairs(bounds.map((root, block) => (root, grid.blank(block, Cell.empty))))

@@ -36,6 +36,7 @@ pub type NoPlan =
   | marked_area(Block)
   | uncuttable(Block)
   | gave_up(Block)
+  | too_many_ways(Block)
   | blocked_seam(BlockedSeam)
 
 // How many other cuts the second pass tries in place of each cut.
@@ -67,12 +68,14 @@ fn Division.work_per_try(self) -> Int {
 }
 
 // `seam_rooms` are where the pegs of the artist's seams are meant to stand. With `guards_seams`,
-// a cut that leaves no room for a seam's holes counts as a bare joint.
+// a cut that leaves no room for a seam's holes counts as a bare joint. With `searches_rings`, the
+// cuts that rings.stet finds are among the options.
 data Search {
   model: read Model,
   limits: Limits,
   seam_rooms: List<PegRoom>,
   guards_seams: Bool = false,
+  searches_rings: Bool = false,
 }
 
 fn Search.leaf(self, part: Part, room: Block) -> Division {
@@ -182,7 +185,7 @@ fn Search.first_pass(self, part: Part, nibbles: Int = 0) -> Division {
   reach = part.reach(@limits)
   if fits_somehow(reach.size(), @limits.printer) { return @leaf(part, reach) }
 
-  best = part.options(1, @limits)
+  best = part.options(1, @limits, @searches_rings)
   bounds = part.cubes.bounds
   if fits_somehow(bounds.size(), @limits.printer)
       and not best.any(option => option.progress == :divides) {
@@ -190,7 +193,11 @@ fn Search.first_pass(self, part: Part, nibbles: Int = 0) -> Division {
     return @leaf(part, bounds)
   }
 
-  option = best.first() else fail NoPlan.uncuttable(bounds)
+  option = best.first() else {
+    if @searches_rings and not part.has_few_rings(@limits) { fail NoPlan.too_many_ways(bounds) }
+    fail NoPlan.uncuttable(bounds)
+  }
+
   if option.progress == :nibbles and nibbles == most_nibbles { fail NoPlan.gave_up(bounds) }
   @finish(option, nibbles)
 }
@@ -198,7 +205,7 @@ fn Search.first_pass(self, part: Part, nibbles: Int = 0) -> Division {
 // `first` is what the first pass made of the part. The result is never worse.
 fn Search.second_pass(self, part: Part, take first: Division, tries: Tries) -> Division {
   if first is :whole(_) { return first }
-  candidates = part.options(1 + tries, @limits)
+  candidates = part.options(1 + tries, @limits, @searches_rings)
   var results = parallel.map(candidates[1..], option => some(@finish(option)) catch _ { none })
   var best = first, chosen = 0
   for index, result in take results {
@@ -291,8 +298,15 @@ fn oversize_marked_area(model: Model, limits: Limits) -> Block? {
 pub fn divide(model: Model, limits: Limits, tries: Tries? = none, asked: [Seam] = []) -> Division {
   seamed = seams.cut(model.shape(), asked, limits) catch e { fail NoPlan.blocked_seam(e) }
   if oversize_marked_area(model, limits) is some(bounds) { fail NoPlan.marked_area(bounds) }
-  search = Search { model, limits, seam_rooms: seamed.peg_rooms(limits) }
-  first = search.first_pass_within(seamed)
+  var search = Search { model, limits, seam_rooms: seamed.peg_rooms(limits) }
+
+  // Few models need the slow search through rings, but none is refused without it. It starts again
+  // from the top, since the first try may have nibbled at a ring that it couldn't cut.
+  first = search.first_pass_within(seamed) catch _ {
+    search.searches_rings = true
+    search.first_pass_within(seamed)
+  }
+
   if first is :whole(_) { return first }
   count = tries else min(usual_work / first.work_per_try(), most_usual_tries)
   if count == 0 { return first }
