@@ -72,11 +72,13 @@ pub fn has_hole(
   is_solid: fn(Point) -> Bool,
   passes: fn(Block) -> Bool,
 ) -> Bool {
-  var survey = Survey(corners, direction, limits)
-  not corners.all(corner => {
-    hole = survey.hole_at(corner, is_base, is_solid) else return true
-    not passes(hole)
+  var survey = Survey(corners, direction, limits), is_found = false
+  corners.each(corner => {
+    is_found =
+      is_found or (survey.hole_at(corner, is_base, is_solid) is some(hole) and passes(hole))
   })
+
+  is_found
 }
 
 fn corners_pass(block: Block, passes: fn(Point) -> Bool) -> Bool {
