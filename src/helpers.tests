@@ -115,8 +115,8 @@ pub fn turned(point: Point, axis: Axis) -> Point {
 }
 
 // A net that's three cubes thick along `axis`, with 4 by 4 crossings. Each bar between two
-// crossings is marked, and lies on one face or the other, on both or on neither. A post joins the
-// faces where they both have a bar, and `marked` percent of those are marked too.
+// crossings is marked, and lies on one face or the other, on both or on neither. Where both faces
+// have a bar, they're mostly joined by a post, and `marked` percent of those are marked too.
 pub fn random_net(seed: Int, axis: Axis, marked: Int) -> Model {
   var rng = random.new(u64(seed)), symbols = Map<Point, Str>()
   crossings = Block { low: space.origin, high: Point { x: 4, y: 4, z: 1 } }
@@ -142,7 +142,7 @@ pub fn random_net(seed: Int, axis: Axis, marked: Int) -> Model {
 
   crossings.each(crossing => {
     post = crossing.scaled(2).placed(:z, 1)
-    if symbols.has(post.moved(:top)) and symbols.has(post.moved(:bottom)) {
+    if symbols.has(post.moved(:top)) and symbols.has(post.moved(:bottom)) and rng.below(5) > 0 {
       symbols[post] = if rng.below(100) < marked { "*" } else { "#" }
       symbols[post.moved(:bottom)] = "#"
     }

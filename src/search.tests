@@ -143,6 +143,20 @@ test "a crown is cut in two, along any axis and however often it goes up and dow
   expect leaves(divide(ring, small_pegs(pitch * (uprights + 1), 4, 4))).size == 2
 }
 
+test "a crown's plain studs aren't cut off on the way to the cut that divides it" {
+  ring = crown(7, 2, 2, 4, :z)
+  studded = model.parse(model_text(17, 4, 4, point => {
+    if point.z >= 2 and point.y == 0 and point.x % 4 == 3 { return "#" }
+    match ring.cells.at(point) {
+      :empty => "."
+      :plain => "#"
+      :marked => "*"
+    }
+  }))
+
+  expect leaves(divide(studded, small_pegs(10, 4, 4))).size == 2
+}
+
 type Fill = Int where 40 <= it <= 100
 
 test "the second pass never makes a division worse" (seed: u16, filled: Fill) {
