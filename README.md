@@ -11,7 +11,7 @@ Divides a sculpture that's made of small cubes into pieces that fit a small 3D p
 It prints the plan, which begins and ends like this:
 
     Piece  Place (mm)                     Side up  To the right  Printed size        Pegs  Holes  Support
-    1      x 20-124, y 4-124, z 0-104     top      right         104 x 120 x 104 mm  4     0      0.33 cm3
+    1      x 20-124, y 4-124, z 0-104     top      right         104 x 120 x 104 mm  4     0      0.32 cm3
     ...
     6. Glue piece 7 to pieces 1-6 from the right, at x = 164 mm: 2 pegs.
 
@@ -61,13 +61,13 @@ Places are in mm, measured like the table's. A range takes in every cube that it
 A seam with no pair of cubes, or a box with no surface in it, is a bad option.
 
 ## Choosing a piece's side up
-In the first plan, the statue's head is piece 6. It's printed upside down, with 1.29 cm3 of support on its crown. This prints it upright, so that the scars are under the jaw:
+In the first plan, the statue's head is piece 6. It's printed upside down, with 1.28 cm3 of support on its crown. This prints it upright, so that the scars are under the jaw:
 
     tmp/main tmp/statue.txt --cube 4 --printer 120x120x120 --up 6=top
 
 Its row then reads:
 
-    6      x 72-128, y 36-92, z 300-388   top      right         56 x 56 x 88 mm     2     0      6.41 cm3
+    6      x 72-128, y 36-92, z 300-388   top      right         56 x 56 x 88 mm     2     0      6.40 cm3
 
 **`--up`** takes a number from the table, with or without leading zeros, and `top`, `bottom`, `left`, `right`, `front` or `back`. The piece gets that side up however much support it needs, even if it stands on its pegs, and its STL file and layers are turned to match. The cuts, the pegs and the other pieces stay as they are. So if you keep the model and the other options the same, it still joins the pieces that you've printed.
 

@@ -21,7 +21,7 @@ python3 -B "$here/statue.py" 100 > coarse.txt
 split coarse.txt 11 --cube 4 --printer 100x100x100
 split coarse.txt 7 --cube 4 --printer 120x120x120
 split coarse.txt 7 --cube 4 --printer 120x120x120 --up 6=top
-grep -x '6  .*  top  *right  *56 x 56 x 88 mm .* 6.41 cm3' printed
+grep -x '6  .*  top  *right  *56 x 56 x 88 mm .* 6.40 cm3' printed
 split coarse.txt 9 --cube 4 --printer 120x120x120 \
   --seam z=24 --seam z=196,x=80-120 --protect x=60-140,y=0-56,z=220-300
 [ "$(grep -c 'your seam' printed)" = 2 ]
