@@ -90,7 +90,7 @@ It isn't exhaustive. There may be a plan with fewer pieces, or one that it misse
 
 If it finds no plan at first, it searches again, with the cuts that go through a ring that winds up and down, such as a crown. For a single ring it finds one if there is any. In a mesh of rings, it tries one way through each place where a plane crosses it, and then **up to 2,000 more ways on each plane**. If that isn't all of them, and the part has no other cut, it says that it gave up, and exits with 1. These limits are counts and not times, so every computer gives the same answer.
 
-Where a seam's plane crosses a whole mesh of rings, it doesn't try every way to run on, so it may cut more than it had to, or miss a way that works. On four cores, the statue at 400 cubes tall takes about 10 seconds, and a solid block of 64 million cubes takes under a minute and 600 MB.
+Where a seam's plane crosses a whole mesh of rings, it doesn't try every way to run on, so it may cut more than it had to, or miss a way that works. On four cores, the statue at 400 cubes tall or a knot that's as wide takes about 10 seconds, a block of 160 cubes each way that's full of pinholes takes about 30, and a solid block of 64 million cubes takes under a minute and 600 MB.
 
 ## What's proved, and what isn't
 The proofs are about the plan that the program works out, and its STL files. Two steps around them are only tested: reading your model and options, and writing the plan out as text, layers and a picture. So it isn't proved that a `--seam`, `--protect` or `--up` is taken as you typed it, or that the table and the gluing steps describe the plan rightly.
@@ -131,4 +131,4 @@ No proof says that the program finishes, or how soon. If it stops on an error of
 - That an STL file has no cracks, has the right normals and is saved under its piece's number. Where two cubes meet only along an edge, four triangles share it, and a slicer may warn of that.
 - That a piece's row in the table names the way that its files are turned.
 
-A separate script, test/verify.py, takes the model and the options, and judges an output folder by them. It puts the pieces back together as `plan.txt` says to, checks the rules again, and compares each STL file with its piece. The scripts in test/ run it on a statue and on 100 random models, with and without seams and boxes. Each random model that gets a plan is run again with `--up`, and the two folders are compared. Another checks that rough, marked models are split sensibly or refused in seconds, and a third that knots and porous blocks take at most about four times as long as solid blocks of their size. The support is an estimate, and no piece has been tried on a real printer.
+A separate script, test/verify.py, takes the model and the options, and judges an output folder by them. It puts the pieces back together as `plan.txt` says to, checks the rules again, and compares each STL file with its piece. The scripts in test/ run it on a statue and on 100 random models, with and without seams and boxes. Each random model that gets a plan is run again with `--up`, and the two folders are compared. Another checks that rough, marked models are split sensibly or refused in seconds, and a third that knots and porous blocks take at most about four times as long as solid blocks of their size. slow/large_shapes.py does that at full size, and is run by hand. The support is an estimate, and no piece has been tried on a real printer.

@@ -60,16 +60,14 @@ def check(name, model, options, most_pieces=math.inf):
     assert pieces <= most_pieces
 
 
-check("knot", knot(3, 7, 200, 5), "--cube 2 --printer 110x110x110", 39)
-check("pinholes", porous_block(random.Random(1), 160, 0.002), "--cube 0.5 --printer 30x30x30", 49)
+if __name__ == "__main__":
+    for seed in range(int(sys.argv[1]) if sys.argv[1:] else 3):
+        rng = random.Random(seed)
+        shape = (*rng.choice([(2, 3), (2, 5), (3, 4), (4, 5), (1, 12)]), rng.randint(160, 220), rng.randint(3, 7))
+        side = rng.randint(45, 70)
+        check(f"knot {shape}", knot(*shape), f"--cube 2 --printer {2 * side}x110x110 --tries 0")
 
-for seed in range(int(sys.argv[1]) if sys.argv[1:] else 3):
-    rng = random.Random(seed)
-    shape = (*rng.choice([(2, 3), (2, 5), (3, 4), (4, 5), (1, 12)]), rng.randint(160, 220), rng.randint(3, 7))
-    side = rng.randint(45, 70)
-    check(f"knot {shape}", knot(*shape), f"--cube 2 --printer {2 * side}x110x110 --tries 0")
-
-    # A hole and its wall take in about eight pinholes, whatever their size.
-    cube = rng.choice([0.25, 0.4, 0.5])
-    model = porous_block(rng, 120, 8 / (8 / cube) ** 3)
-    check("pinholes", model, f"--cube {cube} --printer {side * cube:g}x{70 * cube:g}x{70 * cube:g} --tries 2")
+        # A hole and its wall take in about eight pinholes, whatever their size.
+        cube = rng.choice([0.25, 0.4, 0.5])
+        model = porous_block(rng, 120, 8 / (8 / cube) ** 3)
+        check("pinholes", model, f"--cube {cube} --printer {side * cube:g}x{70 * cube:g}x{70 * cube:g} --tries 2")
