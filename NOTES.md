@@ -6,21 +6,19 @@ None.
 ## Rules that must always hold
 1. Every cube of my model is in exactly one piece, and the pieces have nothing else in them.
 2. Each piece comes off the printer as one solid part.
-3. Each piece fits my printer with its pegs, the way that it's turned, and it's never mirrored.
+3. Each piece fits my printer with its pegs, the way that it's turned, and it's never mirrored. So an `--up` side that doesn't fit, however the piece is turned on the bed, is refused with exit code 1.
 4. No cut crosses a surface that I protected, by a star or by a box.
 5. A peg hole never breaks through the outside, or leaves a wall thinner than my minimum, and it's the size that the plan states.
 6. I can glue the pieces in the given order: the two parts of every joint touch, the joint is flat and slides straight shut, and I end with one sculpture.
 7. None of my files is ever overwritten or removed.
 8. Each STL file is the piece that was checked, with only the clearance taken off its pegs.
-9. No face has fewer pegs, up to two, than either of its sides has room for. Room is judged in the finished plan, with every other face's pegs left in place.
-10. The plan names every piece that has a sealed hollow, and no other.
+9. Each face between two pieces gets as many pegs, up to two, as either of its sides has room for, even at the cost of support. They're far apart, and all printed as part of one piece. Moving them to the other side, at the same places, never saves support, though moving two faces' pegs at once might. Room and support are judged in the finished plan, with every other face's pegs in place, and with both pieces turned the way that fits with the least support, whatever `--up` says.
+10. The plan ends with a line for every piece that has a sealed hollow, whether or not it needs support, and for no other piece. The line gives their number and the smallest box that holds them all. A sealed hollow is a group of gaps, joined face to face, with no such path of gaps to the outside of the piece as it's printed. So a hollow that a cut opens isn't one, nor is a peg hole, and an edge or a corner opens nothing.
 11. Wherever I ask for a seam, the cubes on its two sides are in different pieces, except where a peg crosses it.
 12. Each piece's files are turned the way that its row says.
 13. `--up` never changes a piece's shape, so it still joins the pieces that I printed without it.
-14. An `--up` side that doesn't fit the printer, however the piece is turned on the bed, is refused with exit code 1.
-15. Moving one face's pegs to its other side, at the same places, never saves support. That counts both pieces, with all their other pegs and holes, each turned the way that fits with the least support. `--up` plays no part.
-16. I'm only told that there's no flat cut when the part has none.
-17. The same model and options always give the same files, however fast my computer is.
+14. I'm only told that there's no flat cut when the part has none.
+15. The same model and options always give the same files, however fast my computer is.
 
 ## Other rules
 - Cubes are joined only where they share a face. An edge or a corner doesn't hold them together.
@@ -34,20 +32,14 @@ None.
 - If a narrowed seam could run on around a ring in several ways, it takes the one that cuts the least area, of those that spare the marks and slide. In a mesh of rings, it takes the best that a fixed amount of searching finds. It never cuts another limb just to get it out of the way, so a seam under an overhang may be refused.
 - Only a step that parts some of a seam's pairs says "(your seam)". A cut that the search makes on the same plane doesn't.
 - Room for a seam's pegs is kept on the side where it should cost the fewest pieces. A part that my seams leave may be cut again if it only fits without those pegs.
-- The search avoids a joint that has no room for a peg, where it can. Otherwise that joint is only glued, and the plan says so. A wall is never made thinner to fit a peg in.
+- The search avoids a joint that has no room for a peg, where it can. Otherwise that joint is only glued, and the plan says so. It doesn't warn of a face that has no peg, if another face of the same joint has one.
+- Where both sides of a face have room for equally many pegs, they start on the one that should add the least support, and only move if that really saves some.
 - The printer's size is rounded down to whole cubes. Holes and walls are rounded up, and the plan shows the sizes that were used.
 - A length has at most three decimals, and is at most 1,000,000 mm. The clearance may be 0, but has to leave some of the peg.
-- A peg is printed as part of its piece. Each face between two pieces gets two pegs, far apart, or one if neither side has room for two. A face with no room gets none, and the plan only warns if a whole joint has none.
-- A face's pegs all go on one side. If just one side has room for two, that side gets them, even at the cost of support. Between sides that have room for equally many, they start where they should add the least support, and only move if that really saves some. One face's pegs move at a time, so moving two at once might still save more.
 - A hole's mouth is covered all around by the other piece, and neither a hole nor its wall takes in a marked cube. A hollow inside the model counts as outside.
 - A piece is only turned by quarter turns. If two ways need the same support, it stands on the larger footprint, unless `--up` chooses its side.
 - The number in `--up` is any run of digits, and the side is in lower case. A piece is named twice even if the side is the same or the leading zeros differ, and that's refused even if the model has no plan. 0, or a number of any length, is well formed, so it's only refused once there's a plan.
 - A number that the plan doesn't have is reported before a side that doesn't fit. Of several of either kind, the first that was typed is named.
 - The table's columns are as wide as their longest entry, so `--up` may change the spaces in other pieces' rows.
 - A piece's STL file starts at 0 on each axis, so it rests on the bed even if it stands on its pegs.
-- Cubes of a piece that meet only along an edge keep that shape in its STL file, so four triangles share the edge.
 - A cube needs support if there's a gap under it and no cube beside that gap, so slopes of 45 degrees need none. Support runs down to the next cube or the bed.
-- A sealed hollow is a group of gaps, joined face to face, with no such path of gaps to the outside of the piece as it's printed. So a hollow that a cut opens isn't one, nor is a peg hole, and an edge or a corner opens nothing.
-- The plan ends with a line for each piece that has sealed hollows, whether or not they need support. It gives their number and the smallest box that holds them all. The warning changes no cut, turn, support figure or exit code.
-- The search gives up on a part after 40 cuts that only nibble at it, with none between them that divides it. The model is then refused, even though more cuts might have led to a plan, and the message says that the search gave up.
-- A cut through a ring that goes up and down many times is only looked for if the model would otherwise be refused. So a model that has a plan without such cuts gets that plan, even if one of them would save a piece.
