@@ -55,6 +55,31 @@ test "--tries sets how hard it searches" with scenarios {
   })
 }
 
+test "a comment doesn't end a layer, in a file that was saved on Windows" with scenarios {
+  plan = """
+    Model:   11 cubes of 10 mm
+    Printer: 30x20x10 mm
+    Holes:   10 mm square and 10 mm deep, with walls of at least 10 mm
+    Plan:    3 pieces, 2 joints, 0 pegs
+
+    Piece  Place (mm)               Side up  To the right  Printed size     Pegs  Holes  Support
+    1      x 0-30, y 0-10, z 0-10   top      right         30 x 10 x 10 mm  0     0      none
+    2      x 0-30, y 20-30, z 0-10  top      right         30 x 10 x 10 mm  0     0      none
+    3      x 30-50, y 0-30, z 0-10  top      back          30 x 20 x 10 mm  0     0      none
+
+    1. Glue piece 3 to piece 2 from the right, at x = 30 mm: no room for a peg, so line it up by eye.
+    2. Glue pieces 2-3 to piece 1 from the right, at x = 30 mm: no room for a peg, so line it up by eye.
+
+    """
+  with_tool(() => {
+    write_file(
+      "hook",
+      "; A hook, saved on Windows.\r\n#####\r\n; This comment doesn't end the layer.\r\n....#\r\n#####\r\n",
+    )
+    expect run_command("hook --printer 30x20x10 --cube 10") == CommandResult { stdout: plan }
+  })
+}
+
 test "the plan says if a joint has no peg, or there's no joint" with scenarios {
   with_tool(() => {
     expect run_command("wire --printer 1x1x1").stdout
@@ -161,6 +186,32 @@ test "pegs go on that piece if it can still stand" with scenarios {
   with_tool(() => expect mast_plan("--printer 130x120x130") == CommandResult { stdout: plan })
 }
 
+test "pegs go on the side with less support, once the room that wasn't used is free"
+    with scenarios {
+  plan = """
+    Model:   504 cubes of 10 mm
+    Printer: 70x50x70 mm
+    Holes:   10 mm square and 20 mm deep, with walls of at least 10 mm
+    Plan:    4 pieces, 3 joints, 8 pegs
+
+    Piece  Place (mm)                Side up  To the right  Printed size     Pegs  Holes  Support
+    1      x 0-30, y 0-70, z 0-60    top      back          70 x 30 x 60 mm  2     2      none
+    2      x 10-80, y 0-70, z 0-40   left     back          70 x 40 x 70 mm  2     2      none
+    3      x 0-60, y 0-70, z 40-90   right    back          70 x 50 x 60 mm  2     2      none
+    4      x 40-80, y 0-70, z 20-90  bottom   back          70 x 40 x 70 mm  2     2      none
+
+    1. Glue piece 2 to piece 1 from the right, at x = 30 mm: 2 pegs.
+    2. Glue piece 4 to piece 3 from the right, at x = 40 mm: 2 pegs.
+    3. Glue pieces 3-4 to pieces 1-2 from the top, at z = 40 mm: 4 pegs.
+
+    """
+  with_tool(() => {
+    write_file("block", model_text(8, 7, 9, _ => "#"))
+    expect run_command("block --printer 70x50x70 --cube 10 --peg-length 20 --tries 0")
+      == CommandResult { stdout: plan }
+  })
+}
+
 test "the plan warns of a sealed hollow, and still counts the support in it" with scenarios {
   plan = """
     Model:   98 cubes of 10 mm
@@ -263,6 +314,16 @@ test "a model that can't be divided exits with 1, and says where the trouble is"
     expect run_command("studded --printer 3x3x3") == refused(
       1,
       "found no flat cut that spares the marks and can be glued, in a part of 9 x 3 x 1 mm. It's at x 0-9, y 0-3, z 0-1 mm",
+    )
+  })
+}
+
+test "a marked area that's too large is placed in millimeters" with scenarios {
+  with_tool(() => {
+    write_file("post", model_text(3, 3, 20, point => if 6 <= point.z < 15 { "*" } else { "#" }))
+    expect run_command("post --printer 30x30x100 --cube 10") == refused(
+      1,
+      "a marked area needs a piece of 30 x 30 x 110 mm, which doesn't fit the printer. It's at x 0-30, y 0-30, z 50-160 mm",
     )
   })
 }
@@ -576,6 +637,56 @@ test "a seam through both legs of an arch has a step for each" with scenarios {
   })
 }
 
+test "a cut moves away from a crease, to leave room for a seam's holes" with scenarios {
+  plan = """
+    Model:   774 cubes of 10 mm
+    Printer: 180x180x180 mm
+    Holes:   10 mm square and 20 mm deep, with walls of at least 10 mm
+    Plan:    3 pieces, 2 joints, 4 pegs
+
+    Piece  Place (mm)                   Side up  To the right  Printed size      Pegs  Holes  Support
+    1      x 0-90, y 0-90, z 0-40       top      right         90 x 90 x 40 mm   2     0      none
+    2      x 0-90, y 0-90, z 20-120     top      right         90 x 90 x 100 mm  2     2      none
+    3      x 20-70, y 20-70, z 100-220  right    bottom        120 x 50 x 50 mm  0     2      none
+
+    1. Glue piece 3 to piece 2 from the top, at z = 100 mm: 2 pegs.
+    2. Glue pieces 2-3 to piece 1 from the top, at z = 20 mm (your seam): 2 pegs.
+
+    """
+  with_tool(() => {
+    write_file("post", model_text(9, 9, 22, point => {
+      if point.z < 4 or (2 <= point.x <= 6 and 2 <= point.y <= 6) { "#" } else { "." }
+    }))
+
+    expect run_command("post --printer 180x180x180 --cube 10 --peg-length 20 --seam z=20")
+      == CommandResult { stdout: plan }
+  })
+}
+
+test "a seam's pegs go on the side that can be cut again, if the marks keep the other whole"
+    with scenarios {
+  plan = """
+    Model:   180 cubes of 10 mm
+    Printer: 30x30x100 mm
+    Holes:   10 mm square and 20 mm deep, with walls of at least 10 mm
+    Plan:    3 pieces, 2 joints, 2 pegs
+
+    Piece  Place (mm)                 Side up  To the right  Printed size      Pegs  Holes  Support
+    1      x 0-30, y 0-30, z 0-100    top      right         30 x 30 x 100 mm  0     1      none
+    2      x 0-30, y 0-30, z 80-150   bottom   right         30 x 30 x 70 mm   1     1      none
+    3      x 0-30, y 0-30, z 130-200  bottom   right         30 x 30 x 70 mm   1     0      none
+
+    1. Glue piece 3 to piece 2 from the top, at z = 150 mm: 1 peg.
+    2. Glue pieces 2-3 to piece 1 from the top, at z = 100 mm (your seam): 1 peg.
+
+    """
+  with_tool(() => {
+    write_file("post", model_text(3, 3, 20, point => if point.z < 7 { "*" } else { "#" }))
+    expect run_command("post --printer 30x30x100 --cube 10 --peg-length 20 --seam z=100")
+      == CommandResult { stdout: plan }
+  })
+}
+
 test "a seam that can't be cut exits with 1, says why and writes nothing" with scenarios {
   with_tool(() => {
     write_file("ring", legs([0, 5]))
@@ -590,6 +701,14 @@ test "a seam that can't be cut exits with 1, says why and writes nothing" with s
     expect run_command("stub --printer 10x10x10 --seam z=1.20,x=0-1 --out o")
       == refused(1, "can't cut the seam z=1.20,x=0-1: its parts wouldn't slide together")
     expect read_file("o/plan.txt") is none and read_file("o/piece-1.stl") is none
+  })
+}
+
+test "a stub under an overhang can't be cut off by a seam" with scenarios {
+  with_tool(() => {
+    write_file("stub", "###\n\n#.#\n\n..#\n\n###\n")
+    expect run_command("stub --printer 100x100x100 --cube 10 --seam z=10,x=0-10")
+      == refused(1, "can't cut the seam z=10,x=0-10: its parts wouldn't slide together")
   })
 }
 
@@ -816,6 +935,16 @@ test "a side that doesn't fit exits with 1, names those that do and writes nothi
       "--up 02=left: the piece wouldn't fit the printer that way. Sides that can be up: top, bottom",
     )
     expect read_file("o/plan.txt") is none and read_file("o/piece-1.stl") is none
+  })
+}
+
+test "every side that would fit is named" with scenarios {
+  with_tool(() => {
+    write_file("slab", model_text(5, 2, 3, _ => "#"))
+    expect run_command("slab --printer 50x50x40 --cube 10 --up 1=left") == refused(
+      1,
+      "--up 1=left: the piece wouldn't fit the printer that way. Sides that can be up: top, bottom, back, front",
+    )
   })
 }
 
