@@ -1,6 +1,6 @@
 // How good a way of dividing the model is.
+import ./candidates { Candidate }
 import ./model { Model }
-import ./options { Option }
 import ./setup { Limits }
 import ./space { Direction }
 
@@ -33,14 +33,14 @@ pub fn Cost.is_below(self, other: Cost, limits: Limits) -> Bool {
   if mine == theirs { @blemish(limits) < other.blemish(limits) } else { mine < theirs }
 }
 
-pub fn seam_of(option: Option, model: Model) -> Int {
-  (low, high) = (option.halves[0].cubes, option.halves[1].cubes)
+pub fn seam_of(candidate: Candidate, model: Model) -> Int {
+  (low, high) = (candidate.halves[0].cubes, candidate.halves[1].cubes)
   var seam = 0
-  low.bounds.layer(option.axis, option.plane - 1).each(below => {
-    above = below.moved(option.axis.forward())
+  low.bounds.layer(candidate.axis, candidate.plane - 1).each(below => {
+    above = below.moved(candidate.axis.forward())
     if low.at(below) == :empty or high.at(above) == :empty { return }
     for side in Direction.all {
-      if side.axis == option.axis { continue }
+      if side.axis == candidate.axis { continue }
       seam += match (model.has(below.moved(side)), model.has(above.moved(side))) {
         (true, true) => 0
         (false, false) => open_seam

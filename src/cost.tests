@@ -1,13 +1,13 @@
+import ./candidates { Part }
 import ./helpers { small_pegs }
-import ./options { Part }
 
 const limits = small_pegs(10, 10, 10)
 
 // The seam of the only cut that the marks allow.
 fn seam(text: Str) -> Int {
   sculpture = model.parse(text)
-  [option] = Part.new(sculpture.shape()).options(9, limits) else panic("expected one cut")
-  seam_of(option, sculpture)
+  [candidate] = Part.new(sculpture.shape()).candidates(9, limits) else panic("expected one cut")
+  seam_of(candidate, sculpture)
 }
 
 test "a seam counts for less along a crease" {

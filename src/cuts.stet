@@ -5,11 +5,18 @@
 import graph { UnionFind }
 import ./grid { Grid }
 import ./model { Cell }
-import ./slices { Contact, Face, Mass, Slices }
+import ./slices { Contact, Section, Mass, Slices }
 import ./space { Axis }
 
 // `contacts` are indexes into the plane's contacts.
-pub data Cut { axis: Axis, plane: Int, contacts: List<Int>, face: Face, low: Mass, high: Mass }
+pub data Cut {
+  axis: Axis,
+  plane: Int,
+  contacts: List<Int>,
+  section: Section,
+  low: Mass,
+  high: Mass,
+}
 
 // Cubes that stay joined when a whole plane is cut. `id` is the index of one of its regions.
 data Lump { id: Int, mass: Mass }
@@ -126,23 +133,23 @@ fn remainders(hub: Mass, branches: [Branch]) -> List<Mass> {
 }
 
 // Each cut takes one branch off a lump, so both halves are connected, and each is on its own side
-// of the face between them.
+// of the section between them.
 fn cuts_on_plane(axis: Axis, plane: Int, contacts: [Contact], lumps: PlaneGraph) -> List<Cut> {
   var cuts = List<Cut>()
   for hub, edges in lumps.edges {
     // A tip is found as a branch of its neighbor.
     if lumps.is_tip(hub) and not (hub == 0 and lumps.masses.size == 2) { continue }
-    if edges.all(contact => contacts[contact].face.touches_mark) { continue }
+    if edges.all(contact => contacts[contact].section.touches_mark) { continue }
 
     is_hub_low = lumps.ends[edges[0]].0 == hub
     branches = lumps.branches(hub)
     for index, rest in remainders(lumps.masses[hub], branches) {
       branch = branches[index]
-      var face = contacts[branch.contacts[0]].face
-      for contact in branch.contacts[1..] { face = face.joined(contacts[contact].face) }
-      if face.touches_mark { continue }
+      var section = contacts[branch.contacts[0]].section
+      for contact in branch.contacts[1..] { section = section.joined(contacts[contact].section) }
+      if section.touches_mark { continue }
       (low, high) = if is_hub_low { (rest, branch.mass) } else { (branch.mass, rest) }
-      cuts.push(Cut { axis, plane, contacts: branch.contacts, face, low, high })
+      cuts.push(Cut { axis, plane, contacts: branch.contacts, section, low, high })
     }
   }
 
@@ -170,7 +177,7 @@ pub fn inner_contacts(stack: Slices) -> List<Set<Int>> {
     is_tip = List.filled_by(lumps.masses.size, lump => lumps.is_tip(lump))
     var inner = Set<Int>()
     for contact, (low, high) in lumps.ends {
-      if stack.contacts[plane][contact].face.touches_mark { continue }
+      if stack.contacts[plane][contact].section.touches_mark { continue }
       if not is_tip[low] and not is_tip[high] { inner.add(contact) }
     }
 

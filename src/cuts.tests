@@ -55,7 +55,7 @@ test "every cut gives two connected halves, just as it said" (seed: u16, filled:
     }
 
     on_face = lows.keys().filter(cube => neighbors(cube).any(next => highs.has(next)))
-    expect mass_of(on_face) == cut.face.cubes
+    expect mass_of(on_face) == cut.section.cubes
     expect on_face.all(cube => cube.along(axis) == cut.plane - 1)
   }
 }

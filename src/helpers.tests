@@ -110,7 +110,7 @@ pub fn seams_of(typed: Str, sculpture: Model) -> List<Seam> {
 }
 
 // Swaps z with another axis.
-pub fn turned(point: Point, axis: Axis) -> Point {
+pub fn with_z_swapped(point: Point, axis: Axis) -> Point {
   point.placed(:z, point.along(axis)).placed(axis, point.z)
 }
 
@@ -150,9 +150,13 @@ pub fn random_net(seed: Int, axis: Axis, marked: Int) -> Model {
 
   bodies = symbols.keys().map(start => body_of(start, point => symbols.has(point)))
   body = bodies.max_by(each => each.size) else panic("a net has a bar")
-  size = turned(Point { x: 7, y: 7, z: 3 }, axis)
+  size = with_z_swapped(Point { x: 7, y: 7, z: 3 }, axis)
   model.parse(model_text(size.x, size.y, size.z, point => {
-    if body.has(turned(point, axis)) { symbols.get(turned(point, axis)) else "." } else { "." }
+    if body.has(with_z_swapped(point, axis)) {
+      symbols.get(with_z_swapped(point, axis)) else "."
+    } else {
+      "."
+    }
   }))
 }
 

@@ -3,12 +3,12 @@
 import graph { UnionFind }
 import ./grid { Grid }
 import ./model { Cell }
-import ./slices { Face, Mass, Slices }
+import ./slices { Section, Mass, Slices }
 import ./space { Block, Point }
 
 // All of the pairs of cubes that join two lumps, which can only be cut together. `is_asked` is
 // whether the seam has any of them, and `mark` is one of their cubes that's marked.
-pub data Link { low: Int, high: Int, face: Face, is_asked: Bool = false, mark: Point? = none }
+pub data Link { low: Int, high: Int, section: Section, is_asked: Bool = false, mark: Point? = none }
 
 // `links` are indexes. `unders` are the lumps that are lower down in one of this lump's columns of
 // cubes, and `overs` are those that are higher up.
@@ -47,8 +47,9 @@ fn Web.add_links(edit self, stack: Slices, plane: Int) {
   for contact in stack.contacts[plane - stack.first_plane] {
     (low, high) = (@of_region[contact.low], @of_region[contact.high])
     if low == high { continue }
-    face = found.get((low, high)).map(link => link.face.joined(contact.face)) else contact.face
-    found[(low, high)] = Link { low, high, face }
+    section =
+      found.get((low, high)).map(link => link.section.joined(contact.section)) else contact.section
+    found[(low, high)] = Link { low, high, section }
   }
 
   @links = found.values()

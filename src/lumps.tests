@@ -7,7 +7,7 @@ fn web_of(text: Str) -> Web {
 }
 
 fn links_of(text: Str) -> List<(Int, Int, Int, Bool)> {
-  web_of(text).links.map(link => (link.low, link.high, link.face.cubes.volume, link.is_asked))
+  web_of(text).links.map(link => (link.low, link.high, link.section.cubes.volume, link.is_asked))
 }
 
 test "an arch has a link for each leg, and a ring has one for both of its sides" {

@@ -61,9 +61,9 @@ fn cut_of(stack: Slices, plane: Int, web: Web, lows: Set<Int>) -> Cut {
     lows.has(web.of_region[on_plane[index].low]) != lows.has(web.of_region[on_plane[index].high])
   })
 
-  var face = on_plane[contacts[0]].face
-  for index in contacts[1..] { face = face.joined(on_plane[index].face) }
-  Cut { axis: stack.axis, plane, contacts, face, low, high }
+  var section = on_plane[contacts[0]].section
+  for index in contacts[1..] { section = section.joined(on_plane[index].section) }
+  Cut { axis: stack.axis, plane, contacts, section, low, high }
 }
 
 // `is_complete` is false if there may be more cuts. `steps` is roughly how many links were visited.

@@ -15,7 +15,7 @@ fn expect_every_cut(shape: Grid<Cell>, axis: Axis, plane: Int) {
   for cut in found.cuts.filter(cut => cut.plane == plane) {
     (low, high) = cut.make(shape, stack) else panic("it has to slide")
     expect (mass_of(low), mass_of(high)) == (cut.low, cut.high)
-    expect cut.face.cubes.volume
+    expect cut.section.cubes.volume
       == cubes_of(low).count(cube => high.at(cube.moved(axis.forward())) != :empty)
     lows.push(cubes_of(low))
   }

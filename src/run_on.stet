@@ -23,7 +23,7 @@ fn Attempt.still_asked(self) -> List<Int> {
 // The area that has been cut and wasn't asked for.
 fn Attempt.run_on(self) -> Int {
   @parted.map(index => @web.links[index]).sum(link => {
-    if link.is_asked { 0 } else { link.face.cubes.volume }
+    if link.is_asked { 0 } else { link.section.cubes.volume }
   })
 }
 

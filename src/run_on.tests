@@ -14,7 +14,7 @@ fn web_of(text: Str, left: Int, right: Int, front: Int = 0, back: Int = 99) -> W
 // Where each link of each cut starts, as x and y.
 fn places(web: Web) -> List<List<(Int, Int)>> {
   find(web).map(cut => {
-    cut.map(link => web.links[link].face.cubes.bounds.low).map(low => (low.x, low.y)).sorted()
+    cut.map(link => web.links[link].section.cubes.bounds.low).map(low => (low.x, low.y)).sorted()
   })
 }
 
@@ -66,7 +66,9 @@ fn least_run_on(web: Web, part: [Int], spares_marks: Bool) -> Int? {
     if spares_marks and cut.any(link => link.mark is not none) { continue }
     low = least_run_on(web, lows, spares_marks) else continue
     high = least_run_on(web, highs, spares_marks) else continue
-    areas.push(low + high + cut.sum(link => if link.is_asked { 0 } else { link.face.cubes.volume }))
+    areas.push(
+      low + high + cut.sum(link => if link.is_asked { 0 } else { link.section.cubes.volume })
+    )
   }
 
   areas.min()
@@ -98,7 +100,7 @@ fn replay(web: Web, cuts: Cuts) -> Int {
     left.retain(link => not cut.has(link))
     (lows, highs) = (joined_to(cut[0].low, left), joined_to(cut[0].high, left))
     expect cut.all(link => lows.has(link.low) and highs.has(link.high)) and is_cut(web, lows, highs)
-    run_on += cut.sum(link => if link.is_asked { 0 } else { link.face.cubes.volume })
+    run_on += cut.sum(link => if link.is_asked { 0 } else { link.section.cubes.volume })
   }
 
   expect not left.any(link => link.is_asked)
@@ -150,7 +152,7 @@ fn random_web(seed: Int, overhangs: Int) -> Web {
     for high in 4..8 {
       // These make a chain through all of the lumps.
       if high - low is not 3 | 4 and rng.below(5) > 0 { continue }
-      face = slices.Face {
+      section = slices.Section {
         cubes: slices.Mass { bounds: cube, volume: 1 + rng.below(4) },
         ledge: 0,
         touches_mark: rng.below(10) == 0,
@@ -161,8 +163,8 @@ fn random_web(seed: Int, overhangs: Int) -> Web {
       for lump in [low, high] { web.lumps[lump].links.push(web.links.size) }
       web.lumps[high].unders.add(low)
       web.lumps[low].overs.add(high)
-      mark = if face.touches_mark { some(space.origin) } else { none }
-      web.links.push(lumps.Link { low, high, face, is_asked: rng.below(4) == 0, mark })
+      mark = if section.touches_mark { some(space.origin) } else { none }
+      web.links.push(lumps.Link { low, high, section, is_asked: rng.below(4) == 0, mark })
     }
   }
 

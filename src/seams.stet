@@ -1,17 +1,17 @@
 // Cuts the model at the artist's seams, before the search makes any cut of its own.
 import graph { UnionFind }
+import ./candidates { PegRoom }
 import ./grid { Grid }
 import ./lumps { Web }
 import ./model { Cell }
-import ./options { PegRoom }
 import ./places { Seam }
 import ./run_on { Obstacle }
 import ./setup { Limits }
-import ./slices { Face, Slices }
+import ./slices { Section, Slices }
 import ./space { Axis, Block }
 
 // `bounds` holds both of the `halves`, which are the low one and the high one.
-pub data SeamCut { axis: Axis, plane: Int, face: Face, bounds: Block, halves: List<Seamed> }
+pub data SeamCut { axis: Axis, plane: Int, section: Section, bounds: Block, halves: List<Seamed> }
 
 pub type Seamed = whole(Grid<Cell>) | cut(SeamCut)
 
@@ -24,19 +24,19 @@ fn Seamed.bounds(self) -> Block {
   }
 }
 
-pub fn SeamCut.possible_rooms(self) -> List<PegRoom> { options.possible_rooms(@face, @axis) }
+pub fn SeamCut.possible_rooms(self) -> List<PegRoom> { candidates.possible_rooms(@section, @axis) }
 
-fn Seamed.survey(self, edit choices: List<List<PegRoom>>, edit parts: List<Block>) {
+fn Seamed.list_rooms_and_parts(self, edit choices: List<List<PegRoom>>, edit parts: List<Block>) {
   :cut(cut) = self else return parts.push(@bounds())
   choices.push(cut.possible_rooms())
-  for half in cut.halves { half.survey(edit choices, edit parts) }
+  for half in cut.halves { half.list_rooms_and_parts(edit choices, edit parts) }
 }
 
 // The most promising room for the pegs of each cut that can have any.
 pub fn Seamed.peg_rooms(self, limits: Limits) -> List<PegRoom> {
   var choices = List<List<PegRoom>>(), parts = List<Block>()
-  @survey(edit choices, edit parts)
-  options.choose_rooms(choices, parts, limits)
+  @list_rooms_and_parts(edit choices, edit parts)
+  candidates.choose_rooms(choices, parts, limits)
 }
 
 // The cubes of each set of lumps, by its root.
@@ -73,8 +73,8 @@ fn cut_part(shape: Grid<Cell>, seam: Seam, limits: Limits) -> Seamed {
   var parts = gather(shape, stack, web, sets.labels(web.lumps.size))
   for cut in reverse cuts {
     link = web.links[cut[0]]
-    var face = link.face
-    for index in cut[1..] { face = face.joined(web.links[index].face) }
+    var section = link.section
+    for index in cut[1..] { section = section.joined(web.links[index].section) }
     halves = [link.low, link.high].map(lump => {
       parts.swap_remove(sets.find(lump)) else panic("a cut has two halves")
     })
@@ -82,7 +82,7 @@ fn cut_part(shape: Grid<Cell>, seam: Seam, limits: Limits) -> Seamed {
     _ = sets.union(link.low, link.high)
     bounds = halves[0].bounds().joined(halves[1].bounds())
     parts[sets.find(link.low)] =
-      :cut(SeamCut { axis: seam.axis, plane: seam.plane(), face, bounds, halves })
+      :cut(SeamCut { axis: seam.axis, plane: seam.plane(), section, bounds, halves })
   }
 
   parts.swap_remove(sets.find(0)) else panic("the parts end as one")

@@ -4,10 +4,10 @@
 // and at each one tries a few others, finishing each try as the first pass would. It keeps the
 // best. The artist's seams are cut before all that, and never moved.
 import parallel
+import ./candidates { Candidate, Part, PegRoom }
 import ./cost { Cost }
 import ./grid { Grid }
 import ./model { Cell, Model }
-import ./options { Option, Part, PegRoom }
 import ./orientation { Pose, fits_somehow, poses }
 import ./peg_site
 import ./places { Seam }
@@ -69,7 +69,7 @@ fn Division.work_per_try(self) -> Int {
 
 // `seam_rooms` are where the pegs of the artist's seams are meant to stand. With `guards_seams`,
 // a cut that leaves no room for a seam's holes counts as a bare joint. With `searches_rings`, the
-// cuts that rings.stet finds are among the options.
+// cuts that rings.stet finds are among the candidates.
 data Search {
   model: read Model,
   limits: Limits,
@@ -133,7 +133,7 @@ fn Search.is_bare(self, halves: [Division], layer: Block, axis: Axis) -> Bool {
 fn Search.holds_hole(self, parts: [Part], room: PegRoom) -> Bool {
   parts.any(part => {
     corners =
-      room.face.overlap(part.cubes.bounds.extended(room.direction.opposite(), 1)) else return false
+      room.base.overlap(part.cubes.bounds.extended(room.direction.opposite(), 1)) else return false
     peg_site.has_hole(
       corners,
       room.direction,
@@ -146,38 +146,38 @@ fn Search.holds_hole(self, parts: [Part], room: PegRoom) -> Bool {
 }
 
 // The seams that had room for a hole before this cut, and have none after it.
-fn Search.spoiled_seams(self, option: Option) -> Int {
+fn Search.spoiled_seams(self, candidate: Candidate) -> Int {
   @seam_rooms.count(room => {
-    not @holds_hole(option.halves[..1], room)
-      and not @holds_hole(option.halves[1..], room)
-      and @holds_hole(option.halves, room)
+    not @holds_hole(candidate.halves[..1], room)
+      and not @holds_hole(candidate.halves[1..], room)
+      and @holds_hole(candidate.halves, room)
   })
 }
 
-fn Search.split(self, option: Option, take halves: List<Division>) -> Division {
-  layer = option.halves[0].cubes.bounds.layer(option.axis, option.plane - 1)
-  is_bare = not option.has_peg_room or @is_bare(halves, layer, option.axis)
-  spoiled = if @guards_seams { @spoiled_seams(option) } else { 0 }
-  joint = Cost { bare_joints: Int(is_bare) + spoiled, seam: cost.seam_of(option, @model) }
+fn Search.split(self, candidate: Candidate, take halves: List<Division>) -> Division {
+  layer = candidate.halves[0].cubes.bounds.layer(candidate.axis, candidate.plane - 1)
+  is_bare = not candidate.has_peg_room or @is_bare(halves, layer, candidate.axis)
+  spoiled = if @guards_seams { @spoiled_seams(candidate) } else { 0 }
+  joint = Cost { bare_joints: Int(is_bare) + spoiled, seam: cost.seam_of(candidate, @model) }
 
   :split(Split {
-    axis: option.axis,
-    plane: option.plane,
+    axis: candidate.axis,
+    plane: candidate.plane,
     cost: joint.plus(halves[0].cost()).plus(halves[1].cost()),
-    work: option.work + halves.sum(half => half.work()),
+    work: candidate.work + halves.sum(half => half.work()),
     halves,
   })
 }
 
 // `nibbles` is how many the part has had since a cut last divided it.
-fn Search.finish(self, option: Option, nibbles: Int = 0) -> Division {
-  after = match option.progress {
+fn Search.finish(self, candidate: Candidate, nibbles: Int = 0) -> Division {
+  after = match candidate.progress {
     :divides => 0
     :trims => nibbles
     :nibbles => nibbles + 1
   }
 
-  @split(option, parallel.map(option.halves, half => @first_pass(half, after)))
+  @split(candidate, parallel.map(candidate.halves, half => @first_pass(half, after)))
 }
 
 // This never goes back on a cut, since making a part smaller puts no new mark in the way.
@@ -185,28 +185,28 @@ fn Search.first_pass(self, part: Part, nibbles: Int = 0) -> Division {
   reach = part.reach(@limits)
   if fits_somehow(reach.size(), @limits.printer) { return @leaf(part, reach) }
 
-  best = part.options(1, @limits, @searches_rings)
+  best = part.candidates(1, @limits, @searches_rings)
   bounds = part.cubes.bounds
   if fits_somehow(bounds.size(), @limits.printer)
-      and not best.any(option => option.progress == :divides) {
+      and not best.any(candidate => candidate.progress == :divides) {
     // Only its pegs are too long, and no cut would help. The other side may take them.
     return @leaf(part, bounds)
   }
 
-  option = best.first() else {
+  candidate = best.first() else {
     if @searches_rings and not part.has_few_rings(@limits) { fail NoPlan.too_many_ways(bounds) }
     fail NoPlan.uncuttable(bounds)
   }
 
-  if option.progress == :nibbles and nibbles == most_nibbles { fail NoPlan.gave_up(bounds) }
-  @finish(option, nibbles)
+  if candidate.progress == :nibbles and nibbles == most_nibbles { fail NoPlan.gave_up(bounds) }
+  @finish(candidate, nibbles)
 }
 
 // `first` is what the first pass made of the part. The result is never worse.
 fn Search.second_pass(self, part: Part, take first: Division, tries: Tries) -> Division {
   if first is :whole(_) { return first }
-  candidates = part.options(1 + tries, @limits, @searches_rings)
-  var results = parallel.map(candidates[1..], option => some(@finish(option)) catch _ { none })
+  ranked = part.candidates(1 + tries, @limits, @searches_rings)
+  var results = parallel.map(ranked[1..], candidate => some(@finish(candidate)) catch _ { none })
   var best = first, chosen = 0
   for index, result in take results {
     if result is some(division) and division.cost().is_below(best.cost(), @limits) {
@@ -215,10 +215,10 @@ fn Search.second_pass(self, part: Part, take first: Division, tries: Tries) -> D
   }
 
   :split(split) = best else panic("a cut gives a split")
-  option = candidates[chosen]
+  candidate = ranked[chosen]
   halves =
-    parallel.map([0, 1], side => @second_pass(option.halves[side], split.halves[side], tries))
-  refined = @split(option, halves)
+    parallel.map([0, 1], side => @second_pass(candidate.halves[side], split.halves[side], tries))
+  refined = @split(candidate, halves)
 
   // A half's new cuts may have left no room for this joint's pegs.
   if best.cost().is_below(refined.cost(), @limits) { best } else { refined }
@@ -226,7 +226,7 @@ fn Search.second_pass(self, part: Part, take first: Division, tries: Tries) -> D
 
 // How much the seam shows isn't counted, since no choice changes it.
 fn Search.seam_split(self, cut: SeamCut, take halves: List<Division>) -> Division {
-  joint = Cost { bare_joints: Int(@is_bare(halves, cut.face.cubes.bounds, cut.axis)) }
+  joint = Cost { bare_joints: Int(@is_bare(halves, cut.section.cubes.bounds, cut.axis)) }
   :split(Split {
     axis: cut.axis,
     plane: cut.plane,

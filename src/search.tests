@@ -1,6 +1,6 @@
 import ./helpers {
   flat_cuts, model_text, random_model, random_net, seams_of, small_pegs, solid, studded_block,
-  turned,
+  with_z_swapped,
 }
 import ./space { Point }
 
@@ -71,13 +71,13 @@ fn has_flat_cut(shape: Grid<Cell>) -> Bool {
 // The parts that are too large and have no cut, when the best cut is made for as long as it takes.
 fn dead_ends(part: Part, limits: Limits) -> List<Block> {
   if fits_somehow(part.cubes.bounds.size(), limits.printer) { return [] }
-  best = part.options(1, limits, searches_rings: true)
-  option = best.first() else {
+  best = part.candidates(1, limits, searches_rings: true)
+  candidate = best.first() else {
     expect not has_flat_cut(part.cubes)
     return [part.cubes.bounds]
   }
 
-  option.halves.flat_map(half => dead_ends(half, limits))
+  candidate.halves.flat_map(half => dead_ends(half, limits))
 }
 
 type Studs = Int where 1 <= it <= 60
@@ -114,9 +114,9 @@ test "the search only runs out of cuts in a marked net where the slow model does
 // front and its back. It's marked, except for the two uprights that are `free` from the left.
 fn crown(uprights: Int, pitch: Int, height: Int, free: Int, axis: Axis) -> Model {
   width = pitch * (uprights + 1) + 1
-  size = turned(Point { x: width, y: 4, z: height }, axis)
+  size = with_z_swapped(Point { x: width, y: 4, z: height }, axis)
   model.parse(model_text(size.x, size.y, size.z, place => {
-    Point { x, y, z } = turned(place, axis)
+    Point { x, y, z } = with_z_swapped(place, axis)
     is_side = y is 0 | 3
     if is_side and x % pitch == 0 and 0 < x < width - 1 {
       if x == free * pitch { "#" } else { "*" }

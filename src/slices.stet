@@ -17,8 +17,8 @@ pub fn Mass.joined(self, other: Mass) -> Mass {
 
 // Where cubes rest on others across a plane. `cubes` are those on the low side. A peg that points
 // forward stands on the low side, and one that points backward on the high side. `ledge` is the
-// area around the face that has cubes on just one side of the plane, which makes a crease.
-pub data Face {
+// area around the section that has cubes on just one side of the plane, which makes a crease.
+pub data Section {
   cubes: Mass,
   ledge: Int,
   touches_mark: Bool,
@@ -26,8 +26,8 @@ pub data Face {
   takes_backward_peg: Bool,
 }
 
-pub fn Face.joined(self, other: Face) -> Face {
-  Face {
+pub fn Section.joined(self, other: Section) -> Section {
+  Section {
     cubes: @cubes.joined(other.cubes),
     ledge: @ledge + other.ledge,
     touches_mark: @touches_mark or other.touches_mark,
@@ -37,7 +37,7 @@ pub fn Face.joined(self, other: Face) -> Face {
 }
 
 // `low` and `high` are indexes of regions.
-pub data Contact { low: Int, high: Int, face: Face }
+pub data Contact { low: Int, high: Int, section: Section }
 
 // An unbroken line of cubes, from `start` up to `end` in its row.
 pub data Run { first: Point, row: Int, start: Int, end: Int, has_mark: Bool, region: Int }
@@ -143,14 +143,14 @@ fn find_contacts(
 ) -> List<Contact> {
   (along, _) = axis.others()
   forward = axis.forward()
-  var faces = Map<(Int, Int), Face>()
+  var sections = Map<(Int, Int), Section>()
   var forwards = Survey(shape.bounds.layer(axis, plane - 1), forward, limits)
   var backwards = Survey(shape.bounds.layer(axis, plane), forward.opposite(), limits)
   each_overlap(lows, highs, 0, (i, j) => {
     (low, high) = (lows[i], highs[j])
     line = low.stretch(along, max(low.start, high.start), min(low.end, high.end))
     cubes = Mass { bounds: line, volume: line.volume() }
-    edit face = faces.get_or_insert((low.region, high.region), Face {
+    edit section = sections.get_or_insert((low.region, high.region), Section {
       cubes: Mass { ..cubes, volume: 0 },
       ledge: regions[low.region].volume + regions[high.region].volume,
       touches_mark: false,
@@ -158,20 +158,21 @@ fn find_contacts(
       takes_backward_peg: false,
     })
 
-    face.cubes = face.cubes.joined(cubes)
-    face.ledge -= 2 * cubes.volume
-    if (low.has_mark or high.has_mark) and not face.touches_mark {
-      face.touches_mark = not line.extended(forward, 1).all(point => shape.at(point) == :plain)
+    section.cubes = section.cubes.joined(cubes)
+    section.ledge -= 2 * cubes.volume
+    if (low.has_mark or high.has_mark) and not section.touches_mark {
+      section.touches_mark = not line.extended(forward, 1).all(point => shape.at(point) == :plain)
     }
 
     // No cut will be made through a mark, so its pegs don't matter.
-    if face.touches_mark { return }
-    face.takes_forward_peg = face.takes_forward_peg or takes_peg(shape, line, edit forwards, limits)
-    face.takes_backward_peg =
-      face.takes_backward_peg or takes_peg(shape, line, edit backwards, limits)
+    if section.touches_mark { return }
+    section.takes_forward_peg =
+      section.takes_forward_peg or takes_peg(shape, line, edit forwards, limits)
+    section.takes_backward_peg =
+      section.takes_backward_peg or takes_peg(shape, line, edit backwards, limits)
   })
 
-  faces.map((ends, face) => Contact { low: ends.0, high: ends.1, face })
+  sections.map((ends, section) => Contact { low: ends.0, high: ends.1, section })
 }
 
 // Goes up every column of cubes, and notes the last region that it met there.

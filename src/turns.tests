@@ -26,7 +26,7 @@ test "a piece can't be named twice, however its number is written" {
 }
 
 // Takes turns that have spaces between them.
-fn turned(take plan: Plan, typed: Str, printer: Point) -> Plan {
+fn with_sides_up(take plan: Plan, typed: Str, printer: Point) -> Plan {
   turn_pieces(edit plan, typed.words().map(word => read_turn(word, [])), printer)
   plan
 }
@@ -34,7 +34,7 @@ fn turned(take plan: Plan, typed: Str, printer: Point) -> Plan {
 // The pose of a model that fits the printer whole, with that side up.
 fn pose_with(up: Str, sculpture: Model, x: Int, y: Int, z: Int) -> Pose {
   limits = setup_of(x, y, z).limits()
-  turned(planner.make_plan(sculpture, limits), "1={up}", limits.printer).pieces[0].pose
+  with_sides_up(planner.make_plan(sculpture, limits), "1={up}", limits.printer).pieces[0].pose
 }
 
 test "a piece gets its side up, however much support that needs" {
@@ -65,7 +65,7 @@ test "a piece's pegs count toward whether it fits" {
   made = planner.make_plan(solid(3, 3, 18), limits)
   expect made.pegs().size == 1
   carrier = made.pegs()[0].from + 1
-  expect turned(made, "{carrier}=left", limits.printer) fails TooLarge {
+  expect with_sides_up(made, "{carrier}=left", limits.printer) fails TooLarge {
     sides: [:top, :bottom],
     ..,
   }
@@ -75,7 +75,7 @@ test "a number that the plan doesn't have is refused, even after a side that doe
   limits = setup_of(3, 3, 10).limits()
   made = planner.make_plan(solid(3, 3, 18), limits)
   missing = "{each("0", "000", "3", "18446744073709551617", "9".repeat(30))}=top"
-  expect turned(made, "1=left {missing} 4=top", limits.printer) fails NoSuchPiece(refusal)
+  expect with_sides_up(made, "1=left {missing} 4=top", limits.printer) fails NoSuchPiece(refusal)
     and refusal.typed == missing
 }
 
@@ -95,10 +95,10 @@ test "naming the sides that were picked changes nothing, even after others were 
   var changed = copy made, picked = ""
   for index, piece in made.pieces {
     picked.add("{index + 1}={piece.pose.orientation.up.name} ")
-    changed = turned(changed, "{index + 1}={up.name}", room) catch TooLarge(_) { continue }
+    changed = with_sides_up(changed, "{index + 1}={up.name}", room) catch TooLarge(_) { continue }
     expect changed.pieces[index].pose.orientation.up == up
   }
 
   _ = check.approve(changed, sculpture, chosen)
-  expect turned(changed, picked, room) == made
+  expect with_sides_up(changed, picked, room) == made
 }

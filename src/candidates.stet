@@ -6,20 +6,20 @@ import ./model { Cell }
 import ./orientation { Orientation }
 import ./rings
 import ./setup { Limits }
-import ./slices { Face }
+import ./slices { Section }
 import ./space { Axis, Block, Direction, Point }
 
-// Pegs may stand on the part's cubes in `face`, and point this way.
-pub data PegRoom { face: Block, direction: Direction }
+// Pegs may stand on the part's cubes in `base`, and point this way.
+pub data PegRoom { base: Block, direction: Direction }
 
-// The room for each side of a face that could carry its pegs.
-pub fn possible_rooms(face: Face, axis: Axis) -> List<PegRoom> {
-  (low, forward) = (face.cubes.bounds, axis.forward())
+// The room for each side of a section that could carry its pegs.
+pub fn possible_rooms(section: Section, axis: Axis) -> List<PegRoom> {
+  (low, forward) = (section.cubes.bounds, axis.forward())
   var rooms = List<PegRoom>()
-  if face.takes_forward_peg { rooms.push(PegRoom { face: low, direction: forward }) }
-  if face.takes_backward_peg {
+  if section.takes_forward_peg { rooms.push(PegRoom { base: low, direction: forward }) }
+  if section.takes_backward_peg {
     high = low.layer(axis, low.high.along(axis))
-    rooms.push(PegRoom { face: high, direction: forward.opposite() })
+    rooms.push(PegRoom { base: high, direction: forward.opposite() })
   }
 
   rooms
@@ -31,8 +31,8 @@ pub type Part { pub readonly cubes: Grid<Cell>, peg_rooms: List<PegRoom> }
 // Keeps the rooms that are on these cubes.
 pub fn Part.new(take cubes: Grid<Cell>, peg_rooms: [PegRoom] = []) -> Part {
   kept = peg_rooms.filter(room => {
-    face = room.face.overlap(cubes.bounds) else return false
-    not face.all(point => cubes.at(point) == :empty)
+    base = room.base.overlap(cubes.bounds) else return false
+    not base.all(point => cubes.at(point) == :empty)
   })
 
   Part { cubes, peg_rooms: kept }
@@ -41,8 +41,8 @@ pub fn Part.new(take cubes: Grid<Cell>, peg_rooms: [PegRoom] = []) -> Part {
 fn with_pegs(bounds: Block, peg_rooms: [PegRoom], limits: Limits) -> Block {
   var reach = bounds
   for room in peg_rooms {
-    face = room.face.overlap(bounds) else continue
-    reach = reach.joined(face.extended(room.direction, limits.peg_length))
+    base = room.base.overlap(bounds) else continue
+    reach = reach.joined(base.extended(room.direction, limits.peg_length))
   }
 
   reach
@@ -78,19 +78,19 @@ fn rows(size: Point, printer: Point, peg_length: Int) -> Point {
 
 fn product(counts: Point) -> Int { counts.x * counts.y * counts.z }
 
-// Chooses a side for the pegs of each face that these parts were cut at, so that they should need
-// the fewest pieces. It goes from low to high, and a tie goes to the low side, whose other end is
-// settled by then.
+// Chooses a side for the pegs of each section that these parts were cut at, so that they should
+// need the fewest pieces. It goes from low to high, and a tie goes to the low side, whose other end
+// is settled by then.
 pub fn choose_rooms(choices: [List<PegRoom>], parts: [Block], limits: Limits) -> List<PegRoom> {
   var reaches = copy parts, chosen = List<PegRoom>()
   rising = choices
     .filter(rooms => not rooms.is_empty())
-    .sorted_by(rooms => rooms[0].face.low.along(rooms[0].direction.axis))
+    .sorted_by(rooms => rooms[0].base.low.along(rooms[0].direction.axis))
   for rooms in rising {
     best = rooms.min_by(room => {
       var extra = 0
       for index, bounds in parts {
-        if room.face.overlap(bounds) is none { continue }
+        if room.base.overlap(bounds) is none { continue }
         reach = reaches[index].joined(with_pegs(bounds, [room], limits))
         extra += pieces_for(reach, limits) - pieces_for(reaches[index], limits)
       }
@@ -144,7 +144,7 @@ fn bite(cut: Cut, whole: Block, counts: Point) -> Int {
   min(cut.low.volume, cut.high.volume) * (1 + shortening)
 }
 
-// `peg_room` is none if the face has no room for a peg. `pieces` is an estimate for both halves.
+// `peg_room` is none if the section has no room for a peg. `pieces` is an estimate for both halves.
 data Rated { cut: Cut, peg_room: PegRoom?, pieces: Int, bite: Int, progress: Progress }
 
 fn rate(part: Part, cut: Cut, peg_room: PegRoom?, limits: Limits) -> Rated {
@@ -153,7 +153,7 @@ fn rate(part: Part, cut: Cut, peg_room: PegRoom?, limits: Limits) -> Rated {
   var peg_length = 0
   if peg_room is some(room) {
     edit carrier = if room.direction.is_positive { low } else { high }
-    carrier = carrier.joined(room.face.extended(room.direction, limits.peg_length))
+    carrier = carrier.joined(room.base.extended(room.direction, limits.peg_length))
     peg_length = limits.peg_length
   }
 
@@ -181,7 +181,7 @@ fn rate(part: Part, cut: Cut, peg_room: PegRoom?, limits: Limits) -> Rated {
 
 // A cut is rated once for each side that could carry its pegs.
 fn ratings(part: Part, cut: Cut, limits: Limits) -> List<Rated> {
-  rooms = possible_rooms(cut.face, cut.axis)
+  rooms = possible_rooms(cut.section, cut.axis)
   if rooms.is_empty() { return [rate(part, cut, none, limits)] }
   rooms.map(room => rate(part, cut, room, limits))
 }
@@ -190,8 +190,8 @@ fn ratings(part: Part, cut: Cut, limits: Limits) -> List<Rated> {
 // narrow neck between two large halves, and a ledge that's two cubes wide all around halves it.
 // One cube is only a step on a slope.
 fn exposure(cut: Cut) -> F64 {
-  width = F64(cut.face.cubes.volume).sqrt()
-  in_crease = (F64(cut.face.ledge) / (4.0 * width) - 1.0).clamp(0.0, 1.0)
+  width = F64(cut.section.cubes.volume).sqrt()
+  in_crease = (F64(cut.section.ledge) / (4.0 * width) - 1.0).clamp(0.0, 1.0)
   width * (1.0 - in_crease / 2.0) / F64(min(cut.low.volume, cut.high.volume)).pow(1.0 / 3.0)
 }
 
@@ -212,13 +212,13 @@ fn Rated.rank(self) -> (Int, Bool, Int, F64) {
 fn is_alike(a: Cut, b: Cut, limits: Limits) -> Bool {
   distance = limits.printer.least() / 6
   forward = a.axis.forward()
-  nearby = a.face.cubes.bounds.extended(forward, distance).extended(forward.opposite(), distance)
-  a.axis == b.axis and nearby.overlap(b.face.cubes.bounds) is not none
+  nearby = a.section.cubes.bounds.extended(forward, distance).extended(forward.opposite(), distance)
+  a.axis == b.axis and nearby.overlap(b.section.cubes.bounds) is not none
 }
 
 // A cut that has been made. `halves` are the low one and the high one. `work` is what it took
 // to find, in the time that it takes to look at one cell.
-pub data Option {
+pub data Candidate {
   axis: Axis,
   plane: Int,
   has_peg_room: Bool,
@@ -236,12 +236,12 @@ pub fn Part.has_few_rings(self, limits: Limits) -> Bool {
 }
 
 // Returns up to `count` cuts that can be made, the most promising first, and no two alike.
-pub fn Part.options(
+pub fn Part.candidates(
   self,
   count: Int,
   limits: Limits,
   searches_rings: Bool = false,
-) -> List<Option> {
+) -> List<Candidate> {
   stacks = parallel.map(Axis.all, axis => slices.slice(@cubes, axis, limits))
   in_rings =
     parallel.map(stacks, stack => if searches_rings { rings.find(stack) } else { rings.Found {} })
@@ -251,7 +251,7 @@ pub fn Part.options(
   contact_count = stacks.sum(stack => stack.contacts.sum(plane => plane.size))
   work =
     @cubes.bounds.volume() + work_per_contact * (contact_count + in_rings.sum(each => each.steps))
-  var found = List<Option>(), made = List<Cut>()
+  var found = List<Candidate>(), made = List<Cut>()
   for each in rated {
     if found.size == count { break }
     if made.any(cut => is_alike(cut, each.cut, limits)) { continue }
@@ -259,7 +259,7 @@ pub fn Part.options(
     var peg_rooms = copy @peg_rooms
     if each.peg_room is some(room) { peg_rooms.push(room) }
     made.push(each.cut)
-    found.push(Option {
+    found.push(Candidate {
       axis: each.cut.axis,
       plane: each.cut.plane,
       has_peg_room: each.peg_room is not none,
