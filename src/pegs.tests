@@ -1,6 +1,9 @@
+import ./grid
 import ./helpers { small_pegs }
-import ./plan { no_piece }
-import ./space { origin }
+import ./model { Cell }
+import ./orientation { Pose }
+import ./plan { Joint, no_piece }
+import ./space { Point, origin }
 
 fn block(left: Int, right: Int, bottom: Int, top: Int) -> Block {
   Block { low: Point { x: left, y: 0, z: bottom }, high: Point { x: right, y: 3, z: top } }
@@ -26,7 +29,7 @@ fn last_pegs(pieces: [List<Block>], take joints: List<Joint>) -> List<Peg> {
   }
 
   var bench = Workbench { model: cells, owners, drafts, joints, limits: small_pegs(7, 7, 7) }
-  bench.add_pegs()
+  add_pegs(edit bench)
   bench.joints[bench.joints.size - 1].pegs
 }
 

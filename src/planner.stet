@@ -3,12 +3,13 @@ import parallel
 import ./grid { Grid }
 import ./model { Cell, Model }
 import ./orientation
-import ./pegs { Draft, Workbench }
+import ./pegs
 import ./places { Seam }
 import ./plan { Joint, Piece, Plan, no_piece }
 import ./search { Division, Tries }
 import ./setup { Limits }
 import ./space { Block }
+import ./workbench { Draft, Workbench }
 
 // Numbers the pieces so that each part is a range of them, and lists each joint after those inside
 // its two parts.
@@ -50,7 +51,7 @@ pub fn make_plan(model: Model, limits: Limits, tries: Tries? = none, seams: [Sea
   }
 
   lay_out(edit bench, division)
-  bench.add_pegs()
+  pegs.add_pegs(edit bench)
   pieces = parallel.filled_by(bench.drafts.size, index => bench.piece(index))
   Plan { owners: take bench.owners, pieces, joints: take bench.joints }
 }
