@@ -2,7 +2,7 @@ import ./grid
 import ./helpers { small_pegs }
 import ./model { Cell }
 import ./orientation { Pose }
-import ./plan { Joint, no_piece }
+import ./plan { Joint, Peg, no_piece }
 import ./space { Point, origin }
 
 fn block(left: Int, right: Int, bottom: Int, top: Int) -> Block {
@@ -25,11 +25,10 @@ fn last_pegs(pieces: [List<Block>], take joints: List<Joint>) -> List<Peg> {
     }
 
     pose = Pose { orientation: :upright, support: 0, footprint: 1 }
-    drafts.push(Draft { body: bounds, room: bounds, poses: [pose] })
+    drafts.push(Draft { body: bounds, kept_room: bounds, poses: [pose] })
   }
 
-  var bench = Workbench { model: cells, owners, drafts, joints, limits: small_pegs(7, 7, 7) }
-  add_pegs(edit bench)
+  bench = add_pegs(Workbench { model: cells, owners, drafts, joints, limits: small_pegs(7, 7, 7) })
   bench.joints[bench.joints.size - 1].pegs
 }
 

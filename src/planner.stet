@@ -21,7 +21,7 @@ fn lay_out(edit bench: Workbench, division: Division) {
         if leaf.cubes.at(point) != :empty { bench.owners.set(point, i32(first)) }
       })
 
-      bench.drafts.push(Draft { body: leaf.cubes.bounds, room: leaf.room, poses: leaf.poses })
+      bench.drafts.push(Draft { body: leaf.cubes.bounds, kept_room: leaf.room, poses: leaf.poses })
     }
     :split(split) => {
       lay_out(edit bench, split.halves[0])
@@ -51,7 +51,7 @@ pub fn make_plan(model: Model, limits: Limits, tries: Tries? = none, seams: [Sea
   }
 
   lay_out(edit bench, division)
-  pegs.add_pegs(edit bench)
+  bench = pegs.add_pegs(bench)
   pieces = parallel.filled_by(bench.drafts.size, index => bench.piece(index))
   Plan { owners: take bench.owners, pieces, joints: take bench.joints }
 }

@@ -1,40 +1,24 @@
 // A plan whose cuts are all known, while it's getting its pegs.
 import ./grid { Grid }
 import ./model { Cell }
-import ./orientation { Overhang, Pose }
+import ./orientation { Pose }
 import ./plan { Joint, Peg, Piece, shape_of }
 import ./setup { Limits }
 import ./space { Block, Direction, Point }
 
-// A piece that's still getting its pegs. `body` holds its cubes, and `room` also holds the pegs
-// that the search left room for. `poses` are without pegs. `overhangs` has one for each of them,
-// with the pegs and holes so far.
-pub data Draft {
-  body: Block,
-  room: Block,
-  poses: List<Pose>,
-  pegs: List<Peg> = [],
-  overhangs: List<Overhang> = [],
-}
+// A piece that's still getting its pegs. `body` holds its cubes, and `kept_room` also holds the
+// pegs that the search left room for. `poses` are without pegs.
+pub data Draft { body: Block, kept_room: Block, poses: List<Pose>, pegs: List<Peg> = [] }
 
-// Holds the piece's room and its pegs so far. It fits the printer, unless they're only being tried.
+// Holds the piece and its pegs so far.
 pub fn Draft.bounds(self) -> Block {
-  var bounds = @room
+  var bounds = @body
   for peg in @pegs { bounds = bounds.joined(peg.block) }
   bounds
 }
 
-// Where two pieces meet, in the joint `step`. `cubes` are those of the low piece. `has_best_side`
-// is whether its pegs went on the side that needed less support, with neither side ruled out by the
-// printer.
-pub data Face {
-  step: Int,
-  low: Int,
-  high: Int,
-  cubes: List<Point>,
-  pegs: List<Peg> = [],
-  has_best_side: Bool = false,
-}
+// Where two pieces meet, in the joint `step`. `cubes` are those of the low piece.
+pub data Face { step: Int, low: Int, high: Int, cubes: List<Point>, pegs: List<Peg> = [] }
 
 // The piece that would carry the face's pegs if they pointed this way.
 pub fn Face.carrier(self, direction: Direction) -> Int {
@@ -54,7 +38,7 @@ pub data Workbench {
   limits: Limits,
 }
 
-pub fn Workbench.faces(self, step: Int) -> List<Face> {
+fn Workbench.faces_of(self, step: Int) -> List<Face> {
   joint = @joints[step]
   var bounds = @drafts[joint.first].body, found = Map<(Int, Int), Face>()
   for draft in @drafts[joint.first..joint.middle] { bounds = bounds.joined(draft.body) }
@@ -66,6 +50,13 @@ pub fn Workbench.faces(self, step: Int) -> List<Face> {
   })
 
   found.values()
+}
+
+// Every face, in the order for gluing.
+pub fn Workbench.faces(self) -> List<Face> {
+  var faces = List<Face>()
+  for step in 0..@joints.size { faces.append(@faces_of(step)) }
+  faces
 }
 
 // The piece that would have a cube, if the face had these pegs in place of its own.
@@ -88,19 +79,17 @@ pub fn Workbench.draft_with(self, face: Face, pegs: [Peg], piece: Int) -> Draft 
   Draft { ..draft, pegs: others + pegs.filter(peg => peg.from == piece) }
 }
 
-pub fn Workbench.add_peg(edit self, step: Int, peg: Peg) {
-  peg.block.each(point => @owners.set(point, i32(peg.from)))
-  @drafts[peg.from].pegs.push(peg)
-  @joints[step].pegs.push(peg)
+// Gives a face these pegs in place of its own.
+pub fn Workbench.repeg(edit self, edit face: Face, pegs: [Peg]) {
+  for piece in [face.low, face.high] { @drafts[piece] = @draft_with(face, pegs, piece) }
+  for peg in face.pegs { peg.block.each(cube => @owners.set(cube, i32(peg.into))) }
+  for peg in pegs { peg.block.each(cube => @owners.set(cube, i32(peg.from))) }
+  @joints[face.step].pegs.retain(peg => not face.pegs.has(peg))
+  @joints[face.step].pegs.extend(pegs)
+  face.pegs = copy pegs
 }
 
-pub fn Workbench.remove_peg(edit self, step: Int, peg: Peg) {
-  peg.block.each(point => @owners.set(point, i32(peg.into)))
-  @drafts[peg.from].pegs.retain(each => each != peg)
-  @joints[step].pegs.retain(each => each != peg)
-}
-
-// A piece as it would be printed with its pegs and holes so far, once its kept room is released.
+// A piece as it would be printed with its pegs and holes so far.
 pub fn Workbench.piece(self, index: Int) -> Piece {
   bounds = @drafts[index].bounds()
   shape = shape_of(@owners, index, bounds)
