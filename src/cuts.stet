@@ -187,28 +187,18 @@ pub fn inner_contacts(stack: Slices) -> List<Set<Int>> {
 
 // Returns the low half and the high half, unless one would be in the way as the other slid on.
 pub fn Cut.make(self, shape: Grid<Cell>, stack: Slices) -> (Grid<Cell>, Grid<Cell>)? {
-  cut_plane = @plane - stack.first_plane
   parted = Set.of(@contacts)
-  var sets = UnionFind.new()
-  for plane, contacts in stack.contacts {
-    for index, contact in contacts {
-      if plane != cut_plane or not parted.has(index) { _ = sets.union(contact.low, contact.high) }
-    }
-  }
-
-  low_root = sets.find(stack.contacts[cut_plane][@contacts[0]].low)
+  var sets = stack.parted_at(@plane, contact => parted.has(contact))
+  low_root = sets.find(stack.contacts_on(@plane)[@contacts[0]].low)
 
   // A knot has thousands of cuts that wouldn't slide, so that's settled before any cube is copied.
   for gap in stack.gaps {
     if sets.find(gap.over) == low_root and sets.find(gap.under) != low_root { return none }
   }
 
-  (along, _) = @axis.others()
-  var low = grid.blank(@low.bounds, Cell.empty), high = grid.blank(@high.bounds, Cell.empty)
-  for run in stack.runs {
-    edit half = if sets.find(run.region) == low_root { low } else { high }
-    run.stretch(along, run.start, run.end).each(point => half.set(point, shape.at(point)))
-  }
+  var halves = stack.copy_parts(shape, [@low.bounds, @high.bounds], region => {
+    Int(sets.find(region) != low_root)
+  })
 
-  (low, high)
+  (halves.remove(0), halves.remove(0))
 }

@@ -1,6 +1,5 @@
 // A shape as the lumps that it would fall into if all of a seam's plane were cut, and the links
 // that join them across it.
-import graph { UnionFind }
 import ./grid { Grid }
 import ./model { Cell }
 import ./slices { Section, Mass, Slices }
@@ -24,13 +23,7 @@ pub data Web { lumps: List<Lump> = [], of_region: List<Int> = [], links: List<Li
 
 // `is_parted` tells which of the plane's contacts to cut, by their indexes.
 fn Web.add_lumps(edit self, stack: Slices, plane: Int, is_parted: fn(Int) -> Bool) {
-  var sets = UnionFind.new()
-  for index, contacts in stack.contacts {
-    for at, contact in contacts {
-      if stack.first_plane + index == plane and is_parted(at) { continue }
-      _ = sets.union(contact.low, contact.high)
-    }
-  }
+  sets = stack.parted_at(plane, is_parted)
 
   // A set's root is its first region.
   for region, root in sets.labels(stack.regions.size) {
@@ -44,7 +37,7 @@ fn Web.add_lumps(edit self, stack: Slices, plane: Int, is_parted: fn(Int) -> Boo
 
 fn Web.add_links(edit self, stack: Slices, plane: Int) {
   var found = Map<(Int, Int), Link>()
-  for contact in stack.contacts[plane - stack.first_plane] {
+  for contact in stack.contacts_on(plane) {
     (low, high) = (@of_region[contact.low], @of_region[contact.high])
     if low == high { continue }
     section =
@@ -58,23 +51,19 @@ fn Web.add_links(edit self, stack: Slices, plane: Int) {
   }
 }
 
-// Goes up every column of cubes, and notes what it finds where it enters another lump.
+// Notes what each column of cubes finds where it enters another lump.
 fn Web.scan_columns(edit self, shape: Grid<Cell>, stack: Slices, asked: Block) {
   (along, _) = stack.axis.others()
-  var latest = grid.blank(shape.bounds.layer(stack.axis, 0), -1)
   var passed = Map<Point, List<Int>>()
   link_between = Map.of_pairs(List.filled_by(@links.size, index => {
     ((@links[index].low, @links[index].high), index)
   }))
 
-  for run in stack.runs {
-    lump = @of_region[run.region]
-    run.stretch(along, run.start, run.end).each(cube => {
-      column = cube.placed(stack.axis, 0)
-      previous = latest.at(column)
-      if previous == lump { return }
-      latest.set(column, lump)
-      edit unders = passed.get_or_insert(column, [])
+  stack.climb_columns(shape.bounds, (run, start, end, below_region) => {
+    (previous, lump) = (below_region.map(each => @of_region[each]) else -1, @of_region[run.region])
+    if previous == lump { return }
+    run.stretch(along, start, end).each(cube => {
+      edit unders = passed.get_or_insert(cube.placed(stack.axis, 0), [])
       for under in unders {
         @lumps[lump].unders.add(under)
         @lumps[under].overs.add(lump)
@@ -89,7 +78,7 @@ fn Web.scan_columns(edit self, shape: Grid<Cell>, stack: Slices, asked: Block) {
       link.is_asked = link.is_asked or asked.has(below)
       link.mark = link.mark else [below, cube].first_where(each => shape.at(each) == :marked)
     })
-  }
+  })
 }
 
 // `asked` is where the seam's pairs have their low cubes, so it ends at the seam's plane.

@@ -56,7 +56,7 @@ fn cut_of(stack: Slices, plane: Int, web: Web, lows: Set<Int>) -> Cut {
   }
 
   [some(low), some(high)] = halves else panic("a cut has two halves")
-  on_plane = stack.contacts[plane - stack.first_plane]
+  on_plane = stack.contacts_on(plane)
   contacts = List.filled_by(on_plane.size, index => index).filter(index => {
     lows.has(web.of_region[on_plane[index].low]) != lows.has(web.of_region[on_plane[index].high])
   })

@@ -47,15 +47,13 @@ fn gather(shape: Grid<Cell>, stack: Slices, web: Web, roots: [Int]) -> Map<Int, 
     block = block.joined(lump.mass.bounds)
   }
 
-  var parts = Map.of_pairs(bounds.map((root, block) => (root, grid.blank(block, Cell.empty))))
-  (along, _) = stack.axis.others()
-  for run in stack.runs {
-    edit cubes = parts.get(roots[web.of_region[run.region]]) else panic("every root has a part")
-    run.stretch(along, run.start, run.end).each(point => cubes.set(point, shape.at(point)))
-  }
+  order = Map.of_pairs(List.filled_by(bounds.size, index => (bounds.key_at(index), index)))
+  parts = stack.copy_parts(shape, bounds.values(), region => {
+    order.get(roots[web.of_region[region]]) else panic("every root has a part")
+  })
 
   var found = Map<Int, Seamed>()
-  for root, cubes in take parts { found[root] = :whole(cubes) }
+  for index, cubes in take parts { found[bounds.key_at(index)] = :whole(cubes) }
   found
 }
 

@@ -175,24 +175,40 @@ fn find_contacts(
   sections.map((ends, section) => Contact { low: ends.0, high: ends.1, section })
 }
 
-// Goes up every column of cubes, and notes the last region that it met there.
-fn find_gaps(stack: Slices, bounds: Block) -> List<Gap> {
-  (along, across) = stack.axis.others()
+// Goes up every column of the shape's cubes. It visits each stretch of a run that has one region
+// next under it, with or without a gap between them, or that has nothing under it.
+pub fn Slices.climb_columns(
+  self,
+  bounds: Block,
+  visit: fn(run: Run, start: Int, end: Int, under: Int?),
+) {
+  (along, across) = @axis.others()
   (low, size) = (bounds.low, bounds.size())
-  var latest = List.filled(size.along(along) * size.along(across), -1), gaps = Set<Gap>()
-  for run in stack.runs {
+  var latest = List.filled(size.along(along) * size.along(across), -1)
+  for run in @runs {
     row_start = (run.row - low.along(across)) * size.along(along) - low.along(along)
-    var previous = -1
-    for edit under in latest[row_start + run.start..row_start + run.end] {
-      if under != previous
-          and under >= 0
-          and stack.regions[under].bounds.high.along(stack.axis) < run.first.along(stack.axis) {
-        gaps.add(Gap { under, over: run.region })
+    var start = run.start, previous = latest[row_start + run.start]
+    for offset, edit under in latest[row_start + run.start..row_start + run.end] {
+      if under != previous {
+        visit(run, start, run.start + offset, Size.of(previous))
+        (start, previous) = (run.start + offset, under)
       }
 
-      (previous, under) = (under, run.region)
+      under = run.region
     }
+
+    visit(run, start, run.end, Size.of(previous))
   }
+}
+
+fn find_gaps(stack: Slices, bounds: Block) -> List<Gap> {
+  var gaps = Set<Gap>()
+  stack.climb_columns(bounds, (run, _, _, below) => {
+    under = below else return
+    if stack.regions[under].bounds.high.along(stack.axis) < run.first.along(stack.axis) {
+      gaps.add(Gap { under, over: run.region })
+    }
+  })
 
   gaps.keys()
 }
@@ -215,4 +231,37 @@ pub fn slice(shape: Grid<Cell>, axis: Axis, limits: Limits) -> Slices {
 
   slices.gaps = find_gaps(slices, shape.bounds)
   slices
+}
+
+pub fn Slices.contacts_on(self, plane: Int) -> [Contact] { @contacts[plane - @first_plane] }
+
+// The sets of regions that stay joined if some of a plane's contacts are cut. `is_parted` tells
+// which, by their indexes.
+pub fn Slices.parted_at(self, plane: Int, is_parted: fn(Int) -> Bool) -> UnionFind {
+  var sets = UnionFind.new()
+  for index, contacts in @contacts {
+    for at, contact in contacts {
+      if @first_plane + index == plane and is_parted(at) { continue }
+      _ = sets.union(contact.low, contact.high)
+    }
+  }
+
+  sets
+}
+
+// Copies the shape's cubes into parts that have these bounds. `part_of` takes a region.
+pub fn Slices.copy_parts(
+  self,
+  shape: Grid<Cell>,
+  bounds: [Block],
+  part_of: fn(Int) -> Int,
+) -> List<Grid<Cell>> {
+  (along, _) = @axis.others()
+  var parts = bounds.map(block => grid.blank(block, Cell.empty))
+  for run in @runs {
+    edit part = parts[part_of(run.region)]
+    run.stretch(along, run.start, run.end).each(point => part.set(point, shape.at(point)))
+  }
+
+  parts
 }
