@@ -3,9 +3,10 @@
 // search, since a mesh of rings has more of them than could ever be listed.
 import parallel
 import ./cuts { Cut }
-import ./lumps { Link, Web }
-import ./run_on { Attempt }
+import ./halving { Halving }
+import ./lumps { Groups, Link, Web }
 import ./slices { Mass, Slices }
+import ./space { Axis }
 
 // How many ways to try on one plane, after the first through each link. A single ring only needs
 // those: if the first doesn't work, there's no second.
@@ -14,56 +15,63 @@ pub const most_ways = 2000
 // A plane's search stops once it has this many cuts to choose from.
 const enough_cuts = 200
 
-// The search of one plane. `lows` has the low half of each cut, as lumps.
-data Ways { lows: List<Set<Int>> = [], tried: Int = 0, is_complete: Bool = true }
+// A cut, as the lumps of its low half and the links around them.
+data Way { lows: Set<Int>, links: List<Int> }
+
+// The search of one plane.
+data Ways { found: List<Way> = [], tried: Int = 0, is_complete: Bool = true }
 
 // Finds each cut through the link whose low half has these `lumps`, and none of the `highs`.
-fn Ways.grow(edit self, attempt: Attempt, link: Link, lumps: [Int], take highs: Set<Int>) {
-  low = attempt.low_half(link, lumps) else return
-  if not attempt.body(link.low, lump => not highs.has(lump)).has_all(low) { return }
-  if attempt.cut_around(low) is not none { @lows.push(low) }
-  for next in low.keys().flat_map(lump => attempt.linked(lump, _ => true)) {
+fn Ways.grow(edit self, halving: Halving, link: Link, lumps: [Int], take highs: Set<Int>) {
+  low = halving.low_half(link, lumps) else return
+  if not halving.body(link.low, lump => not highs.has(lump)).has_all(low) { return }
+  if halving.cut_around(low) is some(links) { @found.push(Way { lows: low, links }) }
+  for next in low.keys().flat_map(lump => halving.linked(lump, _ => true)) {
     if low.has(next) or highs.has(next) { continue }
-    if @tried == most_ways or @lows.size == enough_cuts {
+    if @tried == most_ways or @found.size == enough_cuts {
       @is_complete = false
       return
     }
 
     @tried += 1
-    @grow(attempt, link, low.keys() + [next], copy highs)
+    @grow(halving, link, low.keys() + [next], copy highs)
     highs.add(next)
   }
 }
 
 // Finds each cut just once, since a link is spared after its turn.
-fn search(web: Web) -> Ways {
+fn search(web: Web, unders: List<Set<Int>>) -> Ways {
   var ways = Ways {}, spared = Set<Int>()
   for index, link in web.links {
-    if ways.lows.size == enough_cuts { return Ways { ..ways, is_complete: false } }
-    ways.grow(Attempt { web, spared }, link, [link.low], Set.of([link.high]))
+    if ways.found.size == enough_cuts { return Ways { ..ways, is_complete: false } }
+    ways.grow(Halving { web, unders, spared }, link, [link.low], Set.of([link.high]))
     spared.add(index)
   }
 
   ways
 }
 
-// The cut whose low half has these lumps.
-fn cut_of(stack: Slices, plane: Int, web: Web, lows: Set<Int>) -> Cut {
+// For each lump, the next ones under it. Those further down are reached by way of these.
+fn next_unders(web: Web, regions: Groups, stack: Slices) -> List<Set<Int>> {
+  var unders = List.filled(web.lumps.size, Set<Int>())
+  for link in web.links { unders[link.high].add(link.low) }
+  for gap in stack.gaps {
+    (under, over) = (regions.of_member[gap.under], regions.of_member[gap.over])
+    if under != over { unders[over].add(under) }
+  }
+
+  unders
+}
+
+fn Way.cut(self, axis: Axis, plane: Int, web: Web) -> Cut {
   var halves: [Mass?; 2] = [none, none]
   for index, lump in web.lumps {
-    edit half = halves[Int(not lows.has(index))]
+    edit half = halves[Int(not @lows.has(index))]
     half = half.map(mass => mass.joined(lump.mass)) else lump.mass
   }
 
   [some(low), some(high)] = halves else panic("a cut has two halves")
-  on_plane = stack.contacts_on(plane)
-  contacts = List.filled_by(on_plane.size, index => index).filter(index => {
-    lows.has(web.of_region[on_plane[index].low]) != lows.has(web.of_region[on_plane[index].high])
-  })
-
-  var section = on_plane[contacts[0]].section
-  for index in contacts[1..] { section = section.joined(on_plane[index].section) }
-  Cut { axis: stack.axis, plane, contacts, section, low, high }
+  Cut { axis, plane, contacts: web.contacts(@links), section: web.section(@links), low, high }
 }
 
 // `is_complete` is false if there may be more cuts. `steps` is roughly how many links were visited.
@@ -76,10 +84,11 @@ pub fn find(stack: Slices) -> Found {
   on_planes = parallel.filled_by(inner.size, index => {
     if inner[index].size < 2 { return Found {} }
     plane = stack.first_plane + index
-    web = Web.parted_at(stack, plane, inner[index])
-    ways = search(web)
+    regions = Groups(stack.regions, stack.parted_at(plane, contact => inner[index].has(contact)))
+    web = Web.of_regions(regions, stack.contacts_on(plane))
+    ways = search(web, next_unders(web, regions, stack))
     Found {
-      cuts: ways.lows.map(lows => cut_of(stack, plane, web, lows)),
+      cuts: ways.found.map(way => way.cut(stack.axis, plane, web)),
       is_complete: ways.is_complete,
       steps: (web.links.size + ways.tried) * web.links.size,
     }

@@ -1,7 +1,7 @@
 import ./grid { Grid }
 import ./helpers { cubes_of, flat_cuts, random_model, random_net, small_pegs }
 import ./model { Cell }
-import ./space { Axis, Point }
+import ./space { Point }
 
 fn mass_of(half: Grid<Cell>) -> Mass { Mass { bounds: half.bounds, volume: cubes_of(half).size } }
 

@@ -2,12 +2,13 @@
 import graph { UnionFind }
 import ./candidates { PegRoom }
 import ./grid { Grid }
-import ./lumps { Web }
+import ./lumps { Groups }
 import ./model { Cell }
 import ./places { Seam }
 import ./run_on { Obstacle }
+import ./seam_web { SeamWeb }
 import ./setup { Limits }
-import ./slices { Section, Slices }
+import ./slices { Section }
 import ./space { Axis, Block }
 
 // `bounds` holds both of the `halves`, which are the low one and the high one.
@@ -39,48 +40,28 @@ pub fn Seamed.peg_rooms(self, limits: Limits) -> List<PegRoom> {
   candidates.choose_rooms(choices, parts, limits)
 }
 
-// The cubes of each set of lumps, by its root.
-fn gather(shape: Grid<Cell>, stack: Slices, web: Web, roots: [Int]) -> Map<Int, Seamed> {
-  var bounds = Map<Int, Block>()
-  for index, lump in web.lumps {
-    edit block = bounds.get_or_insert(roots[index], lump.mass.bounds)
-    block = block.joined(lump.mass.bounds)
-  }
-
-  order = Map.of_pairs(List.filled_by(bounds.size, index => (bounds.key_at(index), index)))
-  parts = stack.copy_parts(shape, bounds.values(), region => {
-    order.get(roots[web.of_region[region]]) else panic("every root has a part")
-  })
-
-  var found = Map<Int, Seamed>()
-  for index, cubes in take parts { found[bounds.key_at(index)] = :whole(cubes) }
-  found
-}
-
 // Makes all of the cuts at once, and then puts the parts together again from the last cut back.
 fn cut_part(shape: Grid<Cell>, seam: Seam, limits: Limits) -> Seamed {
   stack = slices.slice(shape, seam.axis, limits)
-  web = Web(shape, stack, seam.lows)
-  cuts = run_on.find(web) catch obstacle { fail BlockedSeam { typed: seam.typed, obstacle } }
-  parted = Set.of(cuts.flat_map(cut => cut))
-  var sets = UnionFind.new()
-  for index, link in web.links {
-    if not parted.has(index) { _ = sets.union(link.low, link.high) }
-  }
+  (plane, crossed) = (seam.plane(), SeamWeb(shape, stack, seam.lows))
+  cuts = run_on.find(crossed) catch obstacle { fail BlockedSeam { typed: seam.typed, obstacle } }
+  parted = Set.of(crossed.web.contacts(cuts.flat_map(cut => cut)))
+  regions = Groups(stack.regions, stack.parted_at(plane, contact => parted.has(contact)))
+  loose = stack.copy_parts(shape, regions.masses.map(mass => mass.bounds), region => {
+    regions.of_member[region]
+  })
 
-  var parts = gather(shape, stack, web, sets.labels(web.lumps.size))
+  // Each part is kept under the root of the loose ones that are in it.
+  var parts = Map<Int, Seamed>(), sets = UnionFind.new()
+  for index, cubes in take loose { parts[index] = :whole(cubes) }
   for cut in reverse cuts {
-    link = web.links[cut[0]]
-    var section = link.section
-    for index in cut[1..] { section = section.joined(web.links[index].section) }
-    halves = [link.low, link.high].map(lump => {
-      parts.swap_remove(sets.find(lump)) else panic("a cut has two halves")
-    })
-
-    _ = sets.union(link.low, link.high)
-    bounds = halves[0].bounds().joined(halves[1].bounds())
-    parts[sets.find(link.low)] =
-      :cut(SeamCut { axis: seam.axis, plane: seam.plane(), section, bounds, halves })
+    contact = stack.contacts_on(plane)[crossed.web.links[cut[0]].contacts[0]]
+    (low, high) = (regions.of_member[contact.low], regions.of_member[contact.high])
+    halves =
+      [low, high].map(part => parts.swap_remove(sets.find(part)) else panic("a cut has two halves"))
+    _ = sets.union(low, high)
+    (section, bounds) = (crossed.web.section(cut), halves[0].bounds().joined(halves[1].bounds()))
+    parts[sets.find(low)] = :cut(SeamCut { axis: seam.axis, plane, section, bounds, halves })
   }
 
   parts.swap_remove(sets.find(0)) else panic("the parts end as one")
