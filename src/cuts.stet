@@ -4,8 +4,9 @@
 // marked face beside it alone. So a cut is some of the contacts on a plane.
 import graph { UnionFind }
 import ./grid { Grid }
+import ./lumps { Groups, Web }
 import ./model { Cell }
-import ./slices { Contact, Section, Mass, Slices }
+import ./slices { Section, Mass, Slices }
 import ./space { Axis }
 
 // `contacts` are indexes into the plane's contacts.
@@ -18,102 +19,23 @@ pub data Cut {
   high: Mass,
 }
 
-// Cubes that stay joined when a whole plane is cut. `id` is the index of one of its regions.
-data Lump { id: Int, mass: Mass }
+// What would fall off in one piece if a lump were taken away, and the links that hold it on.
+data Branch { mass: Mass, links: List<Int> = [] }
 
-// Regions, as they're joined into lumps.
-type Lumps { sets: UnionFind, masses: List<Mass> }
-
-fn Lumps.of(edit self, region: Int) -> Lump {
-  id = @sets.find(region)
-  Lump { id, mass: @masses[id] }
-}
-
-fn Lumps.join(edit self, contacts: [Contact]) {
-  for contact in contacts {
-    (a, b) = (@of(contact.low), @of(contact.high))
-    if @sets.union(a.id, b.id) { @masses[@sets.find(a.id)] = a.mass.joined(b.mass) }
-  }
-}
-
-// For each contact of each plane, the lump on its low side.
-fn low_lumps(stack: Slices) -> List<List<Lump>> {
-  var lumps = Lumps { sets: UnionFind.new(), masses: stack.regions }
-  stack.contacts.map(contacts => {
-    found = contacts.map(contact => lumps.of(contact.low))
-    lumps.join(contacts)
-    found
-  })
-}
-
-fn high_lumps(stack: Slices) -> List<List<Lump>> {
-  var lumps = Lumps { sets: UnionFind.new(), masses: stack.regions }, found = List<List<Lump>>()
-  for contacts in reverse stack.contacts {
-    found.push(contacts.map(contact => lumps.of(contact.high)))
-    lumps.join(contacts)
-  }
-
-  found.reverse()
-  found
-}
-
-// The lumps on both sides of one plane. `ends` has the low lump and the high lump of each contact,
-// and `edges` has the contacts of each lump.
-data PlaneGraph { masses: List<Mass>, ends: List<(Int, Int)>, edges: List<List<Int>> }
-
-fn plane_graph(lows: [Lump], highs: [Lump]) -> PlaneGraph {
-  var plane = PlaneGraph { masses: [], ends: [], edges: [] }, indexes = Map<Int, Int>()
-  for lump in lows + highs {
-    if indexes.has(lump.id) { continue }
-    indexes[lump.id] = plane.masses.size
-    plane.masses.push(lump.mass)
-    plane.edges.push([])
-  }
-
-  for contact in 0..lows.size {
-    low = indexes.get(lows[contact].id) else panic("every lump has an index")
-    high = indexes.get(highs[contact].id) else panic("every lump has an index")
-    plane.ends.push((low, high))
-    plane.edges[low].push(contact)
-    plane.edges[high].push(contact)
-  }
-
-  plane
-}
-
-fn PlaneGraph.other_end(self, contact: Int, lump: Int) -> Int {
-  (low, high) = @ends[contact]
-  if low == lump { high } else { low }
-}
-
-// Whether the lump has only one neighbor.
-fn PlaneGraph.is_tip(self, lump: Int) -> Bool {
-  neighbor = @other_end(@edges[lump][0], lump)
-  @edges[lump].all(contact => @other_end(contact, lump) == neighbor)
-}
-
-// What would fall off in one piece if a lump were taken away, and the contacts that hold it on.
-data Branch { mass: Mass, contacts: List<Int> }
-
-fn PlaneGraph.branches(self, hub: Int) -> List<Branch> {
+fn branches_of(web: Web, hub: Int) -> List<Branch> {
   var sets = UnionFind.new()
-  for (low, high) in @ends {
-    if low != hub and high != hub { _ = sets.union(low, high) }
+  for link in web.links {
+    if link.low != hub and link.high != hub { _ = sets.union(link.low, link.high) }
   }
 
-  var found = Map<Int, Branch>()
-  for lump, mass in @masses {
-    if lump == hub { continue }
-    edit branch = found.get_or_insert(sets.find(lump), Branch {
-      mass: Mass { ..mass, volume: 0 },
-      contacts: [],
-    })
-
-    branch.mass = branch.mass.joined(mass)
-    branch.contacts.extend(@edges[lump].filter(contact => @other_end(contact, lump) == hub))
+  groups = Groups(web.lumps.map(lump => lump.mass), sets)
+  var branches = groups.masses.map(mass => Branch { mass })
+  for link in web.lumps[hub].links {
+    branches[groups.of_member[web.links[link].other_end(hub)]].links.push(link)
   }
 
-  found.values()
+  _ = branches.remove(groups.of_member[hub])
+  branches
 }
 
 // For each branch, the mass of the hub and all of the other branches.
@@ -134,22 +56,21 @@ fn remainders(hub: Mass, branches: [Branch]) -> List<Mass> {
 
 // Each cut takes one branch off a lump, so both halves are connected, and each is on its own side
 // of the section between them.
-fn cuts_on_plane(axis: Axis, plane: Int, contacts: [Contact], lumps: PlaneGraph) -> List<Cut> {
+fn cuts_on_plane(axis: Axis, plane: Int, web: Web) -> List<Cut> {
   var cuts = List<Cut>()
-  for hub, edges in lumps.edges {
+  for hub, lump in web.lumps {
     // A tip is found as a branch of its neighbor.
-    if lumps.is_tip(hub) and not (hub == 0 and lumps.masses.size == 2) { continue }
-    if edges.all(contact => contacts[contact].section.touches_mark) { continue }
+    if lump.is_tip() and not (hub == 0 and web.lumps.size == 2) { continue }
+    if lump.links.all(link => web.links[link].section.touches_mark) { continue }
 
-    is_hub_low = lumps.ends[edges[0]].0 == hub
-    branches = lumps.branches(hub)
-    for index, rest in remainders(lumps.masses[hub], branches) {
+    is_hub_low = web.links[lump.links[0]].low == hub
+    branches = branches_of(web, hub)
+    for index, rest in remainders(lump.mass, branches) {
       branch = branches[index]
-      var section = contacts[branch.contacts[0]].section
-      for contact in branch.contacts[1..] { section = section.joined(contacts[contact].section) }
+      section = web.section(branch.links)
       if section.touches_mark { continue }
       (low, high) = if is_hub_low { (rest, branch.mass) } else { (branch.mass, rest) }
-      cuts.push(Cut { axis, plane, contacts: branch.contacts, section, low, high })
+      cuts.push(Cut { axis, plane, contacts: web.contacts(branch.links), section, low, high })
     }
   }
 
@@ -159,30 +80,9 @@ fn cuts_on_plane(axis: Axis, plane: Int, contacts: [Contact], lumps: PlaneGraph)
 // Returns the cuts along the slices' axis that touch no marked cube, and whose contacts all have a
 // lump in common.
 pub fn find(stack: Slices) -> List<Cut> {
-  (lows, highs) = (low_lumps(stack), high_lumps(stack))
   var cuts = List<Cut>()
-  for index, contacts in stack.contacts {
-    lumps = plane_graph(lows[index], highs[index])
-    cuts.append(cuts_on_plane(stack.axis, stack.first_plane + index, contacts, lumps))
-  }
-
+  lumps.each_web(stack, (plane, web) => cuts.append(cuts_on_plane(stack.axis, plane, web)))
   cuts
-}
-
-// For each plane, the contacts that any other cut could have. They're neither marked nor a tip's.
-pub fn inner_contacts(stack: Slices) -> List<Set<Int>> {
-  (lows, highs) = (low_lumps(stack), high_lumps(stack))
-  List.filled_by(stack.contacts.size, plane => {
-    lumps = plane_graph(lows[plane], highs[plane])
-    is_tip = List.filled_by(lumps.masses.size, lump => lumps.is_tip(lump))
-    var inner = Set<Int>()
-    for contact, (low, high) in lumps.ends {
-      if stack.contacts[plane][contact].section.touches_mark { continue }
-      if not is_tip[low] and not is_tip[high] { inner.add(contact) }
-    }
-
-    inner
-  })
 }
 
 // Returns the low half and the high half, unless one would be in the way as the other slid on.

@@ -51,6 +51,24 @@ fn search(web: Web, unders: List<Set<Int>>) -> Ways {
   ways
 }
 
+// For each plane, the contacts that these cuts could have. They're neither marked nor a tip's.
+fn inner_contacts(stack: Slices) -> List<Set<Int>> {
+  var found = List<Set<Int>>()
+  lumps.each_web(stack, (plane, web) => {
+    var inner = Set<Int>()
+    for link in web.links {
+      if web.lumps[link.low].is_tip() or web.lumps[link.high].is_tip() { continue }
+      inner.extend(
+        link.contacts.filter(at => not stack.contacts_on(plane)[at].section.touches_mark)
+      )
+    }
+
+    found.push(inner)
+  })
+
+  found
+}
+
 // For each lump, the next ones under it. Those further down are reached by way of these.
 fn next_unders(web: Web, regions: Groups, stack: Slices) -> List<Set<Int>> {
   var unders = List.filled(web.lumps.size, Set<Int>())
@@ -80,7 +98,7 @@ pub data Found { cuts: List<Cut> = [], is_complete: Bool = true, steps: Int = 0 
 // Returns the cuts along the slices' axis that spare the marks and slide. Some may be among those
 // that `cuts.find` returns.
 pub fn find(stack: Slices) -> Found {
-  inner = cuts.inner_contacts(stack)
+  inner = inner_contacts(stack)
   on_planes = parallel.filled_by(inner.size, index => {
     if inner[index].size < 2 { return Found {} }
     plane = stack.first_plane + index
