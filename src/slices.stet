@@ -260,7 +260,9 @@ pub fn Slices.copy_parts(
   var parts = bounds.map(block => grid.blank(block, Cell.empty))
   for run in @runs {
     edit part = parts[part_of(run.region)]
-    run.stretch(along, run.start, run.end).each(point => part.set(point, shape.at(point)))
+    run.stretch(along, run.start, run.end).each(point => {
+      part.set(point, if run.has_mark { shape.at(point) } else { :plain })
+    })
   }
 
   parts
