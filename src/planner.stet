@@ -28,9 +28,9 @@ fn lay_out(edit bench: Workbench, division: Division) {
       middle = bench.drafts.size
       lay_out(edit bench, split.halves[1])
       bench.joints.push(Joint {
-        axis: split.axis,
-        plane: split.plane,
-        is_seam: split.is_seam,
+        axis: split.parting.axis,
+        plane: split.parting.plane,
+        is_seam: split.parting.is_seam,
         first,
         middle,
         end: bench.drafts.size,

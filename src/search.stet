@@ -19,15 +19,20 @@ import ./space { Axis, Block, Direction }
 // `poses` are those of the cubes alone.
 pub data Leaf { cubes: Grid<Cell>, room: Block, poses: List<Pose>, cost: Cost }
 
-// `work` is what the first pass takes to find all of its cuts.
-pub data Split {
+// A cut, whether it's the search's or a seam, apart from what becomes of its halves. `layer` holds
+// the cubes on its low side. `cost` and `work` are its own.
+pub data Parting {
   axis: Axis,
   plane: Int,
   is_seam: Bool = false,
-  halves: List<Division>,
+  layer: Block,
+  has_peg_room: Bool,
   cost: Cost,
   work: Int,
 }
+
+// `cost` takes in the halves, and `work` is what the first pass takes to find all of its cuts.
+pub data Split { parting: Parting, halves: List<Division>, cost: Cost, work: Int }
 
 pub type Division = whole(Leaf) | split(Split)
 
@@ -154,17 +159,39 @@ fn Search.spoiled_seams(self, candidate: Candidate) -> Int {
   })
 }
 
-fn Search.split(self, candidate: Candidate, take halves: List<Division>) -> Division {
-  layer = candidate.halves[0].cubes.bounds.layer(candidate.axis, candidate.plane - 1)
-  is_bare = not candidate.has_peg_room or @is_bare(halves, layer, candidate.axis)
+fn Search.parting(self, candidate: Candidate) -> Parting {
   spoiled = if @guards_seams { @spoiled_seams(candidate) } else { 0 }
-  joint = Cost { bare_joints: Int(is_bare) + spoiled, seam: cost.seam_of(candidate, @model) }
-
-  :split(Split {
+  Parting {
     axis: candidate.axis,
     plane: candidate.plane,
+    layer: candidate.halves[0].cubes.bounds.layer(candidate.axis, candidate.plane - 1),
+    has_peg_room: candidate.has_peg_room,
+    cost: Cost { bare_joints: spoiled, seam: cost.seam_of(candidate, @model) },
+    work: candidate.work,
+  }
+}
+
+// How much the seam shows isn't counted, since no choice changes it. Only its pieces are asked
+// whether it has room for a peg.
+fn seam_parting(cut: SeamCut) -> Parting {
+  Parting {
+    axis: cut.axis,
+    plane: cut.plane,
+    is_seam: true,
+    layer: cut.section.cubes.bounds,
+    has_peg_room: true,
+    cost: Cost {},
+    work: cut.bounds.volume(),
+  }
+}
+
+fn Search.split(self, parting: Parting, take halves: List<Division>) -> Division {
+  is_bare = not parting.has_peg_room or @is_bare(halves, parting.layer, parting.axis)
+  joint = parting.cost.plus(Cost { bare_joints: Int(is_bare) })
+  :split(Split {
+    parting,
     cost: joint.plus(halves[0].cost()).plus(halves[1].cost()),
-    work: candidate.work + halves.sum(half => half.work()),
+    work: parting.work + halves.sum(half => half.work()),
     halves,
   })
 }
@@ -177,7 +204,7 @@ fn Search.finish(self, candidate: Candidate, nibbles: Int = 0) -> Division {
     :nibbles => nibbles + 1
   }
 
-  @split(candidate, parallel.map(candidate.halves, half => @first_pass(half, after)))
+  @split(@parting(candidate), parallel.map(candidate.halves, half => @first_pass(half, after)))
 }
 
 // This never goes back on a cut, since making a part smaller puts no new mark in the way.
@@ -202,47 +229,53 @@ fn Search.first_pass(self, part: Part, nibbles: Int = 0) -> Division {
   @finish(candidate, nibbles)
 }
 
-// `first` is what the first pass made of the part. The result is never worse.
-fn Search.second_pass(self, part: Part, take first: Division, tries: Tries) -> Division {
-  if first is :whole(_) { return first }
-  ranked = part.candidates(1 + tries, @limits, @searches_rings)
-  var results = parallel.map(ranked[1..], candidate => some(@finish(candidate)) catch _ { none })
+// The first pass, on each of the parts that the seams leave.
+fn Search.first_pass_within(self, seamed: Seamed) -> Division {
+  match seamed {
+    :whole(cubes) => @first_pass(Part(cubes, @seam_rooms))
+    :cut(cut) =>
+      @split(seam_parting(cut), parallel.map(cut.halves, half => @first_pass_within(half)))
+  }
+}
+
+// The second pass at one cut. It keeps the best way to divide there, and then improves its halves,
+// so the result is never worse than `first`. That's way 0, and `others` follow it, with none for
+// each one that failed.
+fn Search.improve(
+  self,
+  take first: Division,
+  take others: List<Division?>,
+  improve_half: pure fn(way: Int, side: Int, take half: Division) -> Division,
+) -> Division {
   var best = first, chosen = 0
-  for index, result in take results {
-    if result is some(division) and division.cost().is_below(best.cost(), @limits) {
+  for index, way in take others {
+    if way is some(division) and division.cost().is_below(best.cost(), @limits) {
       (best, chosen) = (division, index + 1)
     }
   }
 
   :split(split) = best else panic("a cut gives a split")
-  candidate = ranked[chosen]
-  halves =
-    parallel.map([0, 1], side => @second_pass(candidate.halves[side], split.halves[side], tries))
-  refined = @split(candidate, halves)
+  halves = parallel.map([0, 1], side => improve_half(chosen, side, split.halves[side]))
+  refined = @split(split.parting, halves)
 
   // A half's new cuts may have left no room for this joint's pegs.
   if best.cost().is_below(refined.cost(), @limits) { best } else { refined }
 }
 
-// How much the seam shows isn't counted, since no choice changes it.
-fn Search.seam_split(self, cut: SeamCut, take halves: List<Division>) -> Division {
-  joint = Cost { bare_joints: Int(@is_bare(halves, cut.section.cubes.bounds, cut.axis)) }
-  :split(Split {
-    axis: cut.axis,
-    plane: cut.plane,
-    is_seam: true,
-    cost: joint.plus(halves[0].cost()).plus(halves[1].cost()),
-    work: cut.bounds.volume() + halves.sum(half => half.work()),
-    halves,
-  })
+// `first` is what the first pass made of the part, which began with its best candidate.
+fn Search.second_pass(self, part: Part, take first: Division, tries: Tries) -> Division {
+  if first is :whole(_) { return first }
+  ranked = part.candidates(1 + tries, @limits, @searches_rings)
+  others = parallel.map(ranked[1..], candidate => some(@finish(candidate)) catch _ { none })
+  @improve(first, others, (way, side, half) => @second_pass(ranked[way].halves[side], half, tries))
 }
 
-// The first pass, on each of the parts that the seams leave.
-fn Search.first_pass_within(self, seamed: Seamed) -> Division {
-  match seamed {
-    :whole(cubes) => @first_pass(Part(cubes, @seam_rooms))
-    :cut(cut) => @seam_split(cut, parallel.map(cut.halves, half => @first_pass_within(half)))
-  }
+// The same search with the room for a seam's pegs on its other side, if that could carry them.
+fn Search.with_room_swapped(self, cut: SeamCut) -> Search? {
+  [low, high] = cut.possible_rooms() else return none
+  seam_rooms =
+    @seam_rooms.map(room => if room == low { high } else if room == high { low } else { room })
+  Search { ..self, seam_rooms }
 }
 
 // A seam can't move, so the only other thing to try there is its pegs on the other side.
@@ -252,24 +285,12 @@ fn Search.second_pass_within(self, seamed: Seamed, take first: Division, tries: 
     :cut(found) => found
   }
 
-  var best = first, chosen = copy self
-  if cut.possible_rooms() is [low, high] {
-    seam_rooms =
-      @seam_rooms.map(room => if room == low { high } else if room == high { low } else { room })
-    swapped = Search { ..self, seam_rooms }
-    other = some(swapped.first_pass_within(seamed)) catch _ { none }
-    if other is some(division) and division.cost().is_below(best.cost(), @limits) {
-      (best, chosen) = (division, swapped)
-    }
-  }
-
-  :split(split) = best else panic("a cut gives a split")
-  halves = parallel.map(
-    [0, 1],
-    side => chosen.second_pass_within(cut.halves[side], split.halves[side], tries),
-  )
-  refined = @seam_split(cut, halves)
-  if best.cost().is_below(refined.cost(), @limits) { best } else { refined }
+  var searches: List<Search> = [self]
+  if @with_room_swapped(cut) is some(swapped) { searches.push(swapped) }
+  others = searches[1..].map(search => some(search.first_pass_within(seamed)) catch _ { none })
+  @improve(first, others, (way, side, half) => {
+    searches[way].second_pass_within(cut.halves[side], half, tries)
+  })
 }
 
 // Finds marked cubes that, with their neighbors, have to be in one piece that's too large.

@@ -194,7 +194,7 @@ test "each leg of a table is cut once, and no stub is cut off at the crease" {
 
 test "a joint counts as bare if later cuts leave its faces too narrow for a peg" {
   division = divide(solid(4, 4, 18), small_pegs(2, 4, 10), 0)
-  expect division is :split(first) and first.axis == :z
+  expect division is :split(first) and first.parting.axis == :z
   expect division.cost().bare_joints == leaves(division).size - 1
 }
 
