@@ -230,21 +230,23 @@ pub data Candidate {
 // This was measured on thin and porous models, which have many contacts for their size.
 const work_per_contact = 150
 
-// Whether the search for cuts through rings gets to its end in this part.
-pub fn Part.has_few_rings(self, limits: Limits) -> Bool {
-  Axis.all.all(axis => rings.find(slices.slice(@cubes, axis, limits)).is_complete)
-}
+// Which cuts to look for.
+pub type Scope =
+  | quick       // Those that cuts.stet finds.
+  | with_rings  // Also those that rings.stet has to search for.
 
-// Returns up to `count` cuts that can be made, the most promising first, and no two alike.
-pub fn Part.candidates(
-  self,
-  count: Int,
-  limits: Limits,
-  searches_rings: Bool = false,
-) -> List<Candidate> {
+// `has_given_up` is whether a search through rings stopped at its limit, so there may be more cuts.
+pub data Ranking { best: List<Candidate>, has_given_up: Bool }
+
+// Finds up to `count` cuts that can be made, the most promising first, and no two alike.
+pub fn Part.rank_cuts(self, count: Int, limits: Limits, scope: Scope = :quick) -> Ranking {
   stacks = parallel.map(Axis.all, axis => slices.slice(@cubes, axis, limits))
-  in_rings =
-    parallel.map(stacks, stack => if searches_rings { rings.find(stack) } else { rings.Found {} })
+  in_rings = parallel.map(stacks, stack => if scope == :with_rings {
+    rings.find(stack)
+  } else {
+    rings.Found {}
+  })
+
   all_cuts = stacks.flat_map(stack => cuts.find(stack)) + in_rings.flat_map(each => each.cuts)
   var rated = all_cuts.flat_map(cut => ratings(self, cut, limits))
   rated.sort_by(each => each.rank())
@@ -269,5 +271,5 @@ pub fn Part.candidates(
     })
   }
 
-  found
+  Ranking { best: found, has_given_up: in_rings.any(each => not each.is_complete) }
 }

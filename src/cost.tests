@@ -6,7 +6,7 @@ const limits = small_pegs(10, 10, 10)
 // The seam of the only cut that the marks allow.
 fn seam(text: Str) -> Int {
   sculpture = model.parse(text)
-  [candidate] = Part.new(sculpture.shape()).candidates(9, limits) else panic("expected one cut")
+  [candidate] = Part.new(sculpture.shape()).rank_cuts(9, limits).best else panic("expected one cut")
   seam_of(candidate, sculpture)
 }
 

@@ -1,10 +1,14 @@
-// Cuts the model in two, again and again, until every part fits the printer.
+// Cuts the model in two, again and again, until every part fits the printer. The artist's seams are
+// cut first, and never moved. Then `divide` goes through three stages:
 //
-// A first pass takes the most promising cut each time. A second goes over its cuts from the top,
-// and at each one tries a few others, finishing each try as the first pass would. It keeps the
-// best. The artist's seams are cut before all that, and never moved.
+// 1. `start` makes a first pass, which takes the most promising cut each time. If that's refused,
+//    it makes another, with the cuts through rings.
+// 2. A second pass goes over those cuts from the top, and at each one tries a few others, finishing
+//    each try as the first pass would. It keeps the best.
+// 3. If there are seams, and a joint is still bare, `guard_seams` makes both passes again, and
+//    avoids the cuts that leave no room for a seam's holes.
 import parallel
-import ./candidates { Candidate, Part, PegRoom }
+import ./candidates { Candidate, Part, PegRoom, Scope }
 import ./cost { Cost }
 import ./grid { Grid }
 import ./model { Cell, Model }
@@ -72,15 +76,17 @@ fn Division.work_per_try(self) -> Int {
   split.work + split.halves.sum(half => half.work_per_try())
 }
 
-// `seam_rooms` are where the pegs of the artist's seams are meant to stand. With `guards_seams`,
-// a cut that leaves no room for a seam's holes counts as a bare joint. With `searches_rings`, the
-// cuts that rings.stet finds are among the candidates.
+// What it costs when a cut leaves no room for a seam's holes. If they're guarded, that counts as a
+// bare joint.
+type SeamHoles = ignored | guarded
+
+// `seam_rooms` are where the pegs of the artist's seams are meant to stand.
 data Search {
   model: read Model,
   limits: Limits,
   seam_rooms: List<PegRoom>,
-  guards_seams: Bool = false,
-  searches_rings: Bool = false,
+  scope: Scope,
+  seam_holes: SeamHoles = :ignored,
 }
 
 fn Search.leaf(self, part: Part, room: Block) -> Division {
@@ -160,7 +166,7 @@ fn Search.spoiled_seams(self, candidate: Candidate) -> Int {
 }
 
 fn Search.parting(self, candidate: Candidate) -> Parting {
-  spoiled = if @guards_seams { @spoiled_seams(candidate) } else { 0 }
+  spoiled = if @seam_holes == :guarded { @spoiled_seams(candidate) } else { 0 }
   Parting {
     axis: candidate.axis,
     plane: candidate.plane,
@@ -212,16 +218,16 @@ fn Search.first_pass(self, part: Part, nibbles: Int = 0) -> Division {
   reach = part.reach(@limits)
   if fits_somehow(reach.size(), @limits.printer) { return @leaf(part, reach) }
 
-  best = part.candidates(1, @limits, @searches_rings)
+  ranking = part.rank_cuts(1, @limits, @scope)
   bounds = part.cubes.bounds
   if fits_somehow(bounds.size(), @limits.printer)
-      and not best.any(candidate => candidate.progress == :divides) {
+      and not ranking.best.any(candidate => candidate.progress == :divides) {
     // Only its pegs are too long, and no cut would help. The other side may take them.
     return @leaf(part, bounds)
   }
 
-  candidate = best.first() else {
-    if @searches_rings and not part.has_few_rings(@limits) { fail NoPlan.too_many_ways(bounds) }
+  candidate = ranking.best.first() else {
+    if ranking.has_given_up { fail NoPlan.too_many_ways(bounds) }
     fail NoPlan.uncuttable(bounds)
   }
 
@@ -265,7 +271,7 @@ fn Search.improve(
 // `first` is what the first pass made of the part, which began with its best candidate.
 fn Search.second_pass(self, part: Part, take first: Division, tries: Tries) -> Division {
   if first is :whole(_) { return first }
-  ranked = part.candidates(1 + tries, @limits, @searches_rings)
+  ranked = part.rank_cuts(1 + tries, @limits, @scope).best
   others = parallel.map(ranked[1..], candidate => some(@finish(candidate)) catch _ { none })
   @improve(first, others, (way, side, half) => @second_pass(ranked[way].halves[side], half, tries))
 }
@@ -315,28 +321,38 @@ fn oversize_marked_area(model: Model, limits: Limits) -> Block? {
   oversize
 }
 
+// Returns the first pass's division, and the search that found it. Few models need the slow search
+// through rings, but none is refused without it. It starts again from the top, since the quick one
+// may have nibbled at a ring that it couldn't cut.
+fn start(model: Model, limits: Limits, seamed: Seamed) -> (Division, Search) {
+  quick = Search { model, limits, seam_rooms: seamed.peg_rooms(limits), scope: :quick }
+  first = quick.first_pass_within(seamed) catch _ {
+    thorough = Search { ..quick, scope: :with_rings }
+    return (thorough.first_pass_within(seamed), thorough)
+  }
+
+  (first, quick)
+}
+
+// A seam can't move away from a cut that leaves it bare, so the cut has to. This is only a last
+// resort, since it also blames a cut for a seam that has its pegs elsewhere.
+fn Search.guard_seams(self, seamed: Seamed, tries: Tries) -> Division {
+  careful = Search { ..self, seam_holes: :guarded }
+  careful.second_pass_within(seamed, careful.first_pass_within(seamed), tries)
+}
+
 // With no number of tries, it takes as many as the model's size leaves time for.
 pub fn divide(model: Model, limits: Limits, tries: Tries? = none, asked: [Seam] = []) -> Division {
   seamed = seams.cut(model.shape(), asked, limits) catch e { fail NoPlan.blocked_seam(e) }
   if oversize_marked_area(model, limits) is some(bounds) { fail NoPlan.marked_area(bounds) }
-  var search = Search { model, limits, seam_rooms: seamed.peg_rooms(limits) }
-
-  // Few models need the slow search through rings, but none is refused without it. It starts again
-  // from the top, since the first try may have nibbled at a ring that it couldn't cut.
-  first = search.first_pass_within(seamed) catch _ {
-    search.searches_rings = true
-    search.first_pass_within(seamed)
-  }
-
+  (first, search) = start(model, limits, seamed)
   if first is :whole(_) { return first }
+
   count = tries else min(usual_work / first.work_per_try(), most_usual_tries)
   if count == 0 { return first }
   best = search.second_pass_within(seamed, first, count)
   if search.seam_rooms.is_empty() or best.cost().bare_joints == 0 { return best }
 
-  // A seam can't move away from a cut that leaves it bare, so the cut has to. This is only a second
-  // try, since it also blames a cut for a seam that has its pegs elsewhere.
-  careful = Search { ..search, guards_seams: true }
-  other = careful.second_pass_within(seamed, careful.first_pass_within(seamed), count)
-  if other.cost().is_below(best.cost(), limits) { other } else { best }
+  guarded = search.guard_seams(seamed, count)
+  if guarded.cost().is_below(best.cost(), limits) { guarded } else { best }
 }

@@ -71,7 +71,7 @@ fn has_flat_cut(shape: Grid<Cell>) -> Bool {
 // The parts that are too large and have no cut, when the best cut is made for as long as it takes.
 fn dead_ends(part: Part, limits: Limits) -> List<Block> {
   if fits_somehow(part.cubes.bounds.size(), limits.printer) { return [] }
-  best = part.candidates(1, limits, searches_rings: true)
+  best = part.rank_cuts(1, limits, :with_rings).best
   candidate = best.first() else {
     expect not has_flat_cut(part.cubes)
     return [part.cubes.bounds]
