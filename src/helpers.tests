@@ -1,9 +1,13 @@
 // Models and limits for the tests of several modules.
 import graph
 import random
+import ./check { Approved }
 import ./grid { Grid }
 import ./model { Cell, Model }
 import ./places { Seam }
+import ./plan { Plan }
+import ./planner
+import ./search { Tries }
 import ./setup { Length, Limits, Millimeters, PrinterSize, Setup }
 import ./space { Axis, Block, Direction, Point }
 
@@ -108,6 +112,35 @@ pub fn setup_of(
 pub fn seams_of(typed: Str, sculpture: Model) -> List<Seam> {
   typed.words().map(word => places.read_seam(word, 1, sculpture))
 }
+
+type Place = Int where 1 <= it <= 6
+pub data Wish { axis: Axis, plane: Place, start: Place? }
+
+// The seams that have a pair. A wish with a start is narrowed to two rows of cubes.
+pub fn seams_for(wishes: [Wish], sculpture: Model) -> List<Seam> {
+  wishes.filter_map(wish => {
+    range = wish.start.map(start => ",{wish.axis.others().0.name}={start}-{start + 2}") else ""
+    some(places.read_seam("{wish.axis.name}={wish.plane}{range}", 1, sculpture)) catch _ { none }
+  })
+}
+
+// The program's plan, once it has passed the check.
+pub fn approved_for(
+  sculpture: Model,
+  chosen: Setup,
+  tries: Tries? = none,
+  seams: [Seam] = [],
+) -> Approved {
+  check.approve(
+    planner.make_plan(sculpture, chosen.limits(), tries, seams),
+    sculpture,
+    chosen,
+    seams,
+  )
+}
+
+// How many pegs each joint has.
+pub fn peg_counts(made: Plan) -> List<Int> { made.joints.map(joint => joint.pegs.size) }
 
 // Swaps z with another axis.
 pub fn with_z_swapped(point: Point, axis: Axis) -> Point {

@@ -1,12 +1,8 @@
-import ./helpers { neighbors, random_model, setup_of, solid }
-import ./model { Model }
+import ./helpers { approved_for, neighbors, random_model, setup_of, solid }
+import ./model
 import ./planner
 import ./setup { Setup }
 import ./space { Axis }
-
-fn approved_for(sculpture: Model, chosen: Setup) -> Approved {
-  check.approve(planner.make_plan(sculpture, chosen.limits(), 0), sculpture, chosen)
-}
 
 fn number_at(bytes: [u8], at: Int) -> Int {
   value = F32.from_bits(bytes.le32(at) else panic("the file is cut short"))
@@ -114,7 +110,7 @@ test "a piece that differs from its mirror image keeps its hand, however it's tu
 
 test "a peg is smaller than its hole by the clearance, and the hole is its full size" {
   approved =
-    approved_for(solid(4, 4, 18), Setup { ..setup_of(4, 4, 10, peg_width: 2), clearance: 0.25 })
+    approved_for(solid(4, 4, 18), Setup { ..setup_of(4, 4, 10, peg_width: 2), clearance: 0.25 }, 0)
   expect approved.plan.pegs().map(peg => peg.from) == [0]
   expect volume(read_back(file(approved, 0))) == 4000 * 4000 * 8000 + 1500 * 1500 * 1750
   expect volume(read_back(file(approved, 1))) == 4000 * 4000 * 10_000 - 2000 * 2000 * 2000
@@ -134,7 +130,7 @@ test "a piece that stands on a peg is on the bed, and not above it by the cleara
 }
 
 test "a file doesn't begin like the text form of STL, and its normals point outward" {
-  bytes = file(approved_for(solid(1, 1, 1), setup_of(1, 1, 1)), 0)
+  bytes = file(approved_for(solid(1, 1, 1), setup_of(1, 1, 1), 0), 0)
   expect not bytes.starts_with("solid")
   for facet in read_back(bytes) {
     axis = Axis.all.first_where(each => facet[0].along(each) != 0) else panic("no normal")
@@ -149,7 +145,8 @@ test "each piece is watertight, inside the printer and as planned, and they add 
   filled: Fill,
 ) {
   sculpture = random_model(seed, Point { x: 4, y: 5, z: 8 }, filled, 0)
-  approved = approved_for(sculpture, Setup { ..setup_of(6, 5, 4, peg_length: 1), clearance: 0.1 })
+  approved =
+    approved_for(sculpture, Setup { ..setup_of(6, 5, 4, peg_length: 1), clearance: 0.1 }, 0)
   var total = 0
   for index in 0..approved.plan.pieces.size {
     facets = read_back(file(approved, index))
