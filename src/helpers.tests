@@ -28,6 +28,22 @@ pub fn model_text(x: Int, y: Int, z: Int, symbol_at: fn(Point) -> Str) -> Text {
 
 pub fn solid(x: Int, y: Int, z: Int) -> Model { model.parse(model_text(x, y, z, _ => "#")) }
 
+// A closed box, whose walls are one cube thick.
+pub fn hollow_box(x: Int, y: Int, z: Int) -> Text {
+  inside = Block { low: space.origin, high: Point { x, y, z } }.grown(-1)
+  model_text(x, y, z, point => if inside.has(point) { "." } else { "#" })
+}
+
+// Two legs that are `span` apart, under a flat top.
+pub fn arch(leg_width: Int = 2, span: Int = 3, depth: Int = 3, leg_height: Int = 5) -> Text {
+  model_text(span + 2 * leg_width, depth, leg_height + 1, point => {
+    if point.z < leg_height and leg_width <= point.x < leg_width + span { "." } else { "#" }
+  })
+}
+
+// The usual arch, with its legs joined in the bottom layer too.
+pub fn ring() -> Text { model_text(7, 3, 1, _ => "#") + arch(leg_height: 4) }
+
 // A marked block with studs on its top and underneath, on every other cube of every other row, up
 // to `studs` at each end. It can only be made shorter by cutting each one's tip off.
 pub fn studded_block(x: Int, y: Int, z: Int, studs: Int) -> Text {

@@ -2,7 +2,7 @@
 import server/scenarios {
   CommandResult, check_concurrent, read_file, read_file_bytes, run_command, write_file,
 }
-import ./helpers { model_text, studded_block }
+import ./helpers { arch, hollow_box, model_text, ring, studded_block }
 
 fn with_tool(scene: fn()) {
   post = model_text(3, 3, 18, point => if point.z < 6 { "*" } else { "#" })
@@ -228,9 +228,7 @@ test "the plan warns of a sealed hollow, and still counts the support in it" wit
 
     """
   with_tool(() => {
-    write_file("box", model_text(5, 5, 5, point => {
-      if [point.x, point.y, point.z].all(at => 1 <= at <= 3) { "." } else { "#" }
-    }))
+    write_file("box", hollow_box(5, 5, 5))
 
     expect run_command("box --printer 50x50x50 --cube 10 --out o") == CommandResult { stdout: plan }
     expect read_file("o/plan.txt") == plan
@@ -520,9 +518,7 @@ test "a seam that's halfway through a cube moves down, and is cut though the mod
 
     """
   with_tool(() => {
-    write_file("box", model_text(5, 5, 5, point => {
-      if [point.x, point.y, point.z].all(at => 1 <= at <= 3) { "." } else { "#" }
-    }))
+    write_file("box", hollow_box(5, 5, 5))
 
     expect run_command("box --printer 50x50x50 --cube 10 --seam z=25")
       == CommandResult { stdout: plan }
@@ -552,15 +548,6 @@ test "seams are cut in the order given, and one that's already cut adds nothing"
   })
 }
 
-// Two legs, which are joined in these layers.
-fn legs(joined_layers: [Int]) -> Text {
-  model_text(7, 3, 6, point => if 2 <= point.x <= 4 and not joined_layers.has(point.z) {
-    "."
-  } else {
-    "#"
-  })
-}
-
 test "a narrowed seam runs on through its limb, and spares the other" with scenarios {
   plan = """
     Model:   81 cubes of 1 mm
@@ -576,7 +563,7 @@ test "a narrowed seam runs on through its limb, and spares the other" with scena
 
     """
   with_tool(() => {
-    write_file("arch", legs([5]))
+    write_file("arch", arch())
     expect run_command("arch --printer 10x10x10 --seam z=2,x=0-1") == CommandResult { stdout: plan }
   })
 }
@@ -596,7 +583,7 @@ test "a narrowed seam runs on through the other side of a ring" with scenarios {
 
     """
   with_tool(() => {
-    write_file("ring", legs([0, 5]))
+    write_file("ring", ring())
     expect run_command("ring --printer 10x10x10 --seam z=2,x=0-1") == CommandResult { stdout: plan }
   })
 }
@@ -632,7 +619,7 @@ test "a seam through both legs of an arch has a step for each" with scenarios {
 
     """
   with_tool(() => {
-    write_file("arch", legs([5]))
+    write_file("arch", arch())
     expect run_command("arch --printer 10x10x10 --seam z=2").stdout.ends_with(steps)
   })
 }
@@ -689,7 +676,7 @@ test "a seam's pegs go on the side that can be cut again, if the marks keep the 
 
 test "a seam that can't be cut exits with 1, says why and writes nothing" with scenarios {
   with_tool(() => {
-    write_file("ring", legs([0, 5]))
+    write_file("ring", ring())
     expect run_command(
       "ring --printer 10x10x10 --seam z=2,x=0-1 --protect z=2-3,x=6-20,y=0-1 --out o"
     )
@@ -714,7 +701,7 @@ test "a stub under an overhang can't be cut off by a seam" with scenarios {
 
 test "a bad seam exits with 2 and is quoted, even after one that can't be cut" with scenarios {
   with_tool(() => {
-    write_file("ring", legs([0, 5]))
+    write_file("ring", ring())
     for (typed, message) in [
       (
         "z=2-3",
@@ -780,16 +767,9 @@ test "a piece gets the side up that's named, however much support that needs" wi
 
     """
   with_tool(() => {
-    write_file("arch", legs([5]))
+    write_file("arch", arch())
     expect run_command("arch --printer 100x100x100 --cube 10 --up 1=top")
       == CommandResult { stdout: plan }
-  })
-}
-
-// Two legs that are this far apart, under a flat top.
-fn arch(leg_width: Int, span: Int, depth: Int, leg_height: Int) -> Text {
-  model_text(span + 2 * leg_width, depth, leg_height + 1, point => {
-    if point.z < leg_height and leg_width <= point.x < leg_width + span { "." } else { "#" }
   })
 }
 
@@ -868,9 +848,7 @@ test "a turned piece's sealed hollow is still placed as it is in the model" with
 
     """
   with_tool(() => {
-    write_file("box", model_text(5, 5, 4, point => {
-      if 1 <= point.x <= 3 and 1 <= point.y <= 3 and 1 <= point.z <= 2 { "." } else { "#" }
-    }))
+    write_file("box", hollow_box(5, 5, 4))
 
     expect run_command("box --printer 60x60x60 --cube 10 --up 1=top")
       == CommandResult { stdout: plan }
@@ -951,16 +929,16 @@ test "every side that would fit is named" with scenarios {
 test "a bad --up exits with 2, is quoted and writes nothing" with scenarios {
   with_tool(() => {
     write_file("wall", model_text(6, 3, 7, _ => "#"))
-    write_file("arch", legs([5]))
-    (wall, arch) = ("wall --printer 10x10x10 --seam x=2", "arch --printer 100x100x100 --cube 10")
+    write_file("arch", arch())
+    (wall, whole) = ("wall --printer 10x10x10 --seam x=2", "arch --printer 100x100x100 --cube 10")
     for (command, typed, message) in [
       (wall, "3=top", "there's no such piece, in a plan of 2 pieces"),
-      (arch, "00=top", "there's no such piece, in a plan of 1 piece"),
-      ("{arch} --up 1=top", "1=back", "that piece is named twice"),
-      ("{arch} --up 1=top", "01=top", "that piece is named twice"),
-      (arch, "1=side", "the side has to be top, bottom, left, right, front or back"),
-      (arch, "top", "needs a piece's number and a side, such as 8=top"),
-      (arch, "-1=top", "needs a piece's number and a side, such as 8=top"),
+      (whole, "00=top", "there's no such piece, in a plan of 1 piece"),
+      ("{whole} --up 1=top", "1=back", "that piece is named twice"),
+      ("{whole} --up 1=top", "01=top", "that piece is named twice"),
+      (whole, "1=side", "the side has to be top, bottom, left, right, front or back"),
+      (whole, "top", "needs a piece's number and a side, such as 8=top"),
+      (whole, "-1=top", "needs a piece's number and a side, such as 8=top"),
     ] {
       expect run_command("{command} --up {typed} --out o") == refused(2, "--up {typed}: {message}")
       expect read_file("o/plan.txt") is none and read_file("o/piece-1.stl") is none
@@ -968,8 +946,7 @@ test "a bad --up exits with 2, is quoted and writes nothing" with scenarios {
   })
 }
 
-test "a model that has no plan is refused as before, unless an --up is bad in itself"
-    with scenarios {
+test "--up doesn't change why a model has no plan, unless it's bad in itself" with scenarios {
   with_tool(() => {
     for command in ["post --printer 6x6x6", "post --printer 20x20x20 --seam z=3"] {
       refusal = run_command(command)
