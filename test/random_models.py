@@ -4,16 +4,15 @@
 It takes the number of models, for a longer run by hand. Each one's number is its seed.
 """
 import itertools
-import os
 import random
 import re
 import shutil
-import subprocess
 import sys
 from pathlib import Path
 
 sys.dont_write_bytecode = True
 import verify
+from harness import MODEL, layers, run_program, save_model
 
 
 def random_model(rng):
@@ -27,8 +26,7 @@ def random_model(rng):
 
     body = sorted(verify.body_of(rng.choice(sorted(cubes)), cubes.__contains__))
     symbols = dict.fromkeys(body, "#") | dict.fromkeys(rng.choices(body, k=rng.choice([0, 0, 1, 4])), "*")
-    row = lambda y, z: "".join(symbols.get((x, y, z), ".") for x in range(size[0])) + "\n"
-    return "\n".join("".join(row(y, z) for y in range(size[1])) for z in range(size[2]))
+    return layers(size, lambda cube: symbols.get(cube, "."))
 
 
 def random_options(rng):
@@ -79,9 +77,9 @@ def check_seam_refusal(message, arguments):
         assert model[mark] == "*" and any(mark in pair for pair in verify.seam_pairs(model, plane, options)), message
 
 
-def run_program(seed, arguments):
+def run_aloud(seed, arguments):
     print(seed, *arguments, flush=True)
-    return subprocess.run([os.environ["PROGRAM"], *arguments], capture_output=True, text=True)
+    return run_program(arguments)
 
 
 def solid_of(folder, name, row, options):
@@ -103,13 +101,13 @@ def check_turns(seed, rng, arguments, plan):
     misfits = [f"{number}={side}" for number in sides for side in verify.SIDES if side not in sides[number]]
     if misfits:
         typed = rng.choice(misfits)
-        run = run_program(seed, [*arguments, "--up", typed])
+        run = run_aloud(seed, [*arguments, "--up", typed])
         assert run.returncode == 1 and f"--up {typed}: the piece wouldn't fit" in run.stderr, run.stderr
         assert not run.stdout and not Path("turned").exists(), "a refused side has some output"
 
     named = {number: rng.choice(each) for number, each in sides.items()}
     arguments += [f"--up={number:0{rng.randint(1, 3)}}={side}" for number, side in named.items()]
-    run = run_program(seed, arguments)
+    run = run_aloud(seed, arguments)
     assert run.returncode == 0, run.stderr
     verify.verify(verify.read_options(arguments))
 
@@ -128,12 +126,12 @@ def check_turns(seed, rng, arguments, plan):
 def has_pegged_plan(seed, is_steered):
     rng = random.Random(seed)
     model = random_model(rng)
-    Path("model.txt").write_text(model)
+    save_model(model)
     shutil.rmtree("pieces", ignore_errors=True)
-    arguments = ["model.txt", "--out", "pieces", *random_options(rng)]
+    arguments = [MODEL, "--out", "pieces", *random_options(rng)]
     if is_steered:
         arguments += random_steering(rng, verify.read_options(arguments))
-    run = run_program(seed, arguments)
+    run = run_aloud(seed, arguments)
 
     is_seam_refused = "can't cut the seam" in run.stderr
     if is_seam_refused:

@@ -6,15 +6,12 @@ of balls, for a longer run by hand. Each one's number is its seed.
 """
 import itertools
 import math
-import os
 import random
-import re
-import subprocess
 import sys
-from pathlib import Path
 
 sys.dont_write_bytecode = True
 import verify
+from harness import MODEL, layers, piece_count, run_program, save_model
 
 SIDE = 70
 
@@ -25,15 +22,13 @@ def rough_ball(rng, roughness, marked):
     cubes = {cube for cube in itertools.product(range(SIDE), repeat=3) if depth(cube) > roughness * rng.random()}
     body = sorted(verify.body_of((SIDE // 2,) * 3, cubes.__contains__))
     symbols = {cube: "*" if depth(cube) < roughness and rng.random() < marked else "#" for cube in body}
-    row = lambda y, z: "".join(symbols.get((x, y, z), ".") for x in range(SIDE)) + "\n"
-    return "\n".join("".join(row(y, z) for y in range(SIDE)) for z in range(SIDE))
+    return layers([SIDE] * 3, lambda cube: symbols.get(cube, "."))
 
 
 def split(model):
     """Each run should take a few seconds at most."""
-    Path("ball.txt").write_text(model)
-    arguments = ["ball.txt", "--cube", "4", "--printer", "110x110x110", "--tries", "0"]
-    return subprocess.run([os.environ["PROGRAM"], *arguments], capture_output=True, text=True, timeout=60)
+    save_model(model)
+    return run_program([MODEL, "--cube", "4", "--printer", "110x110x110", "--tries", "0"], timeout=60)
 
 
 run = split(rough_ball(random.Random(0), 6, 0.02))
@@ -50,8 +45,7 @@ for seed in range(count):
         continue
 
     # Without marks, a solid block of this size takes 27.
-    assert run.returncode == 0, run.stderr
-    assert int(re.search(r"Plan: +([\d,]+)", run.stdout)[1].replace(",", "")) <= 4 * 27, run.stdout
+    assert piece_count(run) <= 4 * 27, run.stdout
     planned += 1
 
 print(f"{planned} of {count} balls got a plan")

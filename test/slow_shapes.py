@@ -5,18 +5,12 @@ It counts the processor's time, and only compares it, so a slow or busy machine 
 It takes the number of shapes to draw, for a longer run by hand. Each one's number is its seed.
 """
 import math
-import os
 import random
-import re
 import resource
-import subprocess
 import sys
-from pathlib import Path
 
-
-def layers(size, is_cube):
-    row = lambda y, z: "".join(".#"[is_cube((x, y, z))] for x in range(size[0])) + "\n"
-    return "\n".join("".join(row(y, z) for y in reversed(range(size[1]))) for z in range(size[2]))
+sys.dont_write_bytecode = True
+from harness import MODEL, layers, piece_count, run_program, save_model
 
 
 def knot(turns, twists, across, radius):
@@ -26,29 +20,27 @@ def knot(turns, twists, across, radius):
     path = set()
     for angle in (step * math.pi / 4000 for step in range(8000)):
         reach = 2 + math.cos(twists * angle)
-        place = (reach * math.cos(turns * angle), reach * math.sin(turns * angle), math.sin(twists * angle))
+        place = (reach * math.cos(turns * angle), -reach * math.sin(turns * angle), math.sin(twists * angle))
         path.add(tuple(round(across / 6 * each) for each in place))
     low, high = ([end(each) for each in zip(*path)] for end in (min, max))
     starts = [[at - start + radius for at, start in zip(place, low)] for place in path]
     cubes = {(x + a, y + b, z + c) for x, y, z in starts for a, b, c in ball}
-    return layers([b - a + 2 * radius + 1 for a, b in zip(low, high)], cubes.__contains__)
+    return layers([b - a + 2 * radius + 1 for a, b in zip(low, high)], lambda cube: ".#"[cube in cubes])
 
 
 def porous_block(rng, side, share):
     """It has pinholes, so few places have room for a large peg."""
-    return layers([side] * 3, lambda _: rng.random() >= share)
+    return layers([side] * 3, lambda _: ".#"[rng.random() >= share])
 
 
 def split(model, options, most_seconds=600):
     """Returns the number of pieces, and the time that it took."""
-    Path("model.txt").write_text(model)
+    save_model(model)
     spent = lambda: resource.getrusage(resource.RUSAGE_CHILDREN).ru_utime
-    limit, before = lambda: resource.setrlimit(resource.RLIMIT_CPU, (most_seconds, most_seconds)), spent()
-    command = [os.environ["PROGRAM"], "model.txt", *options.split()]
-    run = subprocess.run(command, capture_output=True, text=True, preexec_fn=limit)
+    before = spent()
+    run = run_program([MODEL, *options.split()], processor_seconds=most_seconds)
     assert run.returncode >= 0, f"it was stopped after {spent() - before:.0f} s"
-    assert run.returncode == 0, run.stderr
-    return int(re.search(r"Plan: +(\d+)", run.stdout)[1]), spent() - before
+    return piece_count(run), spent() - before
 
 
 def check(name, model, options, most_pieces=math.inf):
