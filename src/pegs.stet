@@ -55,8 +55,8 @@ fn ranked_sides(bench: Workbench, face: Face, room_of: fn(Draft) -> Block) -> Li
     .map(((_, side)) => side)
 }
 
-// `was_favorite` is whether the guess put the side that it took ahead of the other. If so, there's
-// no side that it missed for lack of room.
+// `was_favorite` is whether the face's places were found on the side that the guess liked better,
+// with neither side ruled out by the printer. If not, it missed a side that it may want later.
 data Choice { face: Face, was_favorite: Bool = false }
 
 fn is_favorite(side: Direction, ranked: [Direction]) -> Bool { ranked == [side, side.opposite()] }
