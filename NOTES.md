@@ -23,12 +23,12 @@ None.
 ## Other rules
 - Cubes are joined only where they share a face. An edge or a corner doesn't hold them together.
 - A model that's several loose bodies is refused, and the message names a cube outside the largest.
-- A marked cube stays in one piece with every cube that it shares a face with. So a seam keeps one cube away from a marked area, and may not run along its edge.
-- A joint lies on one plane, so a marked ring whose only free places are at different heights is refused.
+- A seam keeps one cube away from a marked area, and may not run along its edge.
 - A place in `--seam` or `--protect` has at most three decimals, and no minus sign. It isn't held to a length's limit of 1,000,000 mm. A seam's plane and ranges may come in any order.
-- A box marks the surface of a hollow inside the model too. A box whose surface is all marked already is fine.
+- A range doesn't take in a cube that it only touches, and an axis that has no range has no limit. A plane that's halfway through a cube moves down. A seam with no pair of cubes, or a box with no surface in it, is a bad option.
+- A box takes one to three ranges. It marks each cube in it that has a side with no cube against it, even on a hollow inside the model. Buried cubes stay plain, so they can still take holes. A box whose surface is all marked already is fine.
 - Every box is marked, and all bad input is refused, before any seam is cut, except for an `--up` number that the plan doesn't have. Of several seams that can't be cut, the first is named. If its own pairs touch a mark, that's the reason given.
-- A seam that frees several parts is a gluing step for each, in an order in which they slide.
+- A seam is cut even if the model fits whole. One that frees several parts is a gluing step for each, in an order in which they slide.
 - If a narrowed seam could run on around a ring in several ways, it takes the one that cuts the least area, of those that spare the marks and slide. In a mesh of rings, it takes the best that a fixed amount of searching finds. It never cuts another limb just to get it out of the way, so a seam under an overhang may be refused.
 - Only a step that parts some of a seam's pairs says "(your seam)". A cut that the search makes on the same plane doesn't.
 - Room for a seam's pegs is kept on the side where it should cost the fewest pieces. A part that my seams leave may be cut again if it only fits without those pegs.
@@ -36,10 +36,11 @@ None.
 - Where both sides of a face have room for equally many pegs, they start on the one that should add the least support, and only move if that really saves some.
 - The printer's size is rounded down to whole cubes. Holes and walls are rounded up, and the plan shows the sizes that were used.
 - A length has at most three decimals, and is at most 1,000,000 mm. The clearance may be 0, but has to leave some of the peg.
-- A hole's mouth is covered all around by the other piece, and neither a hole nor its wall takes in a marked cube. A hollow inside the model counts as outside.
+- For a hole's wall, a hollow inside the model counts as outside.
 - A piece is only turned by quarter turns. If two ways need the same support, it stands on the larger footprint, unless `--up` chooses its side.
-- The number in `--up` is any run of digits, and the side is in lower case. A piece is named twice even if the side is the same or the leading zeros differ, and that's refused even if the model has no plan. 0, or a number of any length, is well formed, so it's only refused once there's a plan.
+- A piece that `--up` names gets that side up however much support it needs, even if it stands on its pegs. If it wouldn't fit, the refusal names the sides that would.
+- The number in `--up` is any run of digits, and the side is in lower case. Naming a piece twice is a bad option, even if the side is the same, the leading zeros differ or the model has no plan. So is a number that the plan doesn't have, such as 0, but that's only refused once there's a plan.
 - A number that the plan doesn't have is reported before a side that doesn't fit. Of several of either kind, the first that was typed is named.
 - The table's columns are as wide as their longest entry, so `--up` may change the spaces in other pieces' rows.
-- A piece's STL file starts at 0 on each axis, so it rests on the bed even if it stands on its pegs.
+- A piece's STL file starts at 0 on each axis, even if it stands on its pegs.
 - A cube needs support if there's a gap under it and no cube beside that gap, so slopes of 45 degrees need none. Support runs down to the next cube or the bed.
